@@ -1,0 +1,25 @@
+# Notes
+
+## Open questions about the spec
+- **Who pays for the environmental release when the common reserve runs out?** The spec serves it
+  before other requests, and doesn't say from whose water. Here the parties make up the rest, in
+  proportion to what they hold, so in a long drought it falls on those who saved. The alternative
+  is to let the river go short while parties still draw water.
+- **Is overflow passed on before space is borrowed?** Here it is, since borrowed water has to spill
+  first. So a flood can push borrowed water over the spillway, even the flood of the borrower itself,
+  while the overflow fills the lender's portion.
+- **What fills the common reserve?** Here it has the first call on inflow, and not a share of it.
+- **Where does the rate of evaporation come from?** The spec gives only the surface area. Here each
+  month also gives a depth.
+
+## Rules that must always hold
+1. The parties' holdings and the common reserve always equal the reservoir's contents, in whole
+   units. No water appears or vanishes, in the reservoir or in anyone's account.
+2. One party's release never draws on another's saved water.
+3. The environmental release is served before other requests.
+4. Water kept in borrowed space spills first, and water in a party's own portion never spills.
+5. Nobody holds more than their portion and what they may borrow, and the reservoir never holds more
+   than its capacity or releases more than its outlets can pass.
+6. Nobody goes short while they have water and the outlets have room, and nothing spills while the
+   reservoir has room that someone could use.
+7. Inflow is divided by the agreed shares, and evaporation by what each has stored.
