@@ -1,0 +1,38 @@
+const town = Party { name: "Town", capacity: 30, inflow_share: 1 }
+const farms = Party { name: "Farms", capacity: 60, inflow_share: 2 }
+
+fn between(take parties: List<Party>, reserve: Reserve = Reserve { capacity: 10 }) -> Agreement {
+  Agreement { capacity: 100, reserve, parties, curve: [], area_depth_per_volume: 1 }
+}
+
+test "the portions and the reserve have to make up the capacity" {
+  between([town, farms]).check()
+  expect between([town]).check() fails :capacities_differ(40, 100)
+  expect between([town, Party { ..farms, capacity: 61 }]).check() fails :capacities_differ(101, 100)
+  expect between([], Reserve { capacity: 100 }).check() fails :no_parties
+}
+
+test "each party has a name of its own" {
+  expect between([town, Party { ..farms, name: " " }]).check() fails :blank_name
+  expect between([town, Party { ..farms, name: "Town" }]).check() fails :repeated_name("Town")
+}
+
+test "the water at the start has to fit" {
+  overfull = Reserve { capacity: 10, initial_storage: 11 }
+  expect between([town, farms], overfull).check() fails :reserve_overfull
+  expect between([Party { ..town, initial_storage: 31 }, farms]).check() fails :party_overfull(
+    "Town"
+  )
+
+  borrower = Party { ..town, initial_storage: 35, borrow_limit: 5 }
+  between([borrower, Party { ..farms, initial_storage: 55 }]).check()
+  expect between([borrower, Party { ..farms, initial_storage: 56 }])
+    .check() fails :no_space_to_borrow
+}
+
+test "totals that are too large for an Int are refused" {
+  giants = List.filled_by(20, i => Party { ..town, name: "{i}", capacity: max_volume })
+  expect between(giants).check() fails :capacities_differ(_, 100)
+  expect between([town, Party { ..farms, inflow_share: max_volume }])
+    .check() fails :shares_too_large
+}
