@@ -23,6 +23,7 @@ pub fn by_weight(total: Int, weights: [Int]) -> List<Int> {
 
   claim result.size == weights.size and result.sum() == total and none_negative(result)
   claim if total <= weights.sum() { are_within(result, weights) }
+  claim if total == weights.sum() { result == weights }
   claim if weights.sum() > 0 {
     every i in 0..weights.size { is_proportional(result[i], total, weights[i], weights.sum()) }
   }
@@ -95,4 +96,14 @@ pub fn plus(amounts: [Int], gains: [Int]) -> List<Int> {
   claim every i in 0..amounts.size { result[i] == amounts[i] + gains[i] }
 
   List.filled_by(amounts.size, i => amounts[i] + gains[i])
+}
+
+// Subtracts one list from another, position by position.
+pub fn minus(amounts: [Int], losses: [Int]) -> List<Int> {
+  proved require are_within(losses, amounts)
+
+  claim are_within(result, amounts) and result.sum() == amounts.sum() - losses.sum()
+  claim every i in 0..amounts.size { result[i] == amounts[i] - losses[i] }
+
+  List.filled_by(amounts.size, i => amounts[i] - losses[i])
 }

@@ -1,0 +1,79 @@
+// Fits the parties' water into their space at the end of a month.
+//
+// Water beyond a party's portion is *borrowing* up to the party's borrow limit, and *overflow* past
+// that. Overflow is given to the parties with room, and becomes theirs. Borrowing stays its
+// owner's, but only gets the room that's still empty after that, which is why it spills first.
+import ./agreement { Party }
+import ./shares { minus, none_negative, plus }
+
+// Each list has an amount for each party.
+pub data Settlement { given: List<Int>, received: List<Int>, spilled: List<Int>, kept: List<Int> }
+
+pub fn settle(parties: [Party], holdings: [Int]) -> Settlement {
+  proved require holdings.size == parties.size and none_negative(holdings)
+
+  spec count = parties.size
+  spec space = parties.sum(party => party.capacity)
+
+  claim result.given.size == count and result.received.size == count
+  claim result.spilled.size == count and result.kept.size == count
+  claim every i in 0..count {
+    result.given[i] >= 0
+      and result.received[i] >= 0
+      and result.spilled[i] >= 0
+      and result.kept[i] == holdings[i] - result.given[i] + result.received[i] - result.spilled[i]
+  }
+
+  // Only what the portions can't hold between them is spilled.
+  claim result.given.sum() == result.received.sum()
+  claim result.spilled.sum() == max(holdings.sum() - space, 0)
+  claim result.kept.sum() == min(holdings.sum(), space)
+
+  // A party keeps all that fits in its own portion, and no more than it may borrow besides.
+  claim every i, party in parties {
+    min(holdings[i], party.capacity) <= result.kept[i] <= party.capacity + party.borrow_limit
+  }
+
+  // A party gives away only what it may not keep, and receives only what fits in its own portion.
+  claim every i, party in parties {
+    result.given[i] <= max(holdings[i] - party.capacity - party.borrow_limit, 0)
+      and result.received[i] <= max(party.capacity - holdings[i], 0)
+  }
+
+  // While anyone still has water in borrowed space, all overflow has been passed on, so none
+  // spilled.
+  claim if any i, party in parties { result.kept[i] > party.capacity } {
+    every i, party in parties {
+      result.given[i] == max(holdings[i] - party.capacity - party.borrow_limit, 0)
+    }
+  }
+
+  room = List.filled_by(parties.size, i => max(parties[i].capacity - holdings[i], 0))
+  excess = List.filled_by(parties.size, i => max(holdings[i] - parties[i].capacity, 0))
+  borrowing = List.filled_by(parties.size, i => min(excess[i], parties[i].borrow_limit))
+  overflow = minus(excess, borrowing)
+
+  received = shares.by_weight_up_to(overflow.sum(), parties.map(party => party.inflow_share), room)
+  given = shares.by_weight(received.sum(), overflow)
+
+  still_empty = room.sum() - received.sum()
+  evicted = shares.by_weight(max(borrowing.sum() - still_empty, 0), borrowing)
+  spilled = plus(evicted, minus(overflow, given))
+
+  proof room_and_excess_balance(parties, holdings, room, excess)
+  prove if overflow.sum() <= room.sum() { given == overflow } else { evicted == borrowing }
+
+  kept = minus(plus(holdings, received), plus(given, spilled))
+  Settlement { given, received, spilled, kept }
+}
+
+proof fn room_and_excess_balance(parties: [Party], holdings: [Int], room: [Int], excess: [Int]) {
+  require holdings.size == parties.size, room.size == parties.size, excess.size == parties.size
+  require every i, party in parties { holdings[i] + room[i] - excess[i] == party.capacity }
+
+  claim holdings.sum() + room.sum() - excess.sum() == parties.sum(party => party.capacity)
+
+  if parties.size > 0 {
+    room_and_excess_balance(parties[1..], holdings[1..], room[1..], excess[1..])
+  }
+}
