@@ -1,0 +1,62 @@
+// Divides the water that concerns everyone between the common reserve and the parties.
+import ./agreement { Party }
+import ./shares { are_within, is_proportional, none_negative }
+
+// Some water, and whose it is. The parties are in the agreement's order.
+pub data Division { reserve: Int, parties: List<Int> }
+
+pub spec fn Division.total(self) -> Int { @reserve + @parties.sum() }
+
+pub spec fn Division.has_none_negative(self) -> Bool { @reserve >= 0 and none_negative(@parties) }
+
+pub spec fn Division.is_within(self, limits: Division) -> Bool {
+  0 <= @reserve <= limits.reserve and are_within(@parties, limits.parties)
+}
+
+pub fn Division.plus(self, gains: Division) -> Division {
+  proved require gains.parties.size == @parties.size
+
+  Division { reserve: @reserve + gains.reserve, parties: shares.plus(@parties, gains.parties) }
+}
+
+pub fn Division.minus(self, losses: Division) -> Division {
+  proved require losses.is_within(self)
+
+  Division { reserve: @reserve - losses.reserve, parties: shares.minus(@parties, losses.parties) }
+}
+
+// Evaporation is borne by those who store water, in proportion to what they store.
+pub fn of_evaporation(loss: Int, stored: Division) -> Division {
+  proved require stored.has_none_negative() and 0 <= loss <= stored.total()
+
+  claim result.total() == loss and result.is_within(stored)
+  claim if stored.total() > 0 {
+    every i, held in stored.parties {
+      is_proportional(result.parties[i], loss, held, stored.total())
+    }
+  }
+
+  var losses = shares.by_weight(loss, stored.parties + [stored.reserve])
+  reserve = losses.pop() else panic("the reserve has a share")
+  Division { reserve, parties: losses }
+}
+
+// The reserve takes what it needs from the inflow, and the parties divide the rest by their shares.
+pub fn of_inflow(inflow: Int, reserve_need: Int, parties: [Party]) -> Division {
+  proved require inflow >= 0 and reserve_need >= 0 and parties.size > 0
+
+  claim result.total() == inflow and result.has_none_negative()
+  claim result.reserve == min(inflow, reserve_need) and result.parties.size == parties.size
+  claim every i, party in parties {
+    is_proportional(
+      result.parties[i],
+      inflow - result.reserve,
+      party.inflow_share,
+      parties.sum(each => each.inflow_share),
+    )
+  }
+
+  reserve = min(inflow, reserve_need)
+  weights: List<Int> = parties.map(party => party.inflow_share)
+  Division { reserve, parties: shares.by_weight(inflow - reserve, weights) }
+}

@@ -1,0 +1,105 @@
+// A reservoir that's shared under an agreement, and is run a month at a time.
+import ./agreement { Agreement }
+import ./curve { Curve }
+import ./division { Division }
+import ./rules
+import ./space
+import ./statement { Account, ReserveAccount, Statement }
+import ./units { Depth, Volume }
+
+pub data Month { inflow: Volume, evaporation_depth: Depth = 0 }
+
+// `contents` follows from what crosses the reservoir's edge alone, and not from the holdings.
+pub type Reservoir {
+  pub readonly agreement: Agreement,
+  pub readonly contents: Volume,
+  pub readonly holdings: Division,
+  curve: Curve,
+}
+  claim @agreement.is_sound() and @curve.capacity == @agreement.capacity
+  claim @holdings.parties.size == @agreement.parties.size and @holdings.has_none_negative()
+
+  // The parties' holdings and the common reserve always equal the reservoir's contents.
+  claim @holdings.reserve + @holdings.parties.sum() == @contents
+
+  // Everything that's held fits in space that its holder owns or may borrow.
+  claim @contents <= @agreement.capacity
+  claim @holdings.reserve <= @agreement.reserve.capacity
+  claim @holdings.parties.sum() <= @agreement.parties.sum(party => party.capacity)
+  claim every i, party in @agreement.parties {
+    @holdings.parties[i] <= party.capacity + party.borrow_limit
+  }
+
+// Fails with an `agreement.Problem` or a `curve.Problem` if the agreement makes no sense.
+pub fn Reservoir.new(take agreement: Agreement) -> Reservoir {
+  agreement.check()
+  curve = Curve(agreement.curve, agreement.capacity)
+  holdings = Division {
+    reserve: agreement.reserve.initial_storage,
+    parties: agreement.parties.map(party => party.initial_storage),
+  }
+
+  Reservoir { agreement, contents: holdings.reserve + holdings.parties.sum(), holdings, curve }
+}
+
+// Runs one month: evaporation, inflow, and then overflow and spills.
+pub fn Reservoir.advance(edit self, month: Month) -> Statement {
+  spec before = old self
+
+  claim @agreement == before.agreement
+  claim before.holds(result.opening, result.reserve.opening, result.parties.map(a => a.opening))
+  claim @holds(result.closing, result.reserve.closing, result.parties.map(a => a.closing))
+  claim result.inflow == month.inflow
+  claim rules.accounts_for_every_unit(result)
+  claim rules.divides_as_agreed(result, @agreement)
+  claim result.spilled == 0 or @contents == @agreement.capacity
+  claim rules.spills_borrowed_water_first(result, @agreement)
+  claim rules.leaves_savings_with_their_owner(result, @agreement)
+
+  parties = @agreement.parties
+  opening = @contents
+  loss = @curve.evaporation(opening, month.evaporation_depth, @agreement.area_depth_per_volume)
+  evaporated = division.of_evaporation(loss, @holdings)
+  carried = @holdings.minus(evaporated)
+
+  inflow = division.of_inflow(month.inflow, @agreement.reserve.capacity - carried.reserve, parties)
+  filled = carried.plus(inflow)
+
+  settled = space.settle(parties, filled.parties)
+  spilled = settled.spilled.sum()
+  prove if spilled > 0 {
+    inflow.parties.sum() > 0 and filled.reserve == @agreement.reserve.capacity
+  }
+
+  statement = Statement {
+    opening,
+    evaporated: loss,
+    inflow: month.inflow,
+    spilled,
+    closing: opening - loss + month.inflow - spilled,
+    reserve: ReserveAccount {
+      opening: @holdings.reserve,
+      evaporated: evaporated.reserve,
+      inflow: inflow.reserve,
+      closing: filled.reserve,
+    },
+    parties: List.filled_by(parties.size, i => Account {
+      opening: @holdings.parties[i],
+      evaporated: evaporated.parties[i],
+      inflow: inflow.parties[i],
+      overflow_given: settled.given[i],
+      overflow_received: settled.received[i],
+      spilled: settled.spilled[i],
+      closing: settled.kept[i],
+      borrowed: max(settled.kept[i] - parties[i].capacity, 0),
+    }),
+  }
+
+  @contents = statement.closing
+  @holdings = Division { reserve: filled.reserve, parties: settled.kept }
+  statement
+}
+
+spec fn Reservoir.holds(self, contents: Int, reserve: Int, parties: [Int]) -> Bool {
+  @contents == contents and @holdings.reserve == reserve and @holdings.parties == parties
+}

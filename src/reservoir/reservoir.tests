@@ -1,0 +1,51 @@
+import ./agreement { Party, Reserve }
+import ./curve { Point }
+
+// The surface has the same area at any depth, so that a month's depth is the volume that
+// evaporates.
+fn tank(reserve: Reserve, take parties: List<Party>) -> Reservoir {
+  capacity = reserve.capacity + parties.sum(party => party.capacity)
+  curve: List<Point> = [Point { volume: 0, area: 1 }, Point { volume: capacity, area: 1 }]
+  Reservoir(Agreement { capacity, reserve, parties, curve, area_depth_per_volume: 1 })
+}
+
+fn town_and_farms(reserve: Volume, town: Volume, farms: Volume) -> Reservoir {
+  tank(Reserve { capacity: 100, initial_storage: reserve }, [
+    Party { name: "Town", capacity: 300, inflow_share: 1, initial_storage: town, borrow_limit: 50 },
+    Party { name: "Farms", capacity: 600, inflow_share: 3, initial_storage: farms },
+  ])
+}
+
+test "inflow refills the reserve, and the rest is divided by shares" {
+  var lake = town_and_farms(80, 0, 0)
+  _ = lake.advance(Month { inflow: 15 })
+  expect lake.holdings == Division { reserve: 95, parties: [0, 0] }
+  _ = lake.advance(Month { inflow: 205 })
+  expect lake.holdings == Division { reserve: 100, parties: [50, 150] }
+  expect lake.contents == 300
+}
+
+test "evaporation falls on the water that was saved, borrowed space included" {
+  var lake = town_and_farms(50, 350, 0)
+  month = lake.advance(Month { inflow: 455, evaporation_depth: 40 })
+  expect month.reserve.evaporated == 5
+  expect month.parties.map(account => account.evaporated) == [35, 0]
+}
+
+test "water in borrowed space is kept until a flood spills it" {
+  var lake = town_and_farms(100, 300, 300)
+  wet = lake.advance(Month { inflow: 160 })
+  expect wet.parties.map(account => (account.closing, account.borrowed)) == [(340, 40), (420, 0)]
+  expect wet.spilled == 0
+
+  flood = lake.advance(Month { inflow: 200 })
+  expect flood.parties.map(account => account.spilled) == [60, 0]
+  expect lake.holdings == Division { reserve: 100, parties: [300, 600] }
+}
+
+test "a reservoir can dry up, and fill again" {
+  var lake = town_and_farms(1, 2, 3)
+  expect lake.advance(Month { inflow: 0, evaporation_depth: 40 }).evaporated == 6
+  expect lake.advance(Month { inflow: 104, evaporation_depth: 40 }).evaporated == 0
+  expect lake.holdings == Division { reserve: 100, parties: [1, 3] }
+}

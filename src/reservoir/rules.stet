@@ -1,0 +1,66 @@
+// What's true of every month's statement. `Reservoir.advance` claims each of these.
+import ./agreement { Agreement }
+import ./shares { is_proportional }
+import ./statement { Account, Statement }
+
+// The reservoir and each account balance, and the accounts' flows add up to the reservoir's.
+pub spec fn accounts_for_every_unit(month: Statement) -> Bool {
+  reserve = month.reserve
+  parties = month.parties
+
+  month.closing == month.opening - month.evaporated + month.inflow - month.spilled
+    and reserve.closing == reserve.opening - reserve.evaporated + reserve.inflow
+    and parties.all(account => balances(account))
+    and month.evaporated == reserve.evaporated + parties.sum(account => account.evaporated)
+    and month.inflow == reserve.inflow + parties.sum(account => account.inflow)
+    and month.spilled == parties.sum(account => account.spilled)
+    and parties.sum(account => account.overflow_given)
+      == parties.sum(account => account.overflow_received)
+}
+
+spec fn balances(account: Account) -> Bool {
+  gains = [account.inflow, account.overflow_received]
+  losses = [account.evaporated, account.overflow_given, account.spilled]
+
+  (gains + losses).all(amount => amount >= 0)
+    and account.closing == account.opening + gains.sum() - losses.sum()
+}
+
+// The reserve takes only the inflow that it needs. The rest goes by the agreed shares, and
+// evaporation by what each had stored, both to within a unit.
+pub spec fn divides_as_agreed(month: Statement, agreement: Agreement) -> Bool {
+  reserve_need = agreement.reserve.capacity - (month.reserve.opening - month.reserve.evaporated)
+  for_parties = month.inflow - month.reserve.inflow
+  all_shares = agreement.parties.sum(party => party.inflow_share)
+
+  month.reserve.inflow == min(month.inflow, reserve_need)
+    and month.parties.size == agreement.parties.size
+    and every i, account in month.parties {
+      is_proportional(account.inflow, for_parties, agreement.parties[i].inflow_share, all_shares)
+        and (month.opening == 0
+          or is_proportional(account.evaporated, month.evaporated, account.opening, month.opening))
+    }
+}
+
+// A party spills only if its own portion stays full. While any water is left in borrowed space,
+// nothing has spilled but what was within a borrow limit.
+pub spec fn spills_borrowed_water_first(month: Statement, agreement: Agreement) -> Bool {
+  is_any_borrowed = any account in month.parties { account.borrowed > 0 }
+
+  month.parties.size == agreement.parties.size and every i, party in agreement.parties {
+    account = month.parties[i]
+    account.borrowed == max(account.closing - party.capacity, 0)
+      and (account.spilled == 0 or account.closing >= party.capacity)
+      and (not is_any_borrowed or account.borrowed + account.spilled <= party.borrow_limit)
+  }
+}
+
+// What goes to other parties is never saved water, but only new inflow that its owner may not keep.
+pub spec fn leaves_savings_with_their_owner(month: Statement, agreement: Agreement) -> Bool {
+  month.parties.size == agreement.parties.size and every i, party in agreement.parties {
+    account = month.parties[i]
+    account.overflow_given <= account.inflow
+      and (account.overflow_given == 0
+        or account.closing + account.spilled >= party.capacity + party.borrow_limit)
+  }
+}

@@ -1,0 +1,24 @@
+// What happened to the water in one month. Each record's fields are in the order that they happen.
+
+pub data Statement {
+  opening: Int,
+  evaporated: Int,
+  inflow: Int,
+  spilled: Int,
+  closing: Int,
+  reserve: ReserveAccount,
+  parties: List<Account>,  // These are in the agreement's order.
+}
+
+pub data ReserveAccount { opening: Int, evaporated: Int, inflow: Int, closing: Int }
+
+pub data Account {
+  opening: Int,
+  evaporated: Int,
+  inflow: Int,
+  overflow_given: Int,
+  overflow_received: Int,
+  spilled: Int,
+  closing: Int,
+  borrowed: Int,  // The part of `closing` that's in other parties' space.
+}
