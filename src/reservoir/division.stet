@@ -60,3 +60,15 @@ pub fn of_inflow(inflow: Int, reserve_need: Int, parties: [Party]) -> Division {
   weights: List<Int> = parties.map(party => party.inflow_share)
   Division { reserve, parties: shares.by_weight(inflow - reserve, weights) }
 }
+
+// The environmental release comes from the reserve. The parties make up what the reserve lacks, in
+// proportion to what they hold.
+pub fn of_environmental_release(release: Int, held: Division) -> Division {
+  proved require held.has_none_negative() and 0 <= release <= held.total()
+
+  claim result.total() == release and result.is_within(held)
+  claim result.reserve == min(release, held.reserve)
+
+  reserve = min(release, held.reserve)
+  Division { reserve, parties: shares.by_weight(release - reserve, held.parties) }
+}

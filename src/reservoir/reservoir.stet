@@ -7,7 +7,12 @@ import ./space
 import ./statement { Account, ReserveAccount, Statement }
 import ./units { Depth, Volume }
 
-pub data Month { inflow: Volume, evaporation_depth: Depth = 0 }
+pub data Month {
+  inflow: Volume,
+  evaporation_depth: Depth = 0,
+  outlet_limit: Volume,  // The most that the dam can release in the month, for everyone together.
+  environmental_request: Volume = 0,
+}
 
 // `contents` follows from what crosses the reservoir's edge alone, and not from the holdings.
 pub type Reservoir {
@@ -42,7 +47,7 @@ pub fn Reservoir.new(take agreement: Agreement) -> Reservoir {
   Reservoir { agreement, contents: holdings.reserve + holdings.parties.sum(), holdings, curve }
 }
 
-// Runs one month: evaporation, inflow, and then overflow and spills.
+// Runs one month: evaporation, inflow, the environmental release, and then overflow and spills.
 pub fn Reservoir.advance(edit self, month: Month) -> Statement {
   spec before = old self
 
@@ -50,8 +55,10 @@ pub fn Reservoir.advance(edit self, month: Month) -> Statement {
   claim before.holds(result.opening, result.reserve.opening, result.parties.map(a => a.opening))
   claim @holds(result.closing, result.reserve.closing, result.parties.map(a => a.closing))
   claim result.inflow == month.inflow
+    and result.environmental_request == month.environmental_request
   claim rules.accounts_for_every_unit(result)
   claim rules.divides_as_agreed(result, @agreement)
+  claim rules.serves_the_environment_first(result, month.outlet_limit)
   claim result.spilled == 0 or @contents == @agreement.capacity
   claim rules.spills_borrowed_water_first(result, @agreement)
   claim rules.leaves_savings_with_their_owner(result, @agreement)
@@ -62,31 +69,41 @@ pub fn Reservoir.advance(edit self, month: Month) -> Statement {
   evaporated = division.of_evaporation(loss, @holdings)
   carried = @holdings.minus(evaporated)
 
-  inflow = division.of_inflow(month.inflow, @agreement.reserve.capacity - carried.reserve, parties)
+  // The environmental release passes through the reserve, so it comes from inflow before storage.
+  environmental_release =
+    min(min(month.environmental_request, month.outlet_limit), opening - loss + month.inflow)
+  reserve_need = @agreement.reserve.capacity - carried.reserve + environmental_release
+  inflow = division.of_inflow(month.inflow, reserve_need, parties)
   filled = carried.plus(inflow)
+  to_environment = division.of_environmental_release(environmental_release, filled)
+  available = filled.minus(to_environment)
 
-  settled = space.settle(parties, filled.parties)
+  settled = space.settle(parties, available.parties)
   spilled = settled.spilled.sum()
   prove if spilled > 0 {
-    inflow.parties.sum() > 0 and filled.reserve == @agreement.reserve.capacity
+    inflow.parties.sum() > 0 and available.reserve == @agreement.reserve.capacity
   }
 
   statement = Statement {
     opening,
     evaporated: loss,
     inflow: month.inflow,
+    environmental_request: month.environmental_request,
+    to_environment: environmental_release,
     spilled,
-    closing: opening - loss + month.inflow - spilled,
+    closing: opening - loss + month.inflow - environmental_release - spilled,
     reserve: ReserveAccount {
       opening: @holdings.reserve,
       evaporated: evaporated.reserve,
       inflow: inflow.reserve,
-      closing: filled.reserve,
+      to_environment: to_environment.reserve,
+      closing: available.reserve,
     },
     parties: List.filled_by(parties.size, i => Account {
       opening: @holdings.parties[i],
       evaporated: evaporated.parties[i],
       inflow: inflow.parties[i],
+      to_environment: to_environment.parties[i],
       overflow_given: settled.given[i],
       overflow_received: settled.received[i],
       spilled: settled.spilled[i],
@@ -96,7 +113,7 @@ pub fn Reservoir.advance(edit self, month: Month) -> Statement {
   }
 
   @contents = statement.closing
-  @holdings = Division { reserve: filled.reserve, parties: settled.kept }
+  @holdings = Division { reserve: available.reserve, parties: settled.kept }
   statement
 }
 

@@ -16,36 +16,59 @@ fn town_and_farms(reserve: Volume, town: Volume, farms: Volume) -> Reservoir {
   ])
 }
 
+// A month in which nothing happens, and the outlet is no obstacle.
+const still = Month { inflow: 0, outlet_limit: 10_000 }
+
 test "inflow refills the reserve, and the rest is divided by shares" {
   var lake = town_and_farms(80, 0, 0)
-  _ = lake.advance(Month { inflow: 15 })
+  _ = lake.advance(Month { ..still, inflow: 15 })
   expect lake.holdings == Division { reserve: 95, parties: [0, 0] }
-  _ = lake.advance(Month { inflow: 205 })
+  _ = lake.advance(Month { ..still, inflow: 205 })
   expect lake.holdings == Division { reserve: 100, parties: [50, 150] }
   expect lake.contents == 300
 }
 
 test "evaporation falls on the water that was saved, borrowed space included" {
   var lake = town_and_farms(50, 350, 0)
-  month = lake.advance(Month { inflow: 455, evaporation_depth: 40 })
+  month = lake.advance(Month { ..still, inflow: 455, evaporation_depth: 40 })
   expect month.reserve.evaporated == 5
   expect month.parties.map(account => account.evaporated) == [35, 0]
 }
 
 test "water in borrowed space is kept until a flood spills it" {
   var lake = town_and_farms(100, 300, 300)
-  wet = lake.advance(Month { inflow: 160 })
+  wet = lake.advance(Month { ..still, inflow: 160 })
   expect wet.parties.map(account => (account.closing, account.borrowed)) == [(340, 40), (420, 0)]
   expect wet.spilled == 0
 
-  flood = lake.advance(Month { inflow: 200 })
+  flood = lake.advance(Month { ..still, inflow: 200 })
   expect flood.parties.map(account => account.spilled) == [60, 0]
   expect lake.holdings == Division { reserve: 100, parties: [300, 600] }
 }
 
 test "a reservoir can dry up, and fill again" {
   var lake = town_and_farms(1, 2, 3)
-  expect lake.advance(Month { inflow: 0, evaporation_depth: 40 }).evaporated == 6
-  expect lake.advance(Month { inflow: 104, evaporation_depth: 40 }).evaporated == 0
+  expect lake.advance(Month { ..still, inflow: 0, evaporation_depth: 40 }).evaporated == 6
+  expect lake.advance(Month { ..still, inflow: 104, evaporation_depth: 40 }).evaporated == 0
   expect lake.holdings == Division { reserve: 100, parties: [1, 3] }
+}
+
+test "the environment is served from inflow, then the reserve, then the parties" {
+  var lake = town_and_farms(100, 100, 300)
+  _ = lake.advance(Month { ..still, inflow: 190, environmental_request: 150 })
+  expect lake.holdings == Division { reserve: 100, parties: [110, 330] }
+  _ = lake.advance(Month { ..still, inflow: 10, environmental_request: 70 })
+  expect lake.holdings == Division { reserve: 40, parties: [110, 330] }
+
+  drought = lake.advance(Month { ..still, environmental_request: 80 })
+  expect drought.parties.map(account => account.to_environment) == [10, 30]
+  expect drought.environmental_shortage() == 0
+}
+
+test "the environment goes short only for want of outlet or water" {
+  var lake = town_and_farms(100, 100, 300)
+  thirsty = Month { ..still, environmental_request: 450 }
+  expect lake.advance(Month { ..thirsty, outlet_limit: 70 }).environmental_shortage() == 380
+  expect lake.advance(thirsty).environmental_shortage() == 20
+  expect lake.contents == 0
 }

@@ -8,11 +8,15 @@ pub spec fn accounts_for_every_unit(month: Statement) -> Bool {
   reserve = month.reserve
   parties = month.parties
 
-  month.closing == month.opening - month.evaporated + month.inflow - month.spilled
-    and reserve.closing == reserve.opening - reserve.evaporated + reserve.inflow
+  month.closing
+      == month.opening - month.evaporated + month.inflow - month.to_environment - month.spilled
+    and reserve.closing
+      == reserve.opening - reserve.evaporated + reserve.inflow - reserve.to_environment
     and parties.all(account => balances(account))
     and month.evaporated == reserve.evaporated + parties.sum(account => account.evaporated)
     and month.inflow == reserve.inflow + parties.sum(account => account.inflow)
+    and month.to_environment
+      == reserve.to_environment + parties.sum(account => account.to_environment)
     and month.spilled == parties.sum(account => account.spilled)
     and parties.sum(account => account.overflow_given)
       == parties.sum(account => account.overflow_received)
@@ -20,7 +24,7 @@ pub spec fn accounts_for_every_unit(month: Statement) -> Bool {
 
 spec fn balances(account: Account) -> Bool {
   gains = [account.inflow, account.overflow_received]
-  losses = [account.evaporated, account.overflow_given, account.spilled]
+  losses = [account.evaporated, account.to_environment, account.overflow_given, account.spilled]
 
   (gains + losses).all(amount => amount >= 0)
     and account.closing == account.opening + gains.sum() - losses.sum()
@@ -29,17 +33,26 @@ spec fn balances(account: Account) -> Bool {
 // The reserve takes only the inflow that it needs. The rest goes by the agreed shares, and
 // evaporation by what each had stored, both to within a unit.
 pub spec fn divides_as_agreed(month: Statement, agreement: Agreement) -> Bool {
-  reserve_need = agreement.reserve.capacity - (month.reserve.opening - month.reserve.evaporated)
+  reserve_room = agreement.reserve.capacity - (month.reserve.opening - month.reserve.evaporated)
   for_parties = month.inflow - month.reserve.inflow
   all_shares = agreement.parties.sum(party => party.inflow_share)
 
-  month.reserve.inflow == min(month.inflow, reserve_need)
+  month.reserve.inflow == min(month.inflow, reserve_room + month.to_environment)
     and month.parties.size == agreement.parties.size
     and every i, account in month.parties {
       is_proportional(account.inflow, for_parties, agreement.parties[i].inflow_share, all_shares)
         and (month.opening == 0
           or is_proportional(account.evaporated, month.evaporated, account.opening, month.opening))
     }
+}
+
+// The environment gets all that it asks for, unless that's more than the outlet can pass or the
+// reservoir has. The parties pay for none of it while the reserve has water.
+pub spec fn serves_the_environment_first(month: Statement, outlet_limit: Int) -> Bool {
+  water = month.opening - month.evaporated + month.inflow
+
+  month.to_environment == min(month.environmental_request, min(outlet_limit, water))
+    and (month.reserve.closing == 0 or month.reserve.to_environment == month.to_environment)
 }
 
 // A party spills only if its own portion stays full. While any water is left in borrowed space,

@@ -4,21 +4,32 @@ pub data Statement {
   opening: Int,
   evaporated: Int,
   inflow: Int,
+  environmental_request: Int,
+  to_environment: Int,
   spilled: Int,
   closing: Int,
   reserve: ReserveAccount,
   parties: List<Account>,  // These are in the agreement's order.
 }
 
-pub data ReserveAccount { opening: Int, evaporated: Int, inflow: Int, closing: Int }
+pub data ReserveAccount {
+  opening: Int,
+  evaporated: Int,
+  inflow: Int,
+  to_environment: Int,
+  closing: Int,
+}
 
 pub data Account {
   opening: Int,
   evaporated: Int,
   inflow: Int,
+  to_environment: Int,
   overflow_given: Int,
   overflow_received: Int,
   spilled: Int,
   closing: Int,
   borrowed: Int,  // The part of `closing` that's in other parties' space.
 }
+
+pub fn Statement.environmental_shortage(self) -> Int { @environmental_request - @to_environment }
