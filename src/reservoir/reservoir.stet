@@ -2,7 +2,9 @@
 import ./agreement { Agreement }
 import ./curve { Curve }
 import ./division { Division }
+import ./releases
 import ./rules
+import ./shares
 import ./space
 import ./statement { Account, ReserveAccount, Statement }
 import ./units { Depth, Volume }
@@ -12,7 +14,10 @@ pub data Month {
   evaporation_depth: Depth = 0,
   outlet_limit: Volume,  // The most that the dam can release in the month, for everyone together.
   environmental_request: Volume = 0,
+  requests: List<Volume>,  // One for each party, in the agreement's order.
 }
+
+pub data WrongRequestCount { parties: Size, requests: Size }
 
 // `contents` follows from what crosses the reservoir's edge alone, and not from the holdings.
 pub type Reservoir {
@@ -47,23 +52,44 @@ pub fn Reservoir.new(take agreement: Agreement) -> Reservoir {
   Reservoir { agreement, contents: holdings.reserve + holdings.parties.sum(), holdings, curve }
 }
 
-// Runs one month: evaporation, inflow, the environmental release, and then overflow and spills.
-pub fn Reservoir.advance(edit self, month: Month) -> Statement {
+// Runs one month: evaporation, inflow, the environmental release, the parties' releases, and then
+// overflow and spills.
+pub fn Reservoir.advance(edit self, month: Month) -> Statement fails WrongRequestCount {
   spec before = old self
 
   claim @agreement == before.agreement
-  claim before.holds(result.opening, result.reserve.opening, result.parties.map(a => a.opening))
-  claim @holds(result.closing, result.reserve.closing, result.parties.map(a => a.closing))
-  claim result.inflow == month.inflow
-    and result.environmental_request == month.environmental_request
-  claim rules.accounts_for_every_unit(result)
-  claim rules.divides_as_agreed(result, @agreement)
-  claim rules.serves_the_environment_first(result, month.outlet_limit)
-  claim result.spilled == 0 or @contents == @agreement.capacity
-  claim rules.spills_borrowed_water_first(result, @agreement)
-  claim rules.leaves_savings_with_their_owner(result, @agreement)
+  claim fails == (month.requests.size != @agreement.parties.size)
+  claim if fails { identical(self, before) }
+
+  // The statement is about this month, and starts and ends with what's really held.
+  claim if succeeds {
+    result.inflow == month.inflow
+      and result.environmental_request == month.environmental_request
+      and result.parties.map(a => a.requested) == month.requests
+      and before.holds(result.opening, result.reserve.opening, result.parties.map(a => a.opening))
+      and @holds(result.closing, result.reserve.closing, result.parties.map(a => a.closing))
+  }
+
+  claim if succeeds { rules.accounts_for_every_unit(result) }
+  claim if succeeds { rules.divides_as_agreed(result, @agreement) }
+  claim if succeeds {
+    rules.serves_the_environment_first(result, month.outlet_limit)
+  }
+
+  claim if succeeds { rules.releases_only_own_water(result) }
+  claim if succeeds {
+    rules.releases_all_that_outlets_allow(result, @agreement, month.outlet_limit)
+  }
+
+  claim if succeeds { rules.spills_only_when_full(result, @agreement) }
+  claim if succeeds { rules.spills_borrowed_water_first(result, @agreement) }
+  claim if succeeds { rules.leaves_savings_with_their_owner(result, @agreement) }
 
   parties = @agreement.parties
+  if month.requests.size != parties.size {
+    fail WrongRequestCount { parties: parties.size, requests: month.requests.size }
+  }
+
   opening = @contents
   loss = @curve.evaporation(opening, month.evaporation_depth, @agreement.area_depth_per_volume)
   evaporated = division.of_evaporation(loss, @holdings)
@@ -78,11 +104,19 @@ pub fn Reservoir.advance(edit self, month: Month) -> Statement {
   to_environment = division.of_environmental_release(environmental_release, filled)
   available = filled.minus(to_environment)
 
-  settled = space.settle(parties, available.parties)
+  outlet_room = month.outlet_limit - environmental_release
+  granted = releases.grant(parties, available.parties, month.requests, outlet_room)
+  released = granted.sum()
+
+  settled = space.settle(parties, shares.minus(available.parties, granted))
   spilled = settled.spilled.sum()
-  prove if spilled > 0 {
-    inflow.parties.sum() > 0 and available.reserve == @agreement.reserve.capacity
-  }
+
+  // The parties' water fitted in their space, so a spill means that some inflow got past the
+  // reserve.
+  prove available.parties.sum() <= @holdings.parties.sum() + inflow.parties.sum()
+  prove released >= 0
+  prove spilled <= inflow.parties.sum()
+  prove if spilled > 0 { available.reserve == @agreement.reserve.capacity }
 
   statement = Statement {
     opening,
@@ -90,8 +124,9 @@ pub fn Reservoir.advance(edit self, month: Month) -> Statement {
     inflow: month.inflow,
     environmental_request: month.environmental_request,
     to_environment: environmental_release,
+    released,
     spilled,
-    closing: opening - loss + month.inflow - environmental_release - spilled,
+    closing: opening - loss + month.inflow - environmental_release - released - spilled,
     reserve: ReserveAccount {
       opening: @holdings.reserve,
       evaporated: evaporated.reserve,
@@ -104,6 +139,8 @@ pub fn Reservoir.advance(edit self, month: Month) -> Statement {
       evaporated: evaporated.parties[i],
       inflow: inflow.parties[i],
       to_environment: to_environment.parties[i],
+      requested: month.requests[i],
+      released: granted[i],
       overflow_given: settled.given[i],
       overflow_received: settled.received[i],
       spilled: settled.spilled[i],

@@ -17,7 +17,7 @@ fn town_and_farms(reserve: Volume, town: Volume, farms: Volume) -> Reservoir {
 }
 
 // A month in which nothing happens, and the outlet is no obstacle.
-const still = Month { inflow: 0, outlet_limit: 10_000 }
+const still = Month { inflow: 0, outlet_limit: 10_000, requests: [0, 0] }
 
 test "inflow refills the reserve, and the rest is divided by shares" {
   var lake = town_and_farms(80, 0, 0)
@@ -70,5 +70,47 @@ test "the environment goes short only for want of outlet or water" {
   thirsty = Month { ..still, environmental_request: 450 }
   expect lake.advance(Month { ..thirsty, outlet_limit: 70 }).environmental_shortage() == 380
   expect lake.advance(thirsty).environmental_shortage() == 20
+  expect lake.contents == 0
+}
+
+test "a party that has used its water goes short beside one that has saved" {
+  var lake = town_and_farms(100, 300, 20)
+  month = lake.advance(Month { ..still, inflow: 40, requests: [30, 200] })
+  expect month.parties.map(account => (account.released, account.shortage()))
+    == [(30, 0), (50, 150)]
+  expect month.parties[1].outlet_shortage() == 0
+  expect lake.holdings == Division { reserve: 100, parties: [280, 0] }
+}
+
+test "the outlet serves the environment, and what's left is shared by capacity" {
+  var lake = town_and_farms(100, 300, 600)
+  busy = Month { ..still, outlet_limit: 100, environmental_request: 40 }
+  expect lake.advance(Month { ..busy, requests: [900, 50] }).parties.map(a => a.released)
+    == [20, 40]
+
+  month = lake.advance(Month { ..busy, requests: [5, 70] })
+  expect month.parties.map(a => (a.released, a.outlet_shortage())) == [(5, 0), (55, 15)]
+}
+
+test "a party's own outlet limits it, and leaves the dam's to the others" {
+  piped = Party { name: "Town", capacity: 100, inflow_share: 1, outlet_limit: 10 }
+  var lake = tank(Reserve {}, [piped, Party { ..piped, name: "Farms", outlet_limit: none }])
+  month = lake.advance(Month { inflow: 200, outlet_limit: 60, requests: [80, 80] })
+  expect month.parties.map(account => account.released) == [10, 50]
+}
+
+test "a full reservoir releases the month's inflow before it spills" {
+  var lake = town_and_farms(100, 300, 600)
+  month = lake.advance(Month { ..still, inflow: 400, requests: [100, 250] })
+  expect (month.released, month.spilled, month.closing) == (350, 50, 1000)
+}
+
+test "a month has to have a request for each party" {
+  var lake = town_and_farms(0, 0, 0)
+  expect lake.advance(Month { ..still, inflow: 5, requests: [1] }) fails WrongRequestCount {
+    parties: 2,
+    requests: 1,
+  }
+
   expect lake.contents == 0
 }

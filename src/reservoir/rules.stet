@@ -7,9 +7,9 @@ import ./statement { Account, Statement }
 pub spec fn accounts_for_every_unit(month: Statement) -> Bool {
   reserve = month.reserve
   parties = month.parties
+  outflow = month.to_environment + month.released + month.spilled
 
-  month.closing
-      == month.opening - month.evaporated + month.inflow - month.to_environment - month.spilled
+  month.closing == month.opening - month.evaporated + month.inflow - outflow
     and reserve.closing
       == reserve.opening - reserve.evaporated + reserve.inflow - reserve.to_environment
     and parties.all(account => balances(account))
@@ -17,6 +17,7 @@ pub spec fn accounts_for_every_unit(month: Statement) -> Bool {
     and month.inflow == reserve.inflow + parties.sum(account => account.inflow)
     and month.to_environment
       == reserve.to_environment + parties.sum(account => account.to_environment)
+    and month.released == parties.sum(account => account.released)
     and month.spilled == parties.sum(account => account.spilled)
     and parties.sum(account => account.overflow_given)
       == parties.sum(account => account.overflow_received)
@@ -24,7 +25,13 @@ pub spec fn accounts_for_every_unit(month: Statement) -> Bool {
 
 spec fn balances(account: Account) -> Bool {
   gains = [account.inflow, account.overflow_received]
-  losses = [account.evaporated, account.to_environment, account.overflow_given, account.spilled]
+  losses = [
+    account.evaporated,
+    account.to_environment,
+    account.released,
+    account.overflow_given,
+    account.spilled,
+  ]
 
   (gains + losses).all(amount => amount >= 0)
     and account.closing == account.opening + gains.sum() - losses.sum()
@@ -47,12 +54,50 @@ pub spec fn divides_as_agreed(month: Statement, agreement: Agreement) -> Bool {
 }
 
 // The environment gets all that it asks for, unless that's more than the outlet can pass or the
-// reservoir has. The parties pay for none of it while the reserve has water.
+// reservoir has, and then no party gets anything. The parties pay for none of it while the reserve
+// has water.
 pub spec fn serves_the_environment_first(month: Statement, outlet_limit: Int) -> Bool {
   water = month.opening - month.evaporated + month.inflow
 
   month.to_environment == min(month.environmental_request, min(outlet_limit, water))
+    and (month.to_environment == month.environmental_request or month.released == 0)
     and (month.reserve.closing == 0 or month.reserve.to_environment == month.to_environment)
+}
+
+// A release comes out of its own party's account, which it never overdraws.
+pub spec fn releases_only_own_water(month: Statement) -> Bool {
+  every account in month.parties {
+    account.released <= min(account.requested, own_water(account))
+  }
+}
+
+// No outlet passes more than its limit. A party goes short only if it has run out of water, or its
+// own outlet or the dam's is at its limit.
+pub spec fn releases_all_that_outlets_allow(
+  month: Statement,
+  agreement: Agreement,
+  outlet_limit: Int,
+) -> Bool {
+  through_dam = month.to_environment + month.released
+
+  through_dam <= outlet_limit
+    and month.parties.size == agreement.parties.size
+    and every i, account in month.parties {
+      own_limit = agreement.parties[i].outlet_limit else account.requested
+      account.released <= own_limit
+        and (account.released == account.requested
+          or account.released == own_water(account)
+          or account.released == own_limit
+          or through_dam == outlet_limit)
+    }
+}
+
+spec fn own_water(account: Account) -> Int {
+  account.opening - account.evaporated + account.inflow - account.to_environment
+}
+
+pub spec fn spills_only_when_full(month: Statement, agreement: Agreement) -> Bool {
+  month.spilled == 0 or month.closing == agreement.capacity
 }
 
 // A party spills only if its own portion stays full. While any water is left in borrowed space,

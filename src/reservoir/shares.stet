@@ -40,6 +40,7 @@ pub fn by_weight_up_to(total: Int, weights: [Int], limits: [Int]) -> List<Int> {
 
   claim are_within(result, limits)
   claim result.sum() == min(total, limits.sum())
+  claim if limits.sum() <= total { result == limits }
 
   if limits.sum() <= total { return copy limits }
 

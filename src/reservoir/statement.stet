@@ -6,6 +6,7 @@ pub data Statement {
   inflow: Int,
   environmental_request: Int,
   to_environment: Int,
+  released: Int,  // This is to the parties alone.
   spilled: Int,
   closing: Int,
   reserve: ReserveAccount,
@@ -25,6 +26,8 @@ pub data Account {
   evaporated: Int,
   inflow: Int,
   to_environment: Int,
+  requested: Int,
+  released: Int,
   overflow_given: Int,
   overflow_received: Int,
   spilled: Int,
@@ -33,3 +36,11 @@ pub data Account {
 }
 
 pub fn Statement.environmental_shortage(self) -> Int { @environmental_request - @to_environment }
+
+// The water that the party had to draw on.
+pub fn Account.available(self) -> Int { @opening - @evaporated + @inflow - @to_environment }
+
+pub fn Account.shortage(self) -> Int { @requested - @released }
+
+// The part of the shortage that the party had the water for, but an outlet couldn't pass.
+pub fn Account.outlet_shortage(self) -> Int { min(@requested, @available()) - @released }

@@ -1,0 +1,25 @@
+// Decides how much of each party's request is released.
+import ./agreement { Party }
+import ./shares { are_within, none_negative }
+import ./units { Volume }
+
+// The most that a party could take if it had the dam's outlet to itself.
+pub fn deliverable(party: Party, held: Int, request: Int) -> Int {
+  min(min(request, held), party.outlet_limit else request)
+}
+
+// If the outlet can't pass it all, it's shared by the parties' capacities. Sharing it by their
+// requests would reward whoever asked for more than they need.
+pub fn grant(parties: [Party], holdings: [Int], requests: [Volume], outlet_room: Int) -> List<Int> {
+  proved require holdings.size == parties.size and requests.size == parties.size
+  proved require none_negative(holdings) and outlet_room >= 0
+
+  claim are_within(result, holdings) and result.sum() <= outlet_room
+  claim every i, party in parties {
+    wanted = deliverable(party, holdings[i], requests[i])
+    result[i] <= wanted and (result[i] == wanted or result.sum() == outlet_room)
+  }
+
+  limits = List.filled_by(parties.size, i => deliverable(parties[i], holdings[i], requests[i]))
+  shares.by_weight_up_to(outlet_room, parties.map(party => party.capacity), limits)
+}
