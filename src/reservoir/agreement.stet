@@ -14,6 +14,9 @@ pub data Party {
   outlet_limit: Volume? = none,  // The most that its own offtake can pass in a month.
 }
 
+// How much of a holding is in other parties' space.
+pub fn Party.borrowed(self, held: Int) -> Int { max(held - @capacity, 0) }
+
 // The space that belongs to no party. Its water is for the environmental release.
 pub data Reserve { capacity: Volume = 0, initial_storage: Volume = 0 }
 

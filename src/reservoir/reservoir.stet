@@ -145,7 +145,7 @@ pub fn Reservoir.advance(edit self, month: Month) -> Statement fails WrongReques
       overflow_received: settled.received[i],
       spilled: settled.spilled[i],
       closing: settled.kept[i],
-      borrowed: max(settled.kept[i] - parties[i].capacity, 0),
+      borrowed: parties[i].borrowed(settled.kept[i]),
     }),
   }
 

@@ -1,23 +1,5 @@
 import ./agreement { Party, Reserve }
-import ./curve { Point }
-
-// The surface has the same area at any depth, so that a month's depth is the volume that
-// evaporates.
-fn tank(reserve: Reserve, take parties: List<Party>) -> Reservoir {
-  capacity = reserve.capacity + parties.sum(party => party.capacity)
-  curve: List<Point> = [Point { volume: 0, area: 1 }, Point { volume: capacity, area: 1 }]
-  Reservoir(Agreement { capacity, reserve, parties, curve, area_depth_per_volume: 1 })
-}
-
-fn town_and_farms(reserve: Volume, town: Volume, farms: Volume) -> Reservoir {
-  tank(Reserve { capacity: 100, initial_storage: reserve }, [
-    Party { name: "Town", capacity: 300, inflow_share: 1, initial_storage: town, borrow_limit: 50 },
-    Party { name: "Farms", capacity: 600, inflow_share: 3, initial_storage: farms },
-  ])
-}
-
-// A month in which nothing happens, and the outlet is no obstacle.
-const still = Month { inflow: 0, outlet_limit: 10_000, requests: [0, 0] }
+import ./samples { still, tank, town_and_farms }
 
 test "inflow refills the reserve, and the rest is divided by shares" {
   var lake = town_and_farms(80, 0, 0)

@@ -1,0 +1,64 @@
+import ./agreement { Party, Reserve }
+import ./reservoir { Month }
+import ./samples { still, tank, town_and_farms }
+import ./units { Depth, max_volume }
+
+fn totals_of(take lake: Reservoir, months: [Month]) -> Totals {
+  var totals = Totals(lake)
+  for month in months { totals.add(lake.advance(month)) }
+  totals
+}
+
+test "a run of no months ends where it began" {
+  totals = totals_of(town_and_farms(5, 320, 0), [])
+  expect totals.parties[0] == Tally { opening: 320, closing: 320, borrowed: 20 }
+  expect totals.reserve == Tally { opening: 5, closing: 5 }
+}
+
+test "shortages are added up, and so are the months that had one" {
+  totals = totals_of(town_and_farms(100, 50, 0), [
+    Month { ..still, requests: [10, 0] },
+    Month { ..still, outlet_limit: 15, requests: [20, 0] },
+    Month { ..still, outlet_limit: 6, environmental_request: 10 },
+    Month { ..still, requests: [40, 0] },
+  ])
+
+  expect totals.parties[0] == Tally {
+    opening: 50,
+    released: 50,
+    closing: 0,
+    shortage: 20,
+    outlet_shortage: 5,
+    months_short: 2,
+  }
+
+  expect (totals.environmental_release, totals.environmental_shortage) == (6, 4)
+  expect totals.environmental_months_short == 1
+}
+
+test "each tally balances" (record: List<[u8; 5]>) {
+  months = record.map(row => Month {
+    ..still,
+    inflow: 4 * Int(row[0]),
+    evaporation_depth: Depth(row[1] / 8),
+    environmental_request: row[2],
+    requests: [row[3], row[4]],
+  })
+
+  totals = totals_of(town_and_farms(10, 320, 500), months)
+  for tally in totals.parties + [totals.reserve] {
+    losses = tally.evaporated
+      + tally.to_environment
+      + tally.released
+      + tally.overflow_given
+      + tally.spilled
+    expect tally.closing == tally.opening + tally.inflow + tally.overflow_received - losses
+  }
+}
+
+test "the largest floods add up exactly" {
+  lake = tank(Reserve {}, [Party { name: "All", capacity: max_volume, inflow_share: max_volume }])
+  flood = Month { inflow: max_volume, outlet_limit: 0, requests: [max_volume] }
+  tally = totals_of(lake, List.filled(21, flood)).parties[0]
+  expect (tally.spilled, tally.shortage) == (20 * i128(max_volume), 21 * i128(max_volume))
+}
