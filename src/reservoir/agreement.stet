@@ -70,9 +70,10 @@ pub fn Agreement.check(self) fails Problem {
   if @parties.is_empty() { fail :no_parties }
   var names = Set<Text>()
   for party in @parties {
-    if party.name.is_blank() { fail :blank_name }
-    if names.has(party.name) { fail :repeated_name(party.name) }
-    names.add(party.name)
+    name = party.name.trim()
+    if name.is_empty() { fail :blank_name }
+    if names.has(name) { fail :repeated_name(name) }
+    names.add(name)
   }
 
   party_space = @parties.sum(party => i128(party.capacity))

@@ -15,6 +15,7 @@ test "the portions and the reserve have to make up the capacity" {
 test "each party has a name of its own" {
   expect between([town, Party { ..farms, name: " " }]).check() fails :blank_name
   expect between([town, Party { ..farms, name: "Town" }]).check() fails :repeated_name("Town")
+  expect between([town, Party { ..farms, name: "Town " }]).check() fails :repeated_name("Town")
 }
 
 test "the water at the start has to fit" {

@@ -1,0 +1,52 @@
+const parties: List<Party> = [
+  Party { name: "Town", capacity: 1, inflow_share: 1 },
+  Party { name: "inflow", capacity: 1, inflow_share: 1 },
+]
+
+const header =
+  "month,inflow,evaporation_depth,outlet_limit,environmental_request,request:Town,request:inflow"
+
+fn parse_rows(rows: Str) -> List<DatedMonth> { parse("{header}\n{rows}", parties) }
+
+test "columns are found by name, in a file as a spreadsheet saves it" {
+  text = "\u{feff}request:inflow, request:Town,environmental_request,outlet_limit,evaporation_depth,inflow,month\r\n"
+    + "6, 5,4,3,2.5,\"1\",2026-12\r\n"
+  month = Month {
+    inflow: 1,
+    evaporation_depth: 2.5,
+    outlet_limit: 3,
+    environmental_request: 4,
+    requests: [5, 6],
+  }
+
+  expect parse(text, parties) == [DatedMonth { date: YearMonth { year: 2026, month: 12 }, month }]
+}
+
+test "the columns have to match the agreement" {
+  expect parse("", parties) fails Problem.missing_column("month")
+  expect parse(header.replace("Town", "town"), parties) fails Problem.missing_column("request:Town")
+  expect parse("{header},request:Mine", parties) fails Problem.unknown_column("request:Mine")
+  expect parse("{header}, inflow", parties) fails csv.ParseError { kind: :duplicate_column, .. }
+}
+
+test "months follow one another" {
+  expect parse_rows("").is_empty()
+  expect parse_rows("2026-12,0,0,0,0,0,0\n2027-01,0,0,0,0,0,0").size == 2
+  next = each("2026-11", "2026-12", "2027-02")
+  expect parse_rows("2026-12,0,0,0,0,0,0\n{next},0,0,0,0,0,0") fails Problem.out_of_order(3, _, _)
+}
+
+test "a volume is a whole number in range" {
+  cell = each("", "-1", "1.5", "many", "1000000000000000001", "99999999999999999999")
+  expect parse_rows("2027-01,0,0,0,0,{cell},0") fails Problem.bad_cell(2, "request:Town", _)
+}
+
+test "a depth is never negative or rounded" {
+  cell = each("", "-0.5", "0.0001", "99999999999999999999")
+  expect parse_rows("2027-01,0,{cell},0,0,0,0") fails Problem.bad_cell(2, "evaporation_depth", _)
+}
+
+test "a bad date or a short row is refused" {
+  expect parse_rows("2027-13,0,0,0,0,0,0") fails Problem.bad_cell(2, "month", _)
+  expect parse_rows("2027-01,0,0") fails csv.ParseError { line: 2, kind: :wrong_cell_count }
+}
