@@ -1,4 +1,5 @@
 // Who owns which part of the reservoir and its inflow, and what each holds at the start.
+import json { Json }
 import ./curve { Point }
 import ./units { AreaDepthPerVolume, Volume, max_volume }
 
@@ -27,6 +28,8 @@ pub data Agreement {
   curve: List<Point>,
   area_depth_per_volume: AreaDepthPerVolume,
 }
+
+pub Agreement is Json
 
 pub type Problem =
   | no_parties
