@@ -6,15 +6,21 @@ import system
 import ./months { DatedMonth }
 import ./reservoir/agreement { Agreement, Party }
 import ./reservoir/reservoir { Reservoir }
+import ./sheets
 import ./summary
 
 // Tests an agreement to share a reservoir against a record of months.
 data Options {
-  agreement: cli.File,  // the reservoir and its parties, as JSON
-  months: cli.File,     // each month's inflow, evaporation, outlet limit and requests, as CSV
+  agreement: cli.File,        // the reservoir and its parties, as JSON
+  months: cli.File,           // each month's inflow, evaporation, outlet limit and requests, as CSV
+  report: Report = :summary,  // the totals, or CSV with every month of the parties or the reservoir
 }
 
-Options is cli.Cli { agreement as "AGREEMENT", months as "MONTHS" }
+type Report = summary | parties | reservoir
+
+Options is cli.Cli {
+  agreement as "AGREEMENT", months as "MONTHS", report as "--report"
+}
 
 data Failure { exit_code: u8, message: Text }
 
@@ -40,7 +46,11 @@ fn read_months(file: cli.File, parties: [Party]) -> List<DatedMonth> {
 fn run(options: Options) {
   lake = read_reservoir(options.agreement)
   record = read_months(options.months, lake.agreement.parties)
-  io.with_stdout(print => print(summary.report(lake, record))) catch e {
+  io.with_stdout(print => match options.report {
+    :summary => print(summary.report(lake, record))
+    :parties => sheets.of_parties(lake, record, print)
+    :reservoir => sheets.of_reservoir(lake, record, print)
+  }) catch e {
     match e {
       io.Error(reason) => fail Failure {
         exit_code: 3,

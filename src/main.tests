@@ -1,4 +1,5 @@
 // These tests run the real main on a simulated machine.
+import csv
 import server/scenarios { CommandResult, run_command, write_file }
 
 const terms = """
@@ -53,6 +54,44 @@ test "the summary has each holder's account" with scenarios {
     """
   with_tool(() => {
     expect run_command("terms record") == CommandResult { stdout: expected }
+  })
+}
+
+test "the parties' sheet has each party's month" with scenarios {
+  expected = """
+    month,party,opening,evaporated,inflow,to_environment,released,overflow_given,overflow_received,spilled,closing,borrowed,requested,shortage,outlet_shortage
+    2027-01,Town,30,3,20,0,0,7,0,0,40,10,0,0,0
+    2027-01,Farms,10,1,20,0,29,0,7,0,7,0,40,11,0
+    2027-02,Town,40,0,0,0,0,0,0,0,40,10,4,4,4
+    2027-02,Farms,7,0,0,0,0,0,0,0,7,0,0,0,0
+    2027-03,Town,40,0,49,0,0,5,0,54,30,0,0,0,0
+    2027-03,Farms,7,0,48,0,0,0,5,0,60,0,0,0,0
+
+    """
+  with_tool(() => {
+    expect run_command("terms record --report parties") == CommandResult { stdout: expected }
+  })
+}
+
+test "the reservoir's sheet has each month" with scenarios {
+  expected = """
+    month,opening,evaporated,inflow,to_environment,released,spilled,closing,reserve,environmental_shortage
+    2027-01,50,5,46,5,29,0,57,10,0
+    2027-02,57,0,0,3,0,0,54,7,2
+    2027-03,54,0,100,0,0,54,100,10,0
+
+    """
+  with_tool(() => {
+    expect run_command("terms record --report reservoir") == CommandResult { stdout: expected }
+  })
+}
+
+test "a name with a comma stays in one cell" with scenarios {
+  with_tool(() => {
+    write_file("terms", terms.replace("Town", "Town, Upper"))
+    write_file("record", record.replace("request:Town", `"request:Town, Upper"`))
+    sheet = csv.rows(run_command("terms record --report parties").stdout, ',')
+    expect sheet[1][..3] == ["2027-01", "Town, Upper", "30"]
   })
 }
 
