@@ -23,3 +23,22 @@
 6. Nobody goes short while they have water and the outlets have room, and nothing spills while the
    reservoir has room that someone could use.
 7. Inflow is divided by the agreed shares, and evaporation by what each has stored.
+
+## Other rules that a user would notice
+- Each division is rounded by itself. Odd units go to the largest remainders, and a tie goes to the
+  party that's listed first, with the reserve last. Nothing is carried to the next month, so choose a
+  unit that's small beside the flows.
+- Evaporation is rounded to the nearest unit, with a half going to the even one, and is never more
+  than the reservoir holds. A depth can't be negative, so count rain on the lake as inflow.
+- All the water can be released. To allow for dead storage, measure volumes from the lowest outlet,
+  and start the curve with the area at that level.
+- A shortage isn't owed later. Each month's requests stand alone.
+- Spills don't use the outlet, and don't count toward the environmental release.
+- Parties borrow from each other's empty space as a pool, free and without consent, and never from
+  the reserve's. Borrowers who are pushed out spill in proportion to what each would have borrowed.
+- When only some overflow finds room, each party's is passed on and spilled in the same proportion.
+- A party's capacity and inflow share are at least 1, and the shares add up to at most 10^18. Names
+  have to differ by more than the spaces around them.
+- An unknown field or column, an empty cell, or a month that's missing or repeated is refused, and
+  then no report is printed.
+- In the parties' CSV, a name that a spreadsheet would run as a formula gets a ' before it.
