@@ -34,6 +34,9 @@ pub fn settle(parties: [Party], holdings: [Int]) -> Settlement {
     min(holdings[i], party.capacity) <= result.kept[i] <= party.capacity + party.borrow_limit
   }
 
+  // Only a party whose own portion stays full spills anything.
+  claim every i, party in parties { result.spilled[i] == 0 or result.kept[i] >= party.capacity }
+
   // A party gives away only what it may not keep, and receives only what fits in its own portion.
   claim every i, party in parties {
     result.given[i] <= max(holdings[i] - party.capacity - party.borrow_limit, 0)
