@@ -29,7 +29,8 @@
   party that's listed first, with the reserve last. Nothing is carried to the next month, so choose a
   unit that's small beside the flows.
 - Evaporation is rounded to the nearest unit, with a half going to the even one, and is never more
-  than the reservoir holds. A depth can't be negative, so count rain on the lake as inflow.
+  than the reservoir holds. The area between two points of the curve isn't rounded first. A depth
+  can't be negative, so count rain on the lake as inflow.
 - All the water can be released. To allow for dead storage, measure volumes from the lowest outlet,
   and start the curve with the area at that level.
 - A shortage isn't owed later. Each month's requests stand alone.

@@ -1,12 +1,20 @@
 // The curve that relates volume to surface area, and the evaporation that follows from it.
+import ./fraction { Fraction, is_rounded }
 import ./units { Area, AreaDepthPerVolume, Depth, Measure, Volume }
 
 pub data Point { volume: Volume, area: Area }
 
 // The surface area at each volume from empty to full, along straight lines between the points.
-pub type Curve { points: List<Point>, pub readonly capacity: Volume }
-  claim @points.size > 0 and @points[0].volume == 0
-  claim @points[@points.size - 1].volume >= @capacity
+pub type Curve { pub readonly points: List<Point>, pub readonly capacity: Volume }
+  claim covers(@points, @capacity)
+
+// The volumes start at empty, and rise to at least `capacity`.
+pub spec fn covers(points: [Point], capacity: Int) -> Bool {
+  points.size > 0
+    and points[0].volume == 0
+    and points[points.size - 1].volume >= capacity
+    and every i in 1..points.size { points[i - 1].volume < points[i].volume }
+}
 
 pub table Problem | message: Str {
   misses_empty    | "the curve has to start at a volume of 0"
@@ -19,7 +27,7 @@ pub Problem is Shown {
 }
 
 pub fn Curve.new(points: [Point], capacity: Volume) -> Curve fails Problem {
-  claim if succeeds { result.capacity == capacity }
+  claim if succeeds { result.points == points and result.capacity == capacity }
 
   if points.is_empty() or points[0].volume != 0 { fail :misses_empty }
   for i in 1..points.size {
@@ -30,23 +38,30 @@ pub fn Curve.new(points: [Point], capacity: Volume) -> Curve fails Problem {
   Curve { points: copy points, capacity }
 }
 
-pub fn Curve.area_at(self, volume: Volume) -> Measure {
+// The area in thousandths. Between two points it may need any number of places, so it's a fraction.
+pub fn Curve.area_at(self, volume: Volume) -> Fraction {
   proved require volume <= @capacity
 
-  claim result >= 0
+  claim result.is_in_range()
+  claim every i in 1..@points.size {
+    if @points[i - 1].volume < volume <= @points[i].volume {
+      result.denominator == @points[i].volume - @points[i - 1].volume
+        and result.numerator == area_times_span(@points[i - 1], @points[i], volume)
+    }
+  }
+
+  if volume == 0 {
+    return Fraction { numerator: @points[0].area.units, denominator: 1 }
+  }
 
   at = @points.partition_point(point => point.volume < volume)
-  above = @points[at]
-  if above.volume == volume { return above.area }
-
   below = @points[at - 1]
-  distance = volume - below.volume
-  rise = (above.area.units - below.area.units).mul_div(
-    distance,
-    above.volume - below.volume,
-    :half_even,
-  ) else panic("a part of the rise is no more than all of it")
-  Measure.units(below.area.units + rise)
+  above = @points[at]
+  Fraction {
+    numerator: i128(below.area.units) * (above.volume - volume)
+      + i128(above.area.units) * (volume - below.volume),
+    denominator: above.volume - below.volume,
+  }
 }
 
 // Returns the volume that's lost when `depth` evaporates from the surface at `contents`.
@@ -58,13 +73,40 @@ pub fn Curve.evaporation(
 ) -> Int {
   proved require contents <= @capacity
 
+  claim never panics
   claim 0 <= result <= contents
+  claim is_evaporation(result, @points, contents, depth, area_depth_per_volume)
 
-  area_depth = i128(@area_at(contents).units) * depth.units
+  // A shallow reservoir can dry up, so the contents are the limit.
   one = Measure(1).units
-  loss = area_depth.div_round(i128(area_depth_per_volume) * one * one, :half_even)
-    else panic("the divisor is positive")
+  @area_at(contents).scale_and_round(depth.units, i128(area_depth_per_volume) * one * one, contents)
+}
 
-  // A shallow reservoir can dry up.
-  Int(min(loss, contents))
+// The loss is the depth times the area on the line between the two points around `contents`. It's
+// rounded only once, and is no more than there is. Areas and depths count in thousandths.
+pub spec fn is_evaporation(
+  loss: Int,
+  points: [Point],
+  contents: Int,
+  depth: Depth,
+  area_depth_per_volume: AreaDepthPerVolume,
+) -> Bool {
+  0 <= loss <= contents and every i in 1..points.size {
+    below = points[i - 1]
+    above = points[i]
+    if below.volume < contents <= above.volume {
+      is_rounded(
+        loss,
+        area_times_span(below, above, contents) * depth.units,
+        (above.volume - below.volume) * area_depth_per_volume * 1000 * 1000,
+        contents,
+      )
+    }
+  }
+}
+
+// The area on the straight line between two points, times the volume between them.
+spec fn area_times_span(below: Point, above: Point, volume: Int) -> Int {
+  below.area.units * (above.volume - below.volume)
+    + (above.area.units - below.area.units) * (volume - below.volume)
 }

@@ -7,8 +7,16 @@ fn valley() -> Curve {
 }
 
 test "the area is exact at each point, and on a straight line between them" {
-  expect [0, 1000, 5000].map(volume => valley().area_at(volume)) == [0, 50, 130]
-  expect [1, 500, 3000].map(volume => valley().area_at(volume)) == [0.05, 25, 90]
+  expected = each(
+    point(0, 0),
+    point(1000, 50),
+    point(5000, 130),
+    point(1, 0.05),
+    point(500, 25),
+    point(3000, 90),
+  )
+  area = valley().area_at(expected.volume)
+  expect area.numerator == expected.area.units * area.denominator
 }
 
 test "a curve has to cover every volume, in order" {
@@ -26,6 +34,34 @@ test "evaporation is area times depth, to the nearest unit" {
   // 50 acres lose 6.5 inches, which is 27.08 acre-feet, or 6.7 inches, which is 27.92.
   expect valley().evaporation(1000, 6.5, 12) == 27
   expect valley().evaporation(1000, 6.7, 12) == 28
+}
+
+test "the area isn't rounded on the way" {
+  // A third of 211.6 is 70.53, but 0.333 of it is 70.46.
+  expect Curve([point(0, 0), point(3000, 1)], 3000).evaporation(1000, 211.6, 1) == 71
+
+  // An area of 0.0004 isn't none at all.
+  expect Curve([point(0, 0), point(1000, 0.001)], 1000).evaporation(400, 500_000, 1) == 200
+}
+
+test "half a unit goes to the even one" {
+  flat = Curve([point(0, 1), point(10, 1)], 10)
+  depths: List<Depth> = [0.5, 0.501, 1.499, 1.5, 2.5, 2.501, 3.5]
+  expect depths.map(depth => flat.evaporation(10, depth, 1)) == [0, 1, 1, 2, 2, 3, 4]
+}
+
+test "the least amount either side of a half decides it" {
+  cone = Curve([point(0, 0), point(max_volume, 1)], max_volume)
+  around_half: List<Volume> = [max_volume / 2 - 1, max_volume / 2, max_volume / 2 + 1]
+  expect around_half.map(contents => cone.evaporation(contents, 1, 1)) == [0, 0, 1]
+  expect around_half.map(contents => cone.evaporation(contents, 3, 1)) == [1, 2, 2]
+}
+
+test "the largest areas and depths are exact" {
+  most = Measure.units(Int.max_value())
+  sea = Curve([point(0, 0), point(max_volume, most)], max_volume)
+  expect sea.evaporation(max_volume / 4, most, Int.max_value()) == 2_305_843_009_214
+  expect sea.evaporation(max_volume / 4, most, 1) == max_volume / 4
 }
 
 test "no more evaporates than there is" (area: Area, depth: Depth) {

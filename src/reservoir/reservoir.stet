@@ -26,7 +26,8 @@ pub type Reservoir {
   pub readonly holdings: Division,
   curve: Curve,
 }
-  claim @agreement.is_sound() and @curve.capacity == @agreement.capacity
+  claim @agreement.is_sound()
+  claim @curve.points == @agreement.curve and @curve.capacity == @agreement.capacity
   claim @holdings.parties.size == @agreement.parties.size and @holdings.has_none_negative()
 
   // The parties' holdings and the common reserve always equal the reservoir's contents.
@@ -71,6 +72,10 @@ pub fn Reservoir.advance(edit self, month: Month) -> Statement fails WrongReques
   }
 
   claim if succeeds { rules.accounts_for_every_unit(result) }
+  claim if succeeds {
+    rules.evaporates_by_the_curve(result, @agreement, month.evaporation_depth)
+  }
+
   claim if succeeds { rules.divides_as_agreed(result, @agreement) }
   claim if succeeds {
     rules.serves_the_environment_first(result, month.outlet_limit)

@@ -1,7 +1,9 @@
 // What's true of every month's statement. `Reservoir.advance` claims each of these.
 import ./agreement { Agreement }
+import ./curve { is_evaporation }
 import ./shares { is_proportional }
 import ./statement { Account, Statement }
+import ./units { Depth }
 
 // The reservoir and each account balance, and the accounts' flows add up to the reservoir's.
 pub spec fn accounts_for_every_unit(month: Statement) -> Bool {
@@ -35,6 +37,13 @@ spec fn balances(account: Account) -> Bool {
 
   (gains + losses).all(amount => amount >= 0)
     and account.closing == account.opening + gains.sum() - losses.sum()
+}
+
+// What evaporates is the month's depth times the area at the start, to the nearest unit.
+pub spec fn evaporates_by_the_curve(month: Statement, agreement: Agreement, depth: Depth) -> Bool {
+  is_evaporation(
+    month.evaporated, agreement.curve, month.opening, depth, agreement.area_depth_per_volume,
+  )
 }
 
 // The reserve takes only the inflow that it needs. The rest goes by the agreed shares, and
