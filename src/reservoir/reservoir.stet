@@ -86,6 +86,10 @@ pub fn Reservoir.advance(edit self, month: Month) -> Statement fails WrongReques
     rules.releases_all_that_outlets_allow(result, @agreement, month.outlet_limit)
   }
 
+  claim if succeeds {
+    rules.reports_shortages(result, @agreement, month.outlet_limit)
+  }
+
   claim if succeeds { rules.spills_only_when_full(result, @agreement) }
   claim if succeeds { rules.spills_borrowed_water_first(result, @agreement) }
   claim if succeeds { rules.leaves_savings_with_their_owner(result, @agreement) }

@@ -64,6 +64,13 @@ test "a party that has used its water goes short beside one that has saved" {
   expect lake.holdings == Division { reserve: 100, parties: [280, 0] }
 }
 
+test "water that went to the environment isn't blamed on the outlet" {
+  var lake = town_and_farms(0, 100, 300)
+  month = lake.advance(Month { ..still, environmental_request: 40, requests: [100, 0] })
+  town = month.parties[0]
+  expect (town.available(), town.shortage(), town.outlet_shortage()) == (90, 10, 0)
+}
+
 test "the outlet serves the environment, and what's left is shared by capacity" {
   var lake = town_and_farms(100, 300, 600)
   busy = Month { ..still, outlet_limit: 100, environmental_request: 40 }

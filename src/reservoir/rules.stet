@@ -101,6 +101,26 @@ pub spec fn releases_all_that_outlets_allow(
     }
 }
 
+// A shortage is what was asked for and not released. The part of it that the party had the water
+// for is put down to the outlets, and there's none of that unless one of them is at its limit.
+pub spec fn reports_shortages(month: Statement, agreement: Agreement, outlet_limit: Int) -> Bool {
+  is_dam_busy = month.to_environment + month.released == outlet_limit
+
+  month.environmental_shortage() >= 0
+    and month.to_environment + month.environmental_shortage() == month.environmental_request
+    and month.parties.size == agreement.parties.size
+    and every i, account in month.parties {
+      lacked = max(account.requested - own_water(account), 0)
+      0 <= account.outlet_shortage() <= account.shortage()
+        and account.released + account.shortage() == account.requested
+        and account.outlet_shortage() + lacked == account.shortage()
+        and account.available() == own_water(account)
+        and (account.outlet_shortage() == 0
+          or is_dam_busy
+          or agreement.parties[i].outlet_limit is some(limit) and account.released == limit)
+    }
+}
+
 spec fn own_water(account: Account) -> Int {
   account.opening - account.evaporated + account.inflow - account.to_environment
 }
