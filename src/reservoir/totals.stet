@@ -29,6 +29,15 @@ pub data Totals {
 
 // Starts from what the reservoir holds now.
 pub fn Totals.new(lake: Reservoir) -> Totals {
+  claim result.parties.size == lake.holdings.parties.size
+  claim every i, stored in lake.holdings.parties {
+    result.parties[i].starts_with(stored, max(stored - lake.agreement.parties[i].capacity, 0))
+  }
+
+  claim result.reserve.starts_with(lake.holdings.reserve, 0)
+  claim result.environmental_release == 0 and result.environmental_shortage == 0
+  claim result.environmental_months_short == 0
+
   held = lake.holdings
   Totals {
     parties: List.filled_by(held.parties.size, i => Tally {
@@ -43,6 +52,16 @@ pub fn Totals.new(lake: Reservoir) -> Totals {
 // Adds the same reservoir's next month.
 pub fn Totals.add(edit self, month: Statement) {
   require month.parties.size == @parties.size
+
+  spec before = old self
+  spec unmet = month.environmental_request - month.to_environment
+
+  claim @parties.size == before.parties.size
+  claim every i, account in month.parties { @parties[i].adds_party(before.parties[i], account) }
+  claim @reserve.adds_reserve(before.reserve, month.reserve)
+  claim @environmental_release == before.environmental_release + month.to_environment
+  claim @environmental_shortage == before.environmental_shortage + unmet
+  claim @environmental_months_short == before.environmental_months_short + one_if(unmet > 0)
 
   for i, account in month.parties { @parties[i].add_party(account) }
   @reserve.add_reserve(month.reserve)
@@ -71,4 +90,46 @@ fn Tally.add_reserve(edit self, account: ReserveAccount) {
   @inflow += account.inflow
   @to_environment += account.to_environment
   @closing = account.closing
+}
+
+spec fn Tally.starts_with(self, stored: Int, borrowed: Int) -> Bool {
+  @opening == stored
+    and @closing == stored
+    and @borrowed == borrowed
+    and self == Tally { opening: @opening, closing: @closing, borrowed: @borrowed }
+}
+
+// Each flow and shortage has grown by the month's, and the storage is what the month ended with.
+spec fn Tally.adds_party(self, before: Tally, account: Account) -> Bool {
+  @opening == before.opening
+    and @evaporated - before.evaporated == account.evaporated
+    and @inflow - before.inflow == account.inflow
+    and @to_environment - before.to_environment == account.to_environment
+    and @released - before.released == account.released
+    and @overflow_given - before.overflow_given == account.overflow_given
+    and @overflow_received - before.overflow_received == account.overflow_received
+    and @spilled - before.spilled == account.spilled
+    and @closing == account.closing
+    and @borrowed == account.borrowed
+    and @shortage - before.shortage == account.requested - account.released
+    and @outlet_shortage - before.outlet_shortage == account.outlet_shortage()
+    and @months_short - before.months_short == one_if(account.released < account.requested)
+}
+
+// The same for the reserve's three flows, and nothing else has changed.
+spec fn Tally.adds_reserve(self, before: Tally, account: ReserveAccount) -> Bool {
+  @evaporated - before.evaporated == account.evaporated
+    and @inflow - before.inflow == account.inflow
+    and @to_environment - before.to_environment == account.to_environment
+    and self == Tally {
+      ..before,
+      evaporated: @evaporated,
+      inflow: @inflow,
+      to_environment: @to_environment,
+      closing: account.closing,
+    }
+}
+
+spec fn one_if(is_counted: Bool) -> Int {
+  if is_counted { 1 } else { 0 }
 }

@@ -36,6 +36,17 @@ test "shortages are added up, and so are the months that had one" {
   expect totals.environmental_months_short == 1
 }
 
+test "every month at a busy outlet counts, and not just the worst or the last" {
+  totals = totals_of(town_and_farms(100, 50, 0), [
+    Month { ..still, outlet_limit: 6, environmental_request: 10, requests: [7, 0] },
+    Month { ..still, outlet_limit: 9, environmental_request: 10, requests: [2, 0] },
+    Month { ..still, environmental_request: 10, requests: [2, 0] },
+  ])
+
+  expect (totals.parties[0].outlet_shortage, totals.parties[0].months_short) == (9, 2)
+  expect (totals.environmental_shortage, totals.environmental_months_short) == (5, 2)
+}
+
 test "each tally balances" (record: List<[u8; 5]>) {
   months = record.map(row => Month {
     ..still,
