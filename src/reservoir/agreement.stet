@@ -57,23 +57,46 @@ pub Problem is Shown {
   }
 }
 
-// The space is all shared out, and the water that's there at the start fits in it.
+// The space is all shared out, the shares aren't too large to add up, and the water that's there at
+// the start fits.
 pub spec fn Agreement.is_sound(self) -> Bool {
   @parties.size > 0
     and @reserve.capacity + @parties.sum(party => party.capacity) == @capacity
+    and @parties.sum(party => party.inflow_share) <= max_volume
     and @reserve.initial_storage <= @reserve.capacity
     and @parties.sum(party => party.initial_storage) <= @parties.sum(party => party.capacity)
     and every party in @parties { party.initial_storage <= party.capacity + party.borrow_limit }
 }
 
+// No name is blank, and any two differ by more than the spaces around them.
+pub spec fn Agreement.names_each_party(self) -> Bool {
+  every i in 0..@parties.size { has_own_name(@parties, i) }
+}
+
+spec fn has_own_name(parties: [Party], at: Int) -> Bool {
+  require 0 <= at < parties.size
+
+  name = parties[at].name.trim()
+  not name.is_empty() and every earlier in 0..at { parties[earlier].name.trim() != name }
+}
+
 // Fails if the terms contradict each other. The curve is checked by `Curve.new`.
 pub fn Agreement.check(self) fails Problem {
-  claim if succeeds { @is_sound() }
+  claim never panics
+  claim succeeds == (@is_sound() and @names_each_party())
 
   if @parties.is_empty() { fail :no_parties }
   var names = Set<Text>()
-  for party in @parties {
+  for i, party in @parties {
+    invariant every j in 0..i { names.has(@parties[j].name.trim()) }
+    invariant every seen in names {
+      any j in 0..i { @parties[j].name.trim() == seen }
+    }
+
+    invariant every k in 0..i { has_own_name(@parties, k) }
+
     name = party.name.trim()
+    prove has_own_name(@parties, i) == (not name.is_empty() and not names.has(name))
     if name.is_empty() { fail :blank_name }
     if names.has(name) { fail :repeated_name(name) }
     names.add(name)

@@ -27,6 +27,7 @@ pub Problem is Shown {
 }
 
 pub fn Curve.new(points: [Point], capacity: Volume) -> Curve fails Problem {
+  claim succeeds == covers(points, capacity)
   claim if succeeds { result.points == points and result.capacity == capacity }
 
   if points.is_empty() or points[0].volume != 0 { fail :misses_empty }

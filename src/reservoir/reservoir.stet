@@ -1,6 +1,6 @@
 // A reservoir that's shared under an agreement, and is run a month at a time.
 import ./agreement { Agreement }
-import ./curve { Curve }
+import ./curve { Curve, covers }
 import ./division { Division }
 import ./releases
 import ./rules
@@ -43,6 +43,19 @@ pub type Reservoir {
 
 // Fails with an `agreement.Problem` or a `curve.Problem` if the agreement makes no sense.
 pub fn Reservoir.new(take agreement: Agreement) -> Reservoir {
+  claim never panics
+  claim succeeds
+    == (agreement.is_sound()
+      and agreement.names_each_party()
+      and covers(agreement.curve, agreement.capacity))
+  claim if succeeds {
+    result.agreement == agreement
+      and result.holdings.reserve == agreement.reserve.initial_storage
+      and every i, party in agreement.parties {
+        result.holdings.parties[i] == party.initial_storage
+      }
+  }
+
   agreement.check()
   curve = Curve(agreement.curve, agreement.capacity)
   holdings = Division {
