@@ -31,9 +31,10 @@ pub fn of_evaporation(loss: Int, stored: Division) -> Division {
 
   claim result.total() == loss and result.is_within(stored)
   claim if stored.total() > 0 {
-    every i, held in stored.parties {
-      is_proportional(result.parties[i], loss, held, stored.total())
-    }
+    is_proportional(result.reserve, loss, stored.reserve, stored.total())
+      and every i, held in stored.parties {
+        is_proportional(result.parties[i], loss, held, stored.total())
+      }
   }
 
   var losses = shares.by_weight(loss, stored.parties + [stored.reserve])
@@ -68,6 +69,11 @@ pub fn of_environmental_release(release: Int, held: Division) -> Division {
 
   claim result.total() == release and result.is_within(held)
   claim result.reserve == min(release, held.reserve)
+  claim if held.parties.sum() > 0 {
+    every i, amount in held.parties {
+      is_proportional(result.parties[i], release - result.reserve, amount, held.parties.sum())
+    }
+  }
 
   reserve = min(release, held.reserve)
   Division { reserve, parties: shares.by_weight(release - reserve, held.parties) }

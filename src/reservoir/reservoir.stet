@@ -94,6 +94,7 @@ pub fn Reservoir.advance(edit self, month: Month) -> Statement fails WrongReques
     rules.serves_the_environment_first(result, month.outlet_limit)
   }
 
+  claim if succeeds { rules.shares_the_environmental_release(result) }
   claim if succeeds { rules.releases_only_own_water(result) }
   claim if succeeds {
     rules.releases_all_that_outlets_allow(result, @agreement, month.outlet_limit)
@@ -105,6 +106,7 @@ pub fn Reservoir.advance(edit self, month: Month) -> Statement fails WrongReques
 
   claim if succeeds { rules.spills_only_when_full(result, @agreement) }
   claim if succeeds { rules.spills_borrowed_water_first(result, @agreement) }
+  claim if succeeds { rules.passes_overflow_only_into_room(result, @agreement) }
   claim if succeeds { rules.leaves_savings_with_their_owner(result, @agreement) }
 
   parties = @agreement.parties

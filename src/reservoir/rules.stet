@@ -14,6 +14,7 @@ pub spec fn accounts_for_every_unit(month: Statement) -> Bool {
   month.closing == month.opening - month.evaporated + month.inflow - outflow
     and reserve.closing
       == reserve.opening - reserve.evaporated + reserve.inflow - reserve.to_environment
+    and [reserve.evaporated, reserve.inflow, reserve.to_environment].all(amount => amount >= 0)
     and parties.all(account => balances(account))
     and month.evaporated == reserve.evaporated + parties.sum(account => account.evaporated)
     and month.inflow == reserve.inflow + parties.sum(account => account.inflow)
@@ -47,13 +48,16 @@ pub spec fn evaporates_by_the_curve(month: Statement, agreement: Agreement, dept
 }
 
 // The reserve takes only the inflow that it needs. The rest goes by the agreed shares, and
-// evaporation by what each had stored, both to within a unit.
+// evaporation by what each party and the reserve had stored, both to within a unit.
 pub spec fn divides_as_agreed(month: Statement, agreement: Agreement) -> Bool {
-  reserve_room = agreement.reserve.capacity - (month.reserve.opening - month.reserve.evaporated)
-  for_parties = month.inflow - month.reserve.inflow
+  reserve = month.reserve
+  reserve_room = agreement.reserve.capacity - (reserve.opening - reserve.evaporated)
+  for_parties = month.inflow - reserve.inflow
   all_shares = agreement.parties.sum(party => party.inflow_share)
 
-  month.reserve.inflow == min(month.inflow, reserve_room + month.to_environment)
+  reserve.inflow == min(month.inflow, reserve_room + month.to_environment)
+    and (month.opening == 0
+      or is_proportional(reserve.evaporated, month.evaporated, reserve.opening, month.opening))
     and month.parties.size == agreement.parties.size
     and every i, account in month.parties {
       is_proportional(account.inflow, for_parties, agreement.parties[i].inflow_share, all_shares)
@@ -71,6 +75,21 @@ pub spec fn serves_the_environment_first(month: Statement, outlet_limit: Int) ->
   month.to_environment == min(month.environmental_request, min(outlet_limit, water))
     and (month.to_environment == month.environmental_request or month.released == 0)
     and (month.reserve.closing == 0 or month.reserve.to_environment == month.to_environment)
+}
+
+// The parties make up what the reserve lacks in proportion to what they hold, to within a unit.
+pub spec fn shares_the_environmental_release(month: Statement) -> Bool {
+  reserve = month.reserve
+  from_parties = month.to_environment - reserve.to_environment
+  all_held = month.opening
+    - month.evaporated
+    + month.inflow
+    - (reserve.opening - reserve.evaporated + reserve.inflow)
+
+  all_held == 0 or every account in month.parties {
+    held = account.opening - account.evaporated + account.inflow
+    is_proportional(account.to_environment, from_parties, held, all_held)
+  }
 }
 
 // A release comes out of its own party's account, which it never overdraws.
@@ -139,6 +158,17 @@ pub spec fn spills_borrowed_water_first(month: Statement, agreement: Agreement) 
     account.borrowed == max(account.closing - party.capacity, 0)
       and (account.spilled == 0 or account.closing >= party.capacity)
       and (not is_any_borrowed or account.borrowed + account.spilled <= party.borrow_limit)
+  }
+}
+
+// Overflow goes only to a party that has room for it in its own portion, and stays there.
+pub spec fn passes_overflow_only_into_room(month: Statement, agreement: Agreement) -> Bool {
+  month.parties.size == agreement.parties.size and every i, party in agreement.parties {
+    account = month.parties[i]
+    account.overflow_received == 0
+      or (account.closing <= party.capacity
+        and account.overflow_given == 0
+        and account.spilled == 0)
   }
 }
 
