@@ -1,6 +1,6 @@
 // Decides how much of each party's request is released.
 import ./agreement { Party }
-import ./shares { are_within, none_negative }
+import ./shares { are_within, keeps_up, none_negative }
 import ./units { Volume }
 
 // The most that a party could take if it had the dam's outlet to itself.
@@ -18,6 +18,13 @@ pub fn grant(parties: [Party], holdings: [Int], requests: [Volume], outlet_room:
   claim every i, party in parties {
     wanted = deliverable(party, holdings[i], requests[i])
     result[i] <= wanted and (result[i] == wanted or result.sum() == outlet_room)
+  }
+
+  claim every i, party in parties {
+    every j, other in parties {
+      result[i] == deliverable(party, holdings[i], requests[i])
+        or keeps_up(result[i], party.capacity, result[j], other.capacity)
+    }
   }
 
   limits = List.filled_by(parties.size, i => deliverable(parties[i], holdings[i], requests[i]))

@@ -96,6 +96,7 @@ pub fn Reservoir.advance(edit self, month: Month) -> Statement fails WrongReques
 
   claim if succeeds { rules.shares_the_environmental_release(result) }
   claim if succeeds { rules.releases_only_own_water(result) }
+  claim if succeeds { rules.shares_the_outlet_by_capacity(result, @agreement) }
   claim if succeeds {
     rules.releases_all_that_outlets_allow(result, @agreement, month.outlet_limit)
   }
@@ -107,6 +108,7 @@ pub fn Reservoir.advance(edit self, month: Month) -> Statement fails WrongReques
   claim if succeeds { rules.spills_only_when_full(result, @agreement) }
   claim if succeeds { rules.spills_borrowed_water_first(result, @agreement) }
   claim if succeeds { rules.passes_overflow_only_into_room(result, @agreement) }
+  claim if succeeds { rules.shares_overflow_by_inflow_share(result, @agreement) }
   claim if succeeds { rules.leaves_savings_with_their_owner(result, @agreement) }
 
   parties = @agreement.parties

@@ -1,7 +1,7 @@
 // What's true of every month's statement. `Reservoir.advance` claims each of these.
 import ./agreement { Agreement }
 import ./curve { is_evaporation }
-import ./shares { is_proportional }
+import ./shares { is_proportional, keeps_up }
 import ./statement { Account, Statement }
 import ./units { Depth }
 
@@ -120,6 +120,18 @@ pub spec fn releases_all_that_outlets_allow(
     }
 }
 
+// A party that the dam's outlet holds back gets no less for its capacity than any other party.
+pub spec fn shares_the_outlet_by_capacity(month: Statement, agreement: Agreement) -> Bool {
+  month.parties.size == agreement.parties.size and every i, party in agreement.parties {
+    every j, other in agreement.parties {
+      account = month.parties[i]
+      account.released == min(account.requested, own_water(account))
+        or account.released == (party.outlet_limit else account.requested)
+        or keeps_up(account.released, party.capacity, month.parties[j].released, other.capacity)
+    }
+  }
+}
+
 // A shortage is what was asked for and not released. The part of it that the party had the water
 // for is put down to the outlets, and there's none of that unless one of them is at its limit.
 pub spec fn reports_shortages(month: Statement, agreement: Agreement, outlet_limit: Int) -> Bool {
@@ -169,6 +181,18 @@ pub spec fn passes_overflow_only_into_room(month: Statement, agreement: Agreemen
       or (account.closing <= party.capacity
         and account.overflow_given == 0
         and account.spilled == 0)
+  }
+}
+
+// A party that still has room has received no less for its inflow share than any other party.
+pub spec fn shares_overflow_by_inflow_share(month: Statement, agreement: Agreement) -> Bool {
+  month.parties.size == agreement.parties.size and every i, party in agreement.parties {
+    every j, other in agreement.parties {
+      received = month.parties[i].overflow_received
+      other_received = month.parties[j].overflow_received
+      month.parties[i].closing >= party.capacity
+        or keeps_up(received, party.inflow_share, other_received, other.inflow_share)
+    }
   }
 }
 

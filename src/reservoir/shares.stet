@@ -1,4 +1,6 @@
 // Divides whole units of water so that none is lost to rounding.
+part proofs/shares
+
 import decimal
 
 pub spec fn none_negative(amounts: [Int]) -> Bool {
@@ -13,6 +15,20 @@ pub spec fn are_within(amounts: [Int], limits: [Int]) -> Bool {
 // The share is less than one unit away from `total * weight / whole`.
 pub spec fn is_proportional(share: Int, total: Int, weight: Int, whole: Int) -> Bool {
   (share - 1) * whole < total * weight < (share + 1) * whole
+}
+
+// Nobody who's below their limit gets less for their weight than another, but for a unit of
+// rounding on each side.
+pub spec fn is_fair_up_to(amounts: [Int], weights: [Int], limits: [Int]) -> Bool {
+  amounts.size == limits.size and weights.size == limits.size and every i in 0..limits.size {
+    every j in 0..limits.size {
+      amounts[i] == limits[i] or keeps_up(amounts[i], weights[i], amounts[j], weights[j])
+    }
+  }
+}
+
+pub spec fn keeps_up(share: Int, weight: Int, other_share: Int, other_weight: Int) -> Bool {
+  (share + 1) * other_weight > (other_share - 1) * weight
 }
 
 // Divides `total` in proportion to the weights. The units that are left after rounding down go to
@@ -41,6 +57,7 @@ pub fn by_weight_up_to(total: Int, weights: [Int], limits: [Int]) -> List<Int> {
   claim are_within(result, limits)
   claim result.sum() == min(total, limits.sum())
   claim if limits.sum() <= total { result == limits }
+  claim is_fair_up_to(result, weights, limits)
 
   if limits.sum() <= total { return copy limits }
 
@@ -51,11 +68,13 @@ pub fn by_weight_up_to(total: Int, weights: [Int], limits: [Int]) -> List<Int> {
   loop {
     invariant is_partly_filled(filled, open_weights, limits)
     invariant left >= 0 and left == total - filled.sum() and open_weight == open_weights.sum()
+    invariant dropped_out_fairly(weights, limits, open_weights, left, open_weight)
 
     weight_before = open_weight
     for i, limit in limits {
       invariant is_partly_filled(filled, open_weights, limits)
       invariant left >= 0 and left == total - filled.sum() and open_weight == open_weights.sum()
+      invariant dropped_out_fairly(weights, limits, open_weights, left, open_weight)
       invariant open_weight <= weight_before
       invariant if open_weight == weight_before {
         every j in 0..i {
@@ -65,6 +84,7 @@ pub fn by_weight_up_to(total: Int, weights: [Int], limits: [Int]) -> List<Int> {
 
       weight = open_weights[i]
       if weight > 0 and i128(limit) * open_weight <= i128(left) * weight {
+        proof dropping_out_is_fair(weights, limits, open_weights, left, open_weight, i)
         filled[i] = limit
         open_weights[i] = 0
         left -= limit
@@ -76,7 +96,10 @@ pub fn by_weight_up_to(total: Int, weights: [Int], limits: [Int]) -> List<Int> {
   }
 
   prove open_weight > 0
-  plus(filled, by_weight(left, open_weights))
+  rest = by_weight(left, open_weights)
+  amounts = plus(filled, rest)
+  proof ends_fairly(amounts, weights, limits, open_weights, left, open_weight)
+  amounts
 }
 
 // Each position has either dropped out with its limit, or is still open and has been given nothing.

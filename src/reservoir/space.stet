@@ -4,7 +4,7 @@
 // that. Overflow is given to the parties with room, and becomes theirs. Borrowing stays its
 // owner's, but only gets the room that's still empty after that, which is why it spills first.
 import ./agreement { Party }
-import ./shares { minus, none_negative, plus }
+import ./shares { keeps_up, minus, none_negative, plus }
 
 // Each list has an amount for each party.
 pub data Settlement { given: List<Int>, received: List<Int>, spilled: List<Int>, kept: List<Int> }
@@ -48,6 +48,14 @@ pub fn settle(parties: [Party], holdings: [Int]) -> Settlement {
   claim if any i, party in parties { result.kept[i] > party.capacity } {
     every i, party in parties {
       result.given[i] == max(holdings[i] - party.capacity - party.borrow_limit, 0)
+    }
+  }
+
+  // Those with room receive overflow by their inflow shares.
+  claim every i, party in parties {
+    every j, other in parties {
+      result.kept[i] >= party.capacity
+        or keeps_up(result.received[i], party.inflow_share, result.received[j], other.inflow_share)
     }
   }
 
