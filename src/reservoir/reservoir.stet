@@ -107,6 +107,7 @@ pub fn Reservoir.advance(edit self, month: Month) -> Statement fails WrongReques
 
   claim if succeeds { rules.spills_only_when_full(result, @agreement) }
   claim if succeeds { rules.spills_borrowed_water_first(result, @agreement) }
+  claim if succeeds { rules.shares_spills_in_proportion(result, @agreement) }
   claim if succeeds { rules.passes_overflow_only_into_room(result, @agreement) }
   claim if succeeds { rules.shares_overflow_by_inflow_share(result, @agreement) }
   claim if succeeds { rules.leaves_savings_with_their_owner(result, @agreement) }

@@ -2,6 +2,7 @@
 import ./agreement { Agreement }
 import ./curve { is_evaporation }
 import ./shares { is_proportional, keeps_up }
+import ./space { borrowing_of, evicted_from, overflow_of }
 import ./statement { Account, Statement }
 import ./units { Depth }
 
@@ -170,6 +171,31 @@ pub spec fn spills_borrowed_water_first(month: Statement, agreement: Agreement) 
     account.borrowed == max(account.closing - party.capacity, 0)
       and (account.spilled == 0 or account.closing >= party.capacity)
       and (not is_any_borrowed or account.borrowed + account.spilled <= party.borrow_limit)
+  }
+}
+
+// Each party has the same part of its overflow passed on, and each borrower loses the same part of
+// what it would have borrowed.
+pub spec fn shares_spills_in_proportion(month: Statement, agreement: Agreement) -> Bool {
+  month.parties.size == agreement.parties.size and every i, party in agreement.parties {
+    every j, other in agreement.parties {
+      ours = month.parties[i]
+      theirs = month.parties[j]
+      held = own_water(ours) - ours.released
+      other_held = own_water(theirs) - theirs.released
+      keeps_up(
+        ours.overflow_given,
+        overflow_of(party, held),
+        theirs.overflow_given,
+        overflow_of(other, other_held),
+      )
+        and keeps_up(
+          evicted_from(party, held, ours.closing),
+          borrowing_of(party, held),
+          evicted_from(other, other_held, theirs.closing),
+          borrowing_of(other, other_held),
+        )
+    }
   }
 }
 

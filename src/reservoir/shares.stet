@@ -17,8 +17,7 @@ pub spec fn is_proportional(share: Int, total: Int, weight: Int, whole: Int) -> 
   (share - 1) * whole < total * weight < (share + 1) * whole
 }
 
-// Nobody who's below their limit gets less for their weight than another, but for a unit of
-// rounding on each side.
+// Nobody who's below their limit falls behind another.
 pub spec fn is_fair_up_to(amounts: [Int], weights: [Int], limits: [Int]) -> Bool {
   amounts.size == limits.size and weights.size == limits.size and every i in 0..limits.size {
     every j in 0..limits.size {
@@ -27,8 +26,9 @@ pub spec fn is_fair_up_to(amounts: [Int], weights: [Int], limits: [Int]) -> Bool
   }
 }
 
+// The share is no less for its weight than the other is, but for a unit of rounding in each.
 pub spec fn keeps_up(share: Int, weight: Int, other_share: Int, other_weight: Int) -> Bool {
-  (share + 1) * other_weight > (other_share - 1) * weight
+  weight == 0 or (share + 1) * other_weight > (other_share - 1) * weight
 }
 
 // Divides `total` in proportion to the weights. The units that are left after rounding down go to
@@ -42,6 +42,14 @@ pub fn by_weight(total: Int, weights: [Int]) -> List<Int> {
   claim if total == weights.sum() { result == weights }
   claim if weights.sum() > 0 {
     every i in 0..weights.size { is_proportional(result[i], total, weights[i], weights.sum()) }
+  }
+
+  claim every i in 0..weights.size {
+    every j in 0..weights.size { keeps_up(result[i], weights[i], result[j], weights[j]) }
+  } by {
+    if weights[i] > 0 and weights[j] > 0 {
+      level_is_between(result[i], weights[i], result[j], weights[j], total, weights.sum())
+    }
   }
 
   if total == 0 { return List.filled(weights.size, 0) }

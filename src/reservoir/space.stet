@@ -9,6 +9,19 @@ import ./shares { keeps_up, minus, none_negative, plus }
 // Each list has an amount for each party.
 pub data Settlement { given: List<Int>, received: List<Int>, spilled: List<Int>, kept: List<Int> }
 
+pub spec fn overflow_of(party: Party, held: Int) -> Int {
+  max(held - party.capacity - party.borrow_limit, 0)
+}
+
+pub spec fn borrowing_of(party: Party, held: Int) -> Int {
+  min(max(held - party.capacity, 0), party.borrow_limit)
+}
+
+// The borrowing that there was no space for.
+pub spec fn evicted_from(party: Party, held: Int, kept: Int) -> Int {
+  borrowing_of(party, held) - borrowing_of(party, kept)
+}
+
 pub fn settle(parties: [Party], holdings: [Int]) -> Settlement {
   proved require holdings.size == parties.size and none_negative(holdings)
 
@@ -59,6 +72,24 @@ pub fn settle(parties: [Party], holdings: [Int]) -> Settlement {
     }
   }
 
+  // Each has the same part of its overflow passed on, and the same part of its borrowing spilled.
+  claim every i, party in parties {
+    every j, other in parties {
+      keeps_up(
+        result.given[i],
+        overflow_of(party, holdings[i]),
+        result.given[j],
+        overflow_of(other, holdings[j]),
+      )
+        and keeps_up(
+          evicted_from(party, holdings[i], result.kept[i]),
+          borrowing_of(party, holdings[i]),
+          evicted_from(other, holdings[j], result.kept[j]),
+          borrowing_of(other, holdings[j]),
+        )
+    }
+  }
+
   room = List.filled_by(parties.size, i => max(parties[i].capacity - holdings[i], 0))
   excess = List.filled_by(parties.size, i => max(holdings[i] - parties[i].capacity, 0))
   borrowing = List.filled_by(parties.size, i => min(excess[i], parties[i].borrow_limit))
@@ -75,6 +106,12 @@ pub fn settle(parties: [Party], holdings: [Int]) -> Settlement {
   prove if overflow.sum() <= room.sum() { given == overflow } else { evicted == borrowing }
 
   kept = minus(plus(holdings, received), plus(given, spilled))
+  prove every i, party in parties {
+    overflow[i] == overflow_of(party, holdings[i])
+      and borrowing[i] == borrowing_of(party, holdings[i])
+      and evicted[i] == evicted_from(party, holdings[i], kept[i])
+  }
+
   Settlement { given, received, spilled, kept }
 }
 
