@@ -15,12 +15,18 @@ pub spec fn Division.is_within(self, limits: Division) -> Bool {
 
 pub fn Division.plus(self, gains: Division) -> Division {
   proved require gains.parties.size == @parties.size
+  proved require @has_none_negative() and gains.has_none_negative()
+  proved require @total() + gains.total() <= Int.max_value()
+
+  claim never panics
 
   Division { reserve: @reserve + gains.reserve, parties: shares.plus(@parties, gains.parties) }
 }
 
 pub fn Division.minus(self, losses: Division) -> Division {
   proved require losses.is_within(self)
+
+  claim never panics
 
   Division { reserve: @reserve - losses.reserve, parties: shares.minus(@parties, losses.parties) }
 }
@@ -29,6 +35,7 @@ pub fn Division.minus(self, losses: Division) -> Division {
 pub fn of_evaporation(loss: Int, stored: Division) -> Division {
   proved require stored.has_none_negative() and 0 <= loss <= stored.total()
 
+  claim never panics
   claim result.total() == loss and result.is_within(stored)
   claim if stored.total() > 0 {
     is_proportional(result.reserve, loss, stored.reserve, stored.total())
@@ -46,6 +53,7 @@ pub fn of_evaporation(loss: Int, stored: Division) -> Division {
 pub fn of_inflow(inflow: Int, reserve_need: Int, parties: [Party]) -> Division {
   proved require inflow >= 0 and reserve_need >= 0 and parties.size > 0
 
+  claim never panics
   claim result.total() == inflow and result.has_none_negative()
   claim result.reserve == min(inflow, reserve_need) and result.parties.size == parties.size
   claim every i, party in parties {
@@ -67,6 +75,7 @@ pub fn of_inflow(inflow: Int, reserve_need: Int, parties: [Party]) -> Division {
 pub fn of_environmental_release(release: Int, held: Division) -> Division {
   proved require held.has_none_negative() and 0 <= release <= held.total()
 
+  claim never panics
   claim result.total() == release and result.is_within(held)
   claim result.reserve == min(release, held.reserve)
   claim if held.parties.sum() > 0 {

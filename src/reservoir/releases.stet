@@ -1,6 +1,6 @@
 // Decides how much of each party's request is released.
 import ./agreement { Party }
-import ./shares { are_within, keeps_up, none_negative }
+import ./shares { are_within, can_add_up, keeps_up, none_negative }
 import ./units { Volume }
 
 // The most that a party could take if it had the dam's outlet to itself.
@@ -13,7 +13,9 @@ pub fn deliverable(party: Party, held: Int, request: Int) -> Int {
 pub fn grant(parties: [Party], holdings: [Int], requests: [Volume], outlet_room: Int) -> List<Int> {
   proved require holdings.size == parties.size and requests.size == parties.size
   proved require none_negative(holdings) and outlet_room >= 0
+  proved require can_add_up(holdings) and can_add_up(parties.map(party => party.capacity))
 
+  claim never panics
   claim are_within(result, holdings) and result.sum() <= outlet_room
   claim every i, party in parties {
     wanted = deliverable(party, holdings[i], requests[i])

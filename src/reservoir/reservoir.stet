@@ -4,7 +4,7 @@ import ./curve { Curve, covers }
 import ./division { Division }
 import ./releases
 import ./rules
-import ./shares
+import ./shares { can_add_up, none_negative }
 import ./space
 import ./statement { Account, ReserveAccount, Statement }
 import ./units { Depth, Volume }
@@ -71,6 +71,8 @@ pub fn Reservoir.new(take agreement: Agreement) -> Reservoir {
 pub fn Reservoir.advance(edit self, month: Month) -> Statement fails WrongRequestCount {
   spec before = old self
 
+  claim never panics
+  claim terminates
   claim @agreement == before.agreement
   claim fails == (month.requests.size != @agreement.parties.size)
   claim if fails { identical(self, before) }
@@ -133,9 +135,11 @@ pub fn Reservoir.advance(edit self, month: Month) -> Statement fails WrongReques
 
   outlet_room = month.outlet_limit - environmental_release
   granted = releases.grant(parties, available.parties, month.requests, outlet_room)
+  prove none_negative(granted) and can_add_up(granted)
   released = granted.sum()
 
   settled = space.settle(parties, shares.minus(available.parties, granted))
+  prove none_negative(settled.spilled) and can_add_up(settled.spilled)
   spilled = settled.spilled.sum()
 
   // The parties' water fitted in their space, so a spill means that some inflow got past the
@@ -145,6 +149,9 @@ pub fn Reservoir.advance(edit self, month: Month) -> Statement fails WrongReques
   prove spilled <= inflow.parties.sum()
   prove if spilled > 0 { available.reserve == @agreement.reserve.capacity }
 
+  prove @holdings.parties.size == parties.size and evaporated.parties.size == parties.size
+  prove inflow.parties.size == parties.size and to_environment.parties.size == parties.size
+  prove none_negative(settled.kept)
   statement = Statement {
     opening,
     evaporated: loss,

@@ -7,6 +7,8 @@ pub spec fn none_negative(amounts: [Int]) -> Bool {
   every amount in amounts { amount >= 0 }
 }
 
+pub spec fn can_add_up(amounts: [Int]) -> Bool { amounts.sum() <= Int.max_value() }
+
 // Each amount is between zero and the limit at the same position.
 pub spec fn are_within(amounts: [Int], limits: [Int]) -> Bool {
   amounts.size == limits.size and every i in 0..limits.size { 0 <= amounts[i] <= limits[i] }
@@ -37,6 +39,7 @@ pub fn by_weight(total: Int, weights: [Int]) -> List<Int> {
   proved require total >= 0 and none_negative(weights)
   proved require total == 0 or weights.sum() > 0
 
+  claim never panics
   claim result.size == weights.size and result.sum() == total and none_negative(result)
   claim if total <= weights.sum() { are_within(result, weights) }
   claim if total == weights.sum() { result == weights }
@@ -61,7 +64,9 @@ pub fn by_weight(total: Int, weights: [Int]) -> List<Int> {
 pub fn by_weight_up_to(total: Int, weights: [Int], limits: [Int]) -> List<Int> {
   proved require total >= 0 and none_negative(limits)
   proved require weights.size == limits.size and every weight in weights { weight > 0 }
+  proved require can_add_up(weights) and can_add_up(limits)
 
+  claim never panics
   claim are_within(result, limits)
   claim result.sum() == min(total, limits.sum())
   claim if limits.sum() <= total { result == limits }
@@ -123,7 +128,9 @@ spec fn is_partly_filled(filled: [Int], open_weights: [Int], limits: [Int]) -> B
 // Adds two lists, position by position.
 pub fn plus(amounts: [Int], gains: [Int]) -> List<Int> {
   proved require gains.size == amounts.size
+  proved require every i in 0..amounts.size { 0 <= amounts[i] + gains[i] <= Int.max_value() }
 
+  claim never panics
   claim result.size == amounts.size and result.sum() == amounts.sum() + gains.sum()
   claim every i in 0..amounts.size { result[i] == amounts[i] + gains[i] }
 
@@ -134,6 +141,7 @@ pub fn plus(amounts: [Int], gains: [Int]) -> List<Int> {
 pub fn minus(amounts: [Int], losses: [Int]) -> List<Int> {
   proved require are_within(losses, amounts)
 
+  claim never panics
   claim are_within(result, amounts) and result.sum() == amounts.sum() - losses.sum()
   claim every i in 0..amounts.size { result[i] == amounts[i] - losses[i] }
 

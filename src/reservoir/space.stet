@@ -4,7 +4,7 @@
 // that. Overflow is given to the parties with room, and becomes theirs. Borrowing stays its
 // owner's, but only gets the room that's still empty after that, which is why it spills first.
 import ./agreement { Party }
-import ./shares { keeps_up, minus, none_negative, plus }
+import ./shares { are_within, can_add_up, keeps_up, minus, none_negative, plus }
 
 // Each list has an amount for each party.
 pub data Settlement { given: List<Int>, received: List<Int>, spilled: List<Int>, kept: List<Int> }
@@ -24,10 +24,13 @@ pub spec fn evicted_from(party: Party, held: Int, kept: Int) -> Int {
 
 pub fn settle(parties: [Party], holdings: [Int]) -> Settlement {
   proved require holdings.size == parties.size and none_negative(holdings)
+  proved require can_add_up(holdings) and can_add_up(parties.map(party => party.capacity))
+  proved require can_add_up(parties.map(party => party.inflow_share))
 
   spec count = parties.size
   spec space = parties.sum(party => party.capacity)
 
+  claim never panics
   claim result.given.size == count and result.received.size == count
   claim result.spilled.size == count and result.kept.size == count
   claim every i in 0..count {
@@ -95,6 +98,12 @@ pub fn settle(parties: [Party], holdings: [Int]) -> Settlement {
   borrowing = List.filled_by(parties.size, i => min(excess[i], parties[i].borrow_limit))
   overflow = minus(excess, borrowing)
 
+  prove are_within(room, parties.map(party => party.capacity))
+  prove room.sum() <= space
+  prove are_within(excess, holdings)
+  prove excess.sum() <= holdings.sum()
+  prove none_negative(borrowing) and none_negative(overflow) and none_negative(room)
+  prove can_add_up(borrowing) and can_add_up(overflow)
   received = shares.by_weight_up_to(overflow.sum(), parties.map(party => party.inflow_share), room)
   given = shares.by_weight(received.sum(), overflow)
 
