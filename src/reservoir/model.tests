@@ -3,7 +3,8 @@ import ./agreement { Agreement, Party, Reserve }
 import ./curve { Point }
 import ./reservoir { Month, Reservoir }
 import ./statement { Account, ReserveAccount, Statement }
-import ./units { Depth }
+import ./totals { Tally, Totals }
+import ./units { Measure }
 
 // Rounds each share down, and then hands out what's left a unit at a time.
 fn split(total: Int, weights: [Int]) -> List<Int> {
@@ -33,12 +34,35 @@ fn split_up_to(total: Int, weights: [Int], limits: [Int]) -> List<Int> {
   split(total, weights)
 }
 
+// Takes a unit at a time, for as long as that comes nearer to area times depth.
+fn model_loss(agreement: Agreement, contents: Int, depth: Measure) -> Int {
+  if contents == 0 { return 0 }
+  low = agreement.curve.last_where(point => point.volume < contents) else panic("none below")
+  high = agreement.curve.first_where(point => point.volume >= contents) else panic("none above")
+  span = high.volume - low.volume
+  area = low.area.units * span + (high.area.units - low.area.units) * (contents - low.volume)
+  unit = span * agreement.area_depth_per_volume * 1_000_000
+
+  var loss = 0, left = area * depth.units
+  while loss < contents and (2 * left > unit or (2 * left == unit and loss % 2 == 1)) {
+    loss += 1
+    left -= unit
+  }
+
+  loss
+}
+
+// How much of a request wasn't met, by its cause.
+data Unmet { no_water: Int, no_outlet: Int }
+data Outcome { statement: Statement, unmet: List<Unmet>, river_unmet: Int }
+
 // `held` has each party's water, and then the reserve's.
-fn model_month(agreement: Agreement, edit held: List<Int>, month: Month, loss: Int) -> Statement {
+fn model_month(agreement: Agreement, edit held: List<Int>, month: Month) -> Outcome {
   parties = agreement.parties
   last = parties.size
   opening = copy held
 
+  loss = model_loss(agreement, held.sum(), month.evaporation_depth)
   evaporated = split(loss, held)
   for i in 0..=last { held[i] -= evaporated[i] }
 
@@ -58,6 +82,11 @@ fn model_month(agreement: Agreement, edit held: List<Int>, month: Month, loss: I
 
   capacities = parties.map(party => Int(party.capacity))
   released = split_up_to(month.outlet_limit - river, capacities, wanted)
+  unmet = List.filled_by(last, i => {
+    no_water = max(month.requests[i] - held[i], 0)
+    Unmet { no_water, no_outlet: month.requests[i] - no_water - released[i] }
+  })
+
   for i in 0..last { held[i] -= released[i] }
 
   overflow = List.filled_by(last, i => max(held[i] - capacities[i] - parties[i].borrow_limit, 0))
@@ -73,7 +102,7 @@ fn model_month(agreement: Agreement, edit held: List<Int>, month: Month, loss: I
   second = split(spill - first.sum(), List.filled_by(last, i => overflow[i] - given[i]))
   for i in 0..last { held[i] -= first[i] + second[i] }
 
-  Statement {
+  statement = Statement {
     opening: opening.sum(),
     evaporated: loss,
     inflow: month.inflow,
@@ -103,51 +132,144 @@ fn model_month(agreement: Agreement, edit held: List<Int>, month: Month, loss: I
       borrowed: max(held[i] - capacities[i], 0),
     }),
   }
+
+  Outcome { statement, unmet, river_unmet: month.environmental_request - river }
+}
+
+// Adds up a party's figures over the whole run at once.
+fn model_tally(party: Party, position: Int, run: [Outcome]) -> Tally {
+  accounts: List<Account> = run.map(month => month.statement.parties[position])
+  unmet: List<Unmet> = run.map(month => month.unmet[position])
+  closing = accounts.last()?.closing else party.initial_storage
+  Tally {
+    opening: party.initial_storage,
+    evaporated: accounts.sum(account => account.evaporated),
+    inflow: accounts.sum(account => account.inflow),
+    to_environment: accounts.sum(account => account.to_environment),
+    released: accounts.sum(account => account.released),
+    overflow_given: accounts.sum(account => account.overflow_given),
+    overflow_received: accounts.sum(account => account.overflow_received),
+    spilled: accounts.sum(account => account.spilled),
+    closing,
+    borrowed: max(closing - party.capacity, 0),
+    shortage: unmet.sum(month => month.no_water + month.no_outlet),
+    outlet_shortage: unmet.sum(month => month.no_outlet),
+    months_short: unmet.count(month => month.no_water > 0 or month.no_outlet > 0),
+  }
+}
+
+fn model_totals(agreement: Agreement, run: [Outcome]) -> Totals {
+  parties = agreement.parties
+  reserve: List<ReserveAccount> = run.map(month => month.statement.reserve)
+  Totals {
+    parties: List.filled_by(parties.size, i => model_tally(parties[i], i, run)),
+    reserve: Tally {
+      opening: agreement.reserve.initial_storage,
+      evaporated: reserve.sum(account => account.evaporated),
+      inflow: reserve.sum(account => account.inflow),
+      to_environment: reserve.sum(account => account.to_environment),
+      closing: reserve.last()?.closing else agreement.reserve.initial_storage,
+    },
+    environmental_release: run.sum(month => month.statement.to_environment),
+    environmental_shortage: run.sum(month => month.river_unmet),
+    environmental_months_short: run.count(month => month.river_unmet > 0),
+  }
 }
 
 // The volumes are small, so that portions often fill, empty and tie.
 type Small = Int where 0 <= it <= 30
 type Positive = Int where 1 <= it <= 30
 
-data Terms { capacity: Positive, share: Positive, borrow_limit: Small, outlet_limit: Small? }
-type FewTerms = List<Terms> where 1 <= it.size <= 4
-data Weather { inflow: u8, depth: Small, outlet_limit: u8, river: Small, requests: [Small; 4] }
+data Terms {
+  capacity: Positive,
+  share: Positive,
+  storage: u8,
+  borrow_limit: Small,
+  outlet_limit: Small?,
+}
 
-test "every statement matches the model's" (
-  terms: FewTerms,
+data Bend { distance: Positive, area_in_quarters: u8 }
+
+data Basin {
+  terms: List<Terms> where 1 <= it.size <= 4,
   reserve: Small,
-  record: List<Weather>,
-) {
-  parties = List.filled_by(terms.size, i => Party {
-    name: "party {i}",
-    capacity: terms[i].capacity,
-    inflow_share: terms[i].share,
-    borrow_limit: terms[i].borrow_limit,
-    outlet_limit: terms[i].outlet_limit,
-  })
+  reserve_storage: Small,
+  bends: List<Bend> where it.size <= 4,
+  area_depth_per_volume: Int where 1 <= it <= 120,
+}
 
-  // The area is 1 more than the volume, and 101 of area times depth make a unit, so no loss is
-  // halfway between two units.
-  capacity = reserve + parties.sum(party => party.capacity)
-  agreement = Agreement {
-    capacity,
-    reserve: Reserve { capacity: reserve },
-    parties,
-    curve: [Point { volume: 0, area: 1 }, Point { volume: 200, area: 201 }],
-    area_depth_per_volume: 101,
+data Weather {
+  inflow: u8,
+  depth_in_quarters: Int where 0 <= it <= 120,
+  outlet_limit: u8,
+  river: Small,
+  requests: [Small; 4],
+}
+
+// Each starts with as much of its storage as fits, which may be in borrowed space.
+fn Basin.agreement(self) -> Agreement {
+  space = @terms.sum(terms => terms.capacity)
+  var parties = List<Party>(), empty = space
+  for i, terms in @terms {
+    initial_storage = min(min(Int(terms.storage), terms.capacity + terms.borrow_limit), empty)
+    empty -= initial_storage
+    parties.push(Party {
+      name: "party {i}",
+      capacity: terms.capacity,
+      inflow_share: terms.share,
+      initial_storage,
+      borrow_limit: terms.borrow_limit,
+      outlet_limit: terms.outlet_limit,
+    })
   }
 
-  var lake = Reservoir(agreement), held = List.filled(parties.size + 1, 0)
+  var curve: List<Point> = [Point { volume: 0, area: 1 }], volume = 0
+  for bend in @bends {
+    volume += bend.distance
+    curve.push(Point { volume, area: quarters(bend.area_in_quarters) })
+  }
+
+  curve.push(Point { volume: 200, area: 201 })
+  Agreement {
+    capacity: @reserve + space,
+    reserve: Reserve { capacity: @reserve, initial_storage: min(@reserve_storage, @reserve) },
+    parties,
+    curve,
+    area_depth_per_volume: @area_depth_per_volume,
+  }
+}
+
+// With quarters, a loss is sometimes halfway between two units.
+fn quarters(count: Int) -> Measure { Measure.units(250 * count) }
+
+test "every statement, shortage and total matches the model's" (
+  basin: Basin,
+  record: List<Weather>,
+) {
+  agreement = basin.agreement()
+  var lake = Reservoir(agreement), totals = Totals(lake), run = List<Outcome>()
+  var held = agreement.parties.map(party => Int(party.initial_storage))
+  held.push(agreement.reserve.initial_storage)
+
   for weather in record {
     month = Month {
       inflow: weather.inflow,
-      evaporation_depth: Depth(weather.depth),
+      evaporation_depth: quarters(weather.depth_in_quarters),
       outlet_limit: weather.outlet_limit,
       environmental_request: weather.river,
-      requests: List.filled_by(parties.size, i => weather.requests[i]),
+      requests: List.filled_by(agreement.parties.size, i => weather.requests[i]),
     }
 
-    loss = min(((held.sum() + 1) * weather.depth + 50) / 101, held.sum())
-    expect lake.advance(month) == model_month(agreement, edit held, month, loss)
+    statement = lake.advance(month)
+    expected = model_month(agreement, edit held, month)
+    expect statement == expected.statement
+    expect statement.environmental_shortage() == expected.river_unmet
+    expect statement.parties.map(account => (account.shortage(), account.outlet_shortage()))
+      == expected.unmet.map(unmet => (unmet.no_water + unmet.no_outlet, unmet.no_outlet))
+
+    totals.add(statement)
+    run.push(expected)
   }
+
+  expect totals == model_totals(agreement, run)
 }
