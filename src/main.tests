@@ -86,6 +86,50 @@ test "the reservoir's sheet has each month" with scenarios {
   })
 }
 
+test "a drought's reports show who paid for the river, and what's still borrowed" with scenarios {
+  summary = """
+    1 month, 2027-01 to 2027-01
+
+                             Town  Farms  Reserve  Total
+    Opening storage            40     10       10     60
+    + inflow                    0      0        0      0
+    + overflow received         0      0        0      0
+    - overflow given            0      0        0      0
+    - evaporation               0      0        0      0
+    - environmental release     4      1       10     15
+    - releases                  0      3        0      3
+    - spills                    0      0        0      0
+    Closing storage            36      6        0     42
+      in borrowed space         6      0        0      6
+    Shortage                    0     17        0     17
+      due to outlet limits      0      6        0      6
+    Months short                0      1
+
+    The environment received 15, and was never short.
+
+    """
+  with_tool(() => {
+    write_file("terms", terms.replace(`"initial_storage": 30`, `"initial_storage": 40`))
+    write_file("record", "{header}\n2027-01,0,0,18,15,0,20")
+    expect run_command("terms record") == CommandResult { stdout: summary }
+    sheet = run_command("terms record --report parties").stdout
+    expect sheet.lines()[1..] == [
+      "2027-01,Town,40,0,0,4,0,0,0,0,36,6,0,0,0",
+      "2027-01,Farms,10,0,0,1,3,0,0,0,6,0,20,17,6",
+    ]
+  })
+}
+
+test "a name that a spreadsheet would run is marked as text" with scenarios {
+  name = each("=1+1", "+1+1", "-1+1", "@SUM(1)")
+  with_tool(() => {
+    write_file("terms", terms.replace("Town", name))
+    write_file("record", record.replace("Town", name))
+    sheet = csv.rows(run_command("terms record --report parties").stdout, ',')
+    expect sheet[1][1] == "'{name}"
+  })
+}
+
 test "a name with a comma stays in one cell" with scenarios {
   with_tool(() => {
     write_file("terms", terms.replace("Town", "Town, Upper"))
@@ -120,9 +164,10 @@ test "a mistake in the agreement is explained" with scenarios {
 }
 
 test "a mistake in the last month leaves no report" with scenarios {
+  report = each(Report.all)
   with_tool(() => {
     write_file("record", record.replace("2027-03", "2027-04"))
-    expect run_command("terms record")
+    expect run_command("terms record --report {report.name}")
       == refusal(1, "record: line 4: 2027-04 isn't the month after 2027-02")
   })
 }

@@ -5,9 +5,26 @@ import csv
 import json
 import os
 import random
+import re
 import subprocess
+from collections import Counter
 
 MAX_VOLUME = 10**18
+GAINS = ["inflow", "overflow_received"]
+LOSSES = ["evaporated", "to_environment", "released", "overflow_given", "spilled"]
+
+# The rows of the summary that add up a column of the parties' sheet.
+SUMMED_ROWS = {
+    "+ inflow": "inflow",
+    "+ overflow received": "overflow_received",
+    "- overflow given": "overflow_given",
+    "- evaporation": "evaporated",
+    "- environmental release": "to_environment",
+    "- releases": "released",
+    "- spills": "spilled",
+    "Shortage": "shortage",
+    "due to outlet limits": "outlet_shortage",
+}
 
 
 def write_study(party_count, month_count):
@@ -56,21 +73,52 @@ def figures(name):
         yield {column: int(cell) for column, cell in row.items() if column not in ("month", "party")}
 
 
+def check_account(account):
+    change = sum(account[gain] for gain in GAINS) - sum(account[loss] for loss in LOSSES)
+    assert account["closing"] == account["opening"] + change, account
+    water = account["opening"] + account["inflow"] - account["evaporated"] - account["to_environment"]
+    lacked = max(account["requested"] - water, 0)
+    assert account["shortage"] == account["requested"] - account["released"], account
+    assert account["shortage"] == lacked + account["outlet_shortage"], account
+
+
+def check_summary(tallies, whole, last_accounts, last_month):
+    _, _, _, *table, _, environment = report("summary")
+    cells = (re.split(" {2,}", line.strip()) for line in table)
+    rows = {label: [int(amount) for amount in amounts] for label, *amounts in cells}
+    for label, column in SUMMED_ROWS.items():
+        parties = [tally[column] for tally in tallies]
+        total = whole.get(column, sum(parties))  # The reservoir's sheet includes the reserve's part.
+        assert total > 0 and rows[label] == parties + [total - sum(parties), total], label
+
+    closing = [account["closing"] for account in last_accounts]
+    assert rows["Closing storage"] == closing + [last_month["reserve"], last_month["closing"]]
+    assert rows["Months short"] == [tally["months_short"] for tally in tallies]
+    assert environment == (
+        f"The environment received {whole['to_environment']}, and was short by "
+        f"{whole['environmental_shortage']} over {whole['months_short']:,} months."
+    )
+
+
 def check(party_count, month_count):
     write_study(party_count, month_count)
-    accounts = figures("parties")
-    months = contents = spilled = 0
+    rows = figures("parties")
+    tallies = [Counter() for _ in range(party_count)]
+    whole = Counter()
+    contents = 0
     for month in figures("reservoir"):
+        accounts = [next(rows) for _ in range(party_count)]
         outflow = month["to_environment"] + month["released"] + month["spilled"]
         contents += month["inflow"] - month["evaporated"] - outflow
-        held = sum(next(accounts)["closing"] for _ in range(party_count))
+        held = sum(account["closing"] for account in accounts)
         assert held + month["reserve"] == month["closing"] == contents, month
-        spilled += month["spilled"]
-        months += 1
+        whole.update(month, months=1, months_short=int(month["environmental_shortage"] > 0))
+        for tally, account in zip(tallies, accounts):
+            check_account(account)
+            tally.update(account, months_short=int(account["shortage"] > 0))
 
-    assert months == month_count and next(accounts, None) is None
-    [spills] = [line for line in report("summary") if line.startswith("- spills")]
-    assert int(spills.split()[-1]) == spilled > 0
+    assert whole["months"] == month_count and next(rows, None) is None
+    check_summary(tallies, whole, accounts, month)
 
 
 check(party_count=3, month_count=120_000)  # This is every month from 0000-01 to 9999-12.

@@ -13,3 +13,9 @@ code=0
 test "$code" = 1
 test ! -s out
 grep -q 'months.csv' err
+
+# A report that can't be written isn't a success.
+code=0
+"$PROGRAM" "$demo/agreement.json" "$demo/months.csv" > /dev/full 2> err || code=$?
+test "$code" = 3
+grep -q 'the output is incomplete' err
