@@ -68,6 +68,7 @@ proof fn halves_round_the_same(
 
   claim is_rounded(whole, numerator, denominator * divisor, limit)
 
+  // The divisor is even, so the halfway marks below and above `whole` are whole numbers.
   halves_compare_the_same(halves, numerator, denominator, (2 * whole - 1) * (divisor / 2))
   halves_compare_the_same(halves, numerator, denominator, (2 * whole + 1) * (divisor / 2))
 }

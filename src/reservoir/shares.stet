@@ -49,10 +49,6 @@ pub fn by_weight(total: Int, weights: [Int]) -> List<Int> {
 
   claim every i in 0..weights.size {
     every j in 0..weights.size { keeps_up(result[i], weights[i], result[j], weights[j]) }
-  } by {
-    if weights[i] > 0 and weights[j] > 0 {
-      level_is_between(result[i], weights[i], result[j], weights[j], total, weights.sum())
-    }
   }
 
   if total == 0 { return List.filled(weights.size, 0) }

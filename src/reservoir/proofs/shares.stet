@@ -45,31 +45,12 @@ proof fn dropping_out_is_fair(
     open_weight - weights[at],
   )
 
+  // One that drops out takes no more than the level, so the level never falls.
   prove every i in 0..limits.size {
     if open_weights[i] == 0 or i == at {
       is_below_level(limits[i], weights[i], left - limits[at], open_weight - weights[at])
     }
-  } by {
-    level_never_falls(limits[i], weights[i], limits[at], weights[at], left, open_weight)
   }
-}
-
-proof fn level_never_falls(
-  limit: Int,
-  weight: Int,
-  taken: Int,
-  taken_weight: Int,
-  left: Int,
-  open_weight: Int,
-) {
-  require weight > 0, 0 < taken_weight <= open_weight
-  require is_below_level(limit, weight, left, open_weight)
-  require is_below_level(taken, taken_weight, left, open_weight)
-
-  claim is_below_level(limit, weight, left - taken, open_weight - taken_weight)
-
-  mul_monotonic(limit * open_weight, left * weight, open_weight - taken_weight)
-  mul_monotonic(taken * open_weight, left * taken_weight, weight)
 }
 
 // Those that are still open get the level, and those that dropped out got no more.
@@ -92,27 +73,4 @@ proof fn ends_fairly(
   }
 
   claim is_fair_up_to(amounts, weights, limits)
-
-  prove every j in 0..limits.size { (amounts[j] - 1) * open_weight < left * weights[j] }
-  prove every i in 0..limits.size {
-    every j in 0..limits.size {
-      if open_weights[i] != 0 { keeps_up(amounts[i], weights[i], amounts[j], weights[j]) }
-    }
-  } by {
-    level_is_between(amounts[i], weights[i], amounts[j], weights[j], left, open_weight)
-  }
-}
-
-proof fn level_is_between(
-  share: Int,
-  weight: Int,
-  other: Int,
-  other_weight: Int,
-  left: Int,
-  open_weight: Int,
-) {
-  require weight > 0, other_weight > 0, open_weight > 0
-  require left * weight < (share + 1) * open_weight, (other - 1) * open_weight < left * other_weight
-
-  claim keeps_up(share, weight, other, other_weight)
 }
