@@ -23,6 +23,9 @@
 6. Nobody goes short while they have water and the outlets have room, and nothing spills while the
    reservoir has room that someone could use.
 7. Inflow is divided by the agreed shares, and evaporation by what each has stored.
+8. A shortage is what was asked for and not released. Only the part that the party had the water for
+   is put down to the outlets.
+9. Overflow goes only to a party with room in its own portion.
 
 ## Other rules that a user would notice
 - Each division is rounded by itself. Odd units go to the largest remainders, and a tie goes to the

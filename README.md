@@ -70,12 +70,23 @@ test "the town saves in space that the farms aren't using" {
 ```
 
 ## What's proved
-These hold for every agreement that's accepted and every month that's run. The claims are on
-`Reservoir` and `Reservoir.advance`, and src/reservoir/rules.stet spells them out.
+The claims are on `Reservoir`, `Reservoir.new`, `Reservoir.advance` and the methods of `Totals`, and
+src/reservoir/rules.stet spells out the monthly ones.
+
+**At the start**
+- An agreement is accepted exactly when it has at least one party, each with a name of its own, the
+  portions and the reserve add up to the capacity, the shares add up to at most 10^18, the initial
+  water fits, and the curve's volumes rise from empty to at least full.
+- Each party and the reserve start with the agreement's initial storage.
+
+**In every month**
 - The parties' holdings and the common reserve equal the reservoir's contents. Each account in a
   month's statement balances, and the accounts' flows add up to the reservoir's.
+- Evaporation is the depth times the exact area on the agreement's curve, rounded once to the nearest
+  unit, with a half going to the even one. It's never more than the reservoir holds.
 - A party's release comes out of its own water, and is no more than it asked for. Overflow that goes
   to another party is never more than its giver's inflow that month, so savings never change hands.
+- Overflow goes only to a party that has room for it in its own portion.
 - The environment gets all that it asks for, unless that's more than the outlet can pass or the
   reservoir holds, and then no party gets a release. The parties pay for none of it while the reserve
   has water.
@@ -84,12 +95,34 @@ These hold for every agreement that's accepted and every month that's run. The c
 - Nobody holds more than their portion and their borrow limit, the reservoir holds no more than its
   capacity, and no outlet passes more than its limit.
 - A party goes short only if it has run out of water, or its own outlet or the dam's is at its limit.
-- Inflow that the reserve doesn't need is divided by the shares, and each party bears evaporation in
-  proportion to what it stored, both to within a unit.
+- A shortage, a party's or the environment's, is what was asked for and not released. A party's
+  outlet shortage is just the part that it had the water for, and is 0 unless an outlet is at its
+  limit.
+- Each of these is within a unit of its exact proportion: a party's part of the inflow that the
+  reserve doesn't need, by the shares; its part and the reserve's of the evaporation, by what they
+  stored; and its part of what the reserve lacks for the environment, by what it holds.
+- Between any two parties, these are in proportion but for a unit of rounding each: releases through
+  a busy outlet, by their capacities; overflow received, by their inflow shares; overflow passed on,
+  by their overflow; and borrowed water spilled, by what they would have borrowed. A party gets less
+  than that of the first two only if it can take no more.
+
+**Over a run**
+- The totals start from what's held. Each statement that's added raises every flow and shortage by
+  that month's, counts the month for those that went short, and sets the closing storages.
+- Making a reservoir and running a month never overflow or panic, and a month always ends. A month
+  is refused only if it has the wrong number of requests, and then nothing changes.
 
 ## What's only tested
-The amount that evaporates is checked by examples and against a plain model of whole runs. So are
-the proportions in which the parties share a busy outlet, overflow, spills and the environmental
-release. Refusing bad agreements, reading the files, the totals and the reports are tested too, up to
-120,000 months and the largest volumes. Some sums and indexes are checked at run time, so a bug there
-would stop the program instead of giving a wrong figure.
+The proofs stop at the library's edge, and don't say who gets the odd units of a division.
+- Who gets those units is checked by examples, and against a plain model of whole runs. The model
+  checks every statement, shortage and total, for small reservoirs with up to four parties.
+- Reading the two files, the reason that's given for a refusal, and the exit codes are tested by
+  examples.
+- So is that the command runs and adds up each month once, and prints each figure under the right
+  heading. A script checks that the three reports agree, up to 120,000 months, 5,000 parties and the
+  largest volumes.
+
+## What's checked at run time
+That the totals fit in 128 bits, that a statement which is added to them has the right number of
+parties, and the command's own sums and indexes. A bug there would stop the program instead of giving
+a wrong figure. Nothing checks that a caller gives `Totals` one reservoir's statements in order.
