@@ -2,10 +2,9 @@
 import cli
 import io
 import json
+import reservoir { Agreement, Party, Reservoir }
 import system
 import ./months { DatedMonth }
-import ./reservoir/agreement { Agreement, Party }
-import ./reservoir/reservoir { Reservoir }
 import ./sheets
 import ./summary
 

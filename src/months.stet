@@ -1,9 +1,7 @@
 // Reads the months of a study from CSV: a row for each month, and a request column for each party.
 import csv
+import reservoir { Depth, Measure, Month, Party, Volume, max_volume }
 import time { YearMonth }
-import ./reservoir/agreement { Party }
-import ./reservoir/reservoir { Month }
-import ./reservoir/units { Depth, Measure, Volume, max_volume }
 
 pub data DatedMonth { date: YearMonth, month: Month }
 

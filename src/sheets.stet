@@ -2,9 +2,8 @@
 // month is printed as soon as it has been run.
 import csv
 import io
+import reservoir { Account, Reservoir, Statement }
 import ./months { DatedMonth }
-import ./reservoir/reservoir { Reservoir }
-import ./reservoir/statement { Account, Statement }
 
 // Prints a row for each party in each month.
 pub fn of_parties(take lake: Reservoir, months: [DatedMonth], print: fn([u8]) fails io.Error) {

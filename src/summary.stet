@@ -1,8 +1,7 @@
 // The report for people: each holder's account over the whole run.
+import reservoir { Reservoir, Tally, Totals }
 import unicode { Align }
 import ./months { DatedMonth }
-import ./reservoir/reservoir { Reservoir }
-import ./reservoir/totals { Tally, Totals }
 
 pub fn report(take lake: Reservoir, months: [DatedMonth]) -> Text {
   var totals = Totals(lake)
