@@ -44,13 +44,12 @@ The columns are `month` (as in 2027-01), `inflow`, `evaporation_depth`, `outlet_
 `environmental_request`, and `request:NAME` for each party.
 
 ## The library
-It's in src/reservoir/, and does no input or output. `Reservoir.advance` runs a month and returns
-its `Statement`, and `Totals` adds statements up. From a file in src/:
+It does no input or output. `Reservoir.advance` runs a month and returns its `Statement`, and
+`Totals` adds statements up. [reservoir.stet](reservoir.stet) lists what it offers, and the code is
+in src/reservoir/. Add it to your project with `stet add THIS_FOLDER basin/reservoir`, and then:
 
 ```stet
-import ./reservoir/agreement { Agreement, Party }
-import ./reservoir/curve { Point }
-import ./reservoir/reservoir { Month, Reservoir }
+import basin/reservoir { Agreement, Month, Party, Point, Reservoir }
 
 test "the town saves in space that the farms aren't using" {
   var lake = Reservoir(Agreement {

@@ -16,7 +16,7 @@ pub data Party {
 }
 
 // How much of a holding is in other parties' space.
-pub fn Party.borrowed(self, held: Int) -> Int { max(held - @capacity, 0) }
+internal fn Party.borrowed(self, held: Int) -> Int { max(held - @capacity, 0) }
 
 // The space that belongs to no party. Its water is for the environmental release.
 pub data Reserve { capacity: Volume = 0, initial_storage: Volume = 0 }
@@ -81,7 +81,7 @@ spec fn has_own_name(parties: [Party], at: Int) -> Bool {
 }
 
 // Fails if the terms contradict each other. The curve is checked by `Curve.new`.
-pub fn Agreement.check(self) fails Problem {
+internal fn Agreement.check(self) fails Problem {
   claim never panics
   claim succeeds == (@is_sound() and @names_each_party())
 

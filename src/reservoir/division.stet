@@ -5,15 +5,17 @@ import ./shares { are_within, is_proportional, none_negative }
 // Some water, and whose it is. The parties are in the agreement's order.
 pub data Division { reserve: Int, parties: List<Int> }
 
-pub spec fn Division.total(self) -> Int { @reserve + @parties.sum() }
+internal spec fn Division.total(self) -> Int { @reserve + @parties.sum() }
 
-pub spec fn Division.has_none_negative(self) -> Bool { @reserve >= 0 and none_negative(@parties) }
+internal spec fn Division.has_none_negative(self) -> Bool {
+  @reserve >= 0 and none_negative(@parties)
+}
 
-pub spec fn Division.is_within(self, limits: Division) -> Bool {
+internal spec fn Division.is_within(self, limits: Division) -> Bool {
   0 <= @reserve <= limits.reserve and are_within(@parties, limits.parties)
 }
 
-pub fn Division.plus(self, gains: Division) -> Division {
+internal fn Division.plus(self, gains: Division) -> Division {
   proved require gains.parties.size == @parties.size
   proved require @has_none_negative() and gains.has_none_negative()
   proved require @total() + gains.total() <= Int.max_value()
@@ -23,7 +25,7 @@ pub fn Division.plus(self, gains: Division) -> Division {
   Division { reserve: @reserve + gains.reserve, parties: shares.plus(@parties, gains.parties) }
 }
 
-pub fn Division.minus(self, losses: Division) -> Division {
+internal fn Division.minus(self, losses: Division) -> Division {
   proved require losses.is_within(self)
 
   claim never panics

@@ -41,8 +41,9 @@ pub type Reservoir {
     @holdings.parties[i] <= party.capacity + party.borrow_limit
   }
 
-// Fails with an `agreement.Problem` or a `curve.Problem` if the agreement makes no sense.
-pub fn Reservoir.new(take agreement: Agreement) -> Reservoir {
+// Fails if the agreement makes no sense.
+pub fn Reservoir.new(take agreement: Agreement) -> Reservoir
+    fails agreement.Problem | curve.Problem {
   claim never panics
   claim succeeds
     == (agreement.is_sound()
