@@ -73,3 +73,17 @@ test "the largest floods add up exactly" {
   tally = totals_of(lake, List.filled(21, flood)).parties[0]
   expect (tally.spilled, tally.shortage) == (20 * i128(max_volume), 21 * i128(max_volume))
 }
+
+test "a month that's repeated, skipped or from another reservoir is refused" {
+  var lake = town_and_farms(100, 50, 0), other = town_and_farms(100, 0, 40), totals = Totals(lake)
+  drawn = Month { ..still, requests: [10, 0] }
+  first = lake.advance(drawn)
+  second = lake.advance(drawn)
+  third = lake.advance(drawn)
+  totals.add(first)
+
+  stray = each(first, third, other.advance(drawn))
+  totals.add(stray) catch _ {}
+  totals.add(second)
+  expect totals.parties[0] == Tally { opening: 50, released: 20, closing: 30 }
+}
