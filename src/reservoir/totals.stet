@@ -1,5 +1,6 @@
 // Adds up the statements of a run. A long run's flows may be too large for an Int.
 import ./reservoir { Reservoir }
+import ./rules
 import ./statement { Account, ReserveAccount, Statement }
 
 // One holder's account over the whole run. The reserve makes no requests, and never overflows.
@@ -37,6 +38,7 @@ pub fn Totals.new(lake: Reservoir) -> Totals {
   claim result.reserve.starts_with(lake.holdings.reserve, 0)
   claim result.environmental_release == 0 and result.environmental_shortage == 0
   claim result.environmental_months_short == 0
+  claim result.is_balanced()
 
   held = lake.holdings
   Totals {
@@ -62,6 +64,10 @@ pub fn Totals.add(edit self, month: Statement) {
   claim @environmental_release == before.environmental_release + month.to_environment
   claim @environmental_shortage == before.environmental_shortage + unmet
   claim @environmental_months_short == before.environmental_months_short + one_if(unmet > 0)
+
+  // No water appears or vanishes, whichever reservoir's statement this is, and from whichever
+  // month.
+  claim if before.is_balanced() and rules.accounts_for_every_unit(month) { @is_balanced() }
 
   for i, account in month.parties { @parties[i].add_party(account) }
   @reserve.add_reserve(month.reserve)
@@ -90,6 +96,16 @@ fn Tally.add_reserve(edit self, account: ReserveAccount) {
   @inflow += account.inflow
   @to_environment += account.to_environment
   @closing = account.closing
+}
+
+// Each holder has what it began with, and what it has gained and not lost since.
+spec fn Totals.is_balanced(self) -> Bool {
+  @reserve.is_balanced() and every tally in @parties { tally.is_balanced() }
+}
+
+spec fn Tally.is_balanced(self) -> Bool {
+  losses = @evaporated + @to_environment + @released + @overflow_given + @spilled
+  @closing == @opening + @inflow + @overflow_received - losses
 }
 
 spec fn Tally.starts_with(self, stored: Int, borrowed: Int) -> Bool {
