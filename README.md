@@ -108,6 +108,9 @@ src/reservoir/rules.stet spells out the monthly ones.
 **Over a run**
 - The totals start from what's held. Each statement that's added raises every flow and shortage by
   that month's, counts the month for those that went short, and sets the closing storages.
+- A statement is added exactly when it opens with the storages that the totals close with, and if
+  it's refused then nothing changes. So whichever of the library's statements are offered, in
+  whatever order, each holder's totals balance.
 - Making a reservoir and running a month never overflow or panic, and a month always ends. A month
   is refused only if it has the wrong number of requests, and then nothing changes.
 
@@ -122,6 +125,8 @@ The proofs stop at the library's edge, and don't say who gets the odd units of a
   largest volumes.
 
 ## What's checked at run time
-That the totals fit in 128 bits, that a statement which is added to them has the right number of
-parties, and the command's own sums and indexes. A bug there would stop the program instead of giving
-a wrong figure. Nothing checks that a caller gives `Totals` one reservoir's statements in order.
+That the totals fit in 128 bits, and the command's own sums and indexes. A bug there would stop the
+program instead of giving a wrong figure.
+
+`Totals` knows the next month only by its opening storages. So it can't tell if a caller skips or
+repeats months over which no storage changed, as when the reservoir stays empty.

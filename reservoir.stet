@@ -33,6 +33,7 @@ pub type Account = statement.Account
 pub type ReserveAccount = statement.ReserveAccount
 pub type Totals = totals.Totals
 pub type Tally = totals.Tally
+pub type NotNextMonth = totals.NotNextMonth
 
 // The quantities.
 pub const max_volume = units.max_volume

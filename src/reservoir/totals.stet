@@ -28,6 +28,8 @@ pub data Totals {
   environmental_months_short: Int = 0,
 }
 
+pub data NotNextMonth {}
+
 // Starts from what the reservoir holds now.
 pub fn Totals.new(lake: Reservoir) -> Totals {
   claim result.parties.size == lake.holdings.parties.size
@@ -51,23 +53,37 @@ pub fn Totals.new(lake: Reservoir) -> Totals {
   }
 }
 
-// Adds the same reservoir's next month.
-pub fn Totals.add(edit self, month: Statement) {
-  require month.parties.size == @parties.size
-
+// Adds the same reservoir's next month. Fails if it doesn't open with what the totals close with.
+pub fn Totals.add(edit self, month: Statement) fails NotNextMonth {
   spec before = old self
   spec unmet = month.environmental_request - month.to_environment
 
+  claim succeeds
+    == (month.reserve.opening == before.reserve.closing
+      and month.parties.size == before.parties.size
+      and every i, account in month.parties { account.opening == before.parties[i].closing })
+  claim if fails { identical(self, before) }
+
   claim @parties.size == before.parties.size
-  claim every i, account in month.parties { @parties[i].adds_party(before.parties[i], account) }
-  claim @reserve.adds_reserve(before.reserve, month.reserve)
-  claim @environmental_release == before.environmental_release + month.to_environment
-  claim @environmental_shortage == before.environmental_shortage + unmet
-  claim @environmental_months_short == before.environmental_months_short + one_if(unmet > 0)
+  claim if succeeds {
+    every i, account in month.parties { @parties[i].adds_party(before.parties[i], account) }
+  }
+
+  claim if succeeds { @reserve.adds_reserve(before.reserve, month.reserve) }
+  claim if succeeds {
+    @environmental_release == before.environmental_release + month.to_environment
+      and @environmental_shortage == before.environmental_shortage + unmet
+      and @environmental_months_short == before.environmental_months_short + one_if(unmet > 0)
+  }
 
   // No water appears or vanishes, whichever reservoir's statement this is, and from whichever
   // month.
   claim if before.is_balanced() and rules.accounts_for_every_unit(month) { @is_balanced() }
+
+  if month.reserve.opening != @reserve.closing
+      or month.parties.map(account => account.opening) != @parties.map(tally => tally.closing) {
+    fail NotNextMonth {}
+  }
 
   for i, account in month.parties { @parties[i].add_party(account) }
   @reserve.add_reserve(month.reserve)

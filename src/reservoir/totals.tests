@@ -83,7 +83,18 @@ test "a month that's repeated, skipped or from another reservoir is refused" {
   totals.add(first)
 
   stray = each(first, third, other.advance(drawn))
-  totals.add(stray) catch _ {}
+  expect totals.add(stray) fails NotNextMonth {}
   totals.add(second)
   expect totals.parties[0] == Tally { opening: 50, released: 20, closing: 30 }
+}
+
+test "a month with another reserve or other parties is refused" {
+  var totals = Totals(town_and_farms(100, 50, 0)), drained = town_and_farms(99, 50, 0)
+  expect totals.add(drained.advance(still)) fails NotNextMonth {}
+
+  var alone = tank(Reserve { capacity: 100, initial_storage: 100 }, [
+    Party { name: "Town", capacity: 300, inflow_share: 1, initial_storage: 50 },
+  ])
+
+  expect totals.add(alone.advance(Month { ..still, requests: [0] })) fails NotNextMonth {}
 }
