@@ -153,7 +153,8 @@ pub spec fn reports_shortages(month: Statement, agreement: Agreement, outlet_lim
     }
 }
 
-spec fn own_water(account: Account) -> Int {
+// What a party has when the releases are made. Overflow from the others only reaches it later.
+pub spec fn own_water(account: Account) -> Int {
   account.opening - account.evaporated + account.inflow - account.to_environment
 }
 

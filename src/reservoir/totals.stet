@@ -133,6 +133,8 @@ spec fn Tally.starts_with(self, stored: Int, borrowed: Int) -> Bool {
 
 // Each flow and shortage has grown by the month's, and the storage is what the month ended with.
 spec fn Tally.adds_party(self, before: Tally, account: Account) -> Bool {
+  had_water_for = min(account.requested, rules.own_water(account))
+
   @opening == before.opening
     and @evaporated - before.evaporated == account.evaporated
     and @inflow - before.inflow == account.inflow
@@ -144,7 +146,7 @@ spec fn Tally.adds_party(self, before: Tally, account: Account) -> Bool {
     and @closing == account.closing
     and @borrowed == account.borrowed
     and @shortage - before.shortage == account.requested - account.released
-    and @outlet_shortage - before.outlet_shortage == account.outlet_shortage()
+    and @outlet_shortage - before.outlet_shortage == had_water_for - account.released
     and @months_short - before.months_short == one_if(account.released < account.requested)
 }
 
