@@ -22,6 +22,13 @@ test "columns are found by name, in a file as a spreadsheet saves it" {
   expect parse(text, parties) == [DatedMonth { date: YearMonth { year: 2026, month: 12 }, month }]
 }
 
+test "spaces of any kind around a name don't hide its column" {
+  space = each(" ", "\u{a0}", "\u{3000}")
+  padded: List<Party> = [Party { ..parties[0], name: "{space}Town{space}" }, parties[1]]
+  expect parse(header, padded).is_empty()
+  expect parse(header.replace("Town", "Town{space}"), each(parties, padded)).is_empty()
+}
+
 test "the columns have to match the agreement" {
   expect parse("", parties) fails Problem.missing_column("month")
   expect parse(header.replace("Town", "town"), parties) fails Problem.missing_column("request:Town")

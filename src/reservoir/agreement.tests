@@ -18,6 +18,11 @@ test "each party has a name of its own" {
   expect between([town, Party { ..farms, name: "Town " }]).check() fails :repeated_name("Town")
 }
 
+test "a no-break space, as in a name that's pasted from a document, is a space" {
+  expect between([town, Party { ..farms, name: "\u{a0}" }]).check() fails :blank_name
+  expect between([town, Party { ..farms, name: "Town\u{a0}" }]).check() fails :repeated_name("Town")
+}
+
 test "the water at the start has to fit" {
   overfull = Reserve { capacity: 10, initial_storage: 11 }
   expect between([town, farms], overfull).check() fails :reserve_overfull
