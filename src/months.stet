@@ -2,6 +2,7 @@
 import csv
 import reservoir { Depth, Measure, Month, Party, Volume, max_volume }
 import time { YearMonth }
+import unicode
 
 pub data DatedMonth { date: YearMonth, month: Month }
 
@@ -35,7 +36,7 @@ type Columns {
 // Fails with a Problem, or with a `csv.ParseError` if the text isn't CSV.
 pub fn parse(text: Str, parties: [Party]) -> List<DatedMonth> {
   var reader = csv.named_reader(text, ',')
-  reader.rename_columns(name => name.trim())
+  reader.rename_columns(name => unicode.trim(name))
   columns = find_columns(reader.names, parties)
 
   var months = List<DatedMonth>()
@@ -74,7 +75,7 @@ fn find_columns(names: [Text], parties: [Party]) -> Columns {
     evaporation_depth: take_column(edit unused, "evaporation_depth"),
     outlet_limit: take_column(edit unused, "outlet_limit"),
     environmental_request: take_column(edit unused, "environmental_request"),
-    requests: parties.map(party => take_column(edit unused, "request:{party.name.trim()}")),
+    requests: parties.map(party => take_column(edit unused, "request:{unicode.trim(party.name)}")),
   }
 
   if unused.keys().first() is some(name) { fail Problem.unknown_column(name) }

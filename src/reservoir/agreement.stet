@@ -1,5 +1,6 @@
 // Who owns which part of the reservoir and its inflow, and what each holds at the start.
 import json { Json }
+import unicode
 import ./curve { Point }
 import ./units { AreaDepthPerVolume, Volume, max_volume }
 
@@ -76,8 +77,8 @@ pub spec fn Agreement.names_each_party(self) -> Bool {
 spec fn has_own_name(parties: [Party], at: Int) -> Bool {
   require 0 <= at < parties.size
 
-  name = parties[at].name.trim()
-  not name.is_empty() and every earlier in 0..at { parties[earlier].name.trim() != name }
+  name = unicode.trim(parties[at].name)
+  not name.is_empty() and every earlier in 0..at { unicode.trim(parties[earlier].name) != name }
 }
 
 // Fails if the terms contradict each other. The curve is checked by `Curve.new`.
@@ -88,14 +89,14 @@ internal fn Agreement.check(self) fails Problem {
   if @parties.is_empty() { fail :no_parties }
   var names = Set<Text>()
   for i, party in @parties {
-    invariant every j in 0..i { names.has(@parties[j].name.trim()) }
+    invariant every j in 0..i { names.has(unicode.trim(@parties[j].name)) }
     invariant every seen in names {
-      any j in 0..i { @parties[j].name.trim() == seen }
+      any j in 0..i { unicode.trim(@parties[j].name) == seen }
     }
 
     invariant every k in 0..i { has_own_name(@parties, k) }
 
-    name = party.name.trim()
+    name = unicode.trim(party.name)
     prove has_own_name(@parties, i) == (not name.is_empty() and not names.has(name))
     if name.is_empty() { fail :blank_name }
     if names.has(name) { fail :repeated_name(name) }
