@@ -147,12 +147,20 @@ test "a record may have no months" with scenarios {
   })
 }
 
-table Mistake   | right: Str       | wrong: Str        | message: Str {
-  misspelled    | "borrow_limit"   | "borow_limit"     | `"parties[0]": line 3: borow_limit isn't allowed here. Did you mean borrow_limit?`
-  negative      | `"capacity": 60` | `"capacity": -60` | `"parties[1].capacity": must be 1 to 1000000000000000000`
-  too_small     | `"capacity": 60` | `"capacity": 50`  | "the portions and the reserve add up to 90, but the capacity is 100"
-  short_curve   | `"volume": 100`  | `"volume": 99`    | "the curve has to reach the reservoir's capacity"
-  negative_area | `"area": 20`     | `"area": -20`     | `"curve[1].area": must be at least 0`
+table Mistake   | right: Str                  | wrong: Str                   | message: Str {
+  misspelled    | "borrow_limit"              | "borow_limit"                | `"parties[0]": line 3: borow_limit isn't allowed here. Did you mean borrow_limit?`
+  negative      | `"capacity": 60`            | `"capacity": -60`            | `"parties[1].capacity": must be 1 to 1000000000000000000`
+  too_small     | `"capacity": 60`            | `"capacity": 50`             | "the portions and the reserve add up to 90, but the capacity is 100"
+  short_curve   | `"volume": 100`             | `"volume": 99`               | "the curve has to reach the reservoir's capacity"
+  negative_area | `"area": 20`                | `"area": -20`                | `"curve[1].area": must be at least 0`
+  fine_area     | `"area": 20`                | `"area": 20.0004`            | `"curve[1].area": must have at most 3 digits after the point`
+  high_curve    | `"volume": 0`               | `"volume": 1`                | "the curve has to start at a volume of 0"
+  flat_curve    | `"volume": 100`             | `"volume": 0`                | "each point of the curve has to have a larger volume than the one before"
+  blank_name    | "Farms"                     | " "                          | "each party has to have a name"
+  same_name     | "Farms"                     | "Town"                       | "two parties are called Town"
+  huge_shares   | `share": 1`                 | `share": 500000000000000001` | "the inflow shares add up to more than 1000000000000000000"
+  full_reserve  | `10, "initial_storage": 10` | `10, "initial_storage": 11`  | "the reserve starts with more than its capacity"
+  full_party    | `storage": 30`              | `storage": 41`               | "Town starts with more than its capacity and its borrow limit"
 }
 
 test "a mistake in the agreement is explained" with scenarios {
@@ -160,6 +168,33 @@ test "a mistake in the agreement is explained" with scenarios {
   with_tool(() => {
     write_file("terms", terms.replace(mistake.right, mistake.wrong))
     expect run_command("terms record") == refusal(1, "terms: {mistake.message}")
+  })
+}
+
+test "an agreement with no parties, or no space for what's borrowed, is explained" with scenarios {
+  with_tool(() => {
+    write_file("terms", `{"capacity": 0, "parties": [], "curve": [], "area_depth_per_volume": 1}`)
+    expect run_command("terms record") == refusal(1, "terms: there has to be at least one party")
+
+    write_file("terms", terms.replace(`storage": 30`, `storage": 31`).replace("10}]", "60}]"))
+    expect run_command("terms record")
+      == refusal(1, "terms: the parties start with more than their portions can hold together")
+  })
+}
+
+table MonthsMistake | right: Str | wrong: Str    | message: Str {
+  missing_column    | "Farms"    | "Farm"        | `there's no column "request:Farms"`
+  extra_column      | "Farms"    | "Farms,notes" | `the column "notes" isn't known`
+  bad_date          | "2027-02"  | "Feb-27"      | "line 3: month has to be a year and a month, such as 2027-01"
+  bad_volume        | ",46,"     | ",4.6,"       | "line 2: inflow has to be a whole number from 0 to 1000000000000000000"
+  bad_depth         | ",50,"     | ",-50,"       | "line 2: evaporation_depth has to be a number that's 0 or more, with at most 3 decimal places"
+}
+
+test "a mistake in the months is explained" with scenarios {
+  mistake = each(MonthsMistake.all)
+  with_tool(() => {
+    write_file("record", record.replace(mistake.right, mistake.wrong))
+    expect run_command("terms record") == refusal(1, "record: {mistake.message}")
   })
 }
 

@@ -22,6 +22,25 @@ test "columns are found by name, in a file as a spreadsheet saves it" {
   expect parse(text, parties) == [DatedMonth { date: YearMonth { year: 2026, month: 12 }, month }]
 }
 
+test "every month that's written is read back" (
+  volumes: [Volume; 5],
+  depth: Depth,
+  is_padded: Bool,
+) {
+  [inflow, outlet_limit, environmental_request, first, second] = volumes
+  row = "2027-01,{inflow},{depth},{outlet_limit},{environmental_request},{first},{second}"
+  expect parse_rows(if is_padded { row.replace(",", " , ") } else { row }).map(dated => dated.month)
+    == [
+      Month {
+        inflow,
+        evaporation_depth: depth,
+        outlet_limit,
+        environmental_request,
+        requests: [first, second],
+      },
+    ]
+}
+
 test "spaces of any kind around a name don't hide its column" {
   space = each(" ", "\u{a0}", "\u{3000}")
   padded: List<Party> = [Party { ..parties[0], name: "{space}Town{space}" }, parties[1]]

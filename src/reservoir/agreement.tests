@@ -5,6 +5,17 @@ fn between(take parties: List<Party>, reserve: Reserve = Reserve { capacity: 10 
   Agreement { capacity: 100, reserve, parties, curve: [], area_depth_per_volume: 1 }
 }
 
+test "what an agreement leaves out is no water, no borrowing and no limit" {
+  agreement = json.decode_strict<Agreement>("""
+    \{"capacity": 30, "parties": [\{"name": "Town", "capacity": 30, "inflow_share": 1}],
+     "curve": [], "area_depth_per_volume": 1}
+    """)
+
+  expect agreement.reserve == Reserve { capacity: 0, initial_storage: 0 }
+  expect agreement.parties
+    == [Party { ..town, initial_storage: 0, borrow_limit: 0, outlet_limit: none }]
+}
+
 test "the portions and the reserve have to make up the capacity" {
   between([town, farms]).check()
   expect between([town]).check() fails :capacities_differ(40, 100)
