@@ -1,13 +1,26 @@
 # Notes
 
 ## Open questions about the spec
+- **May a party use overflow in the month that it receives it?** Here it may not, since overflow is
+  what's left after the releases. So a flood can show a shortage. With portions of 100, the first
+  full and the second empty, shares of 99 to 1 and an inflow of 1,000, the second asks for 50 and is
+  short by 40, though it ends the month full and 890 spills. The alternative is a second round of
+  releases once overflow has been passed on, which would lower such shortages.
 - **Who pays for the environmental release when the common reserve runs out?** The spec serves it
   before other requests, and doesn't say from whose water. Here the parties make up the rest, in
-  proportion to what they hold, so in a long drought it falls on those who saved. The alternative
-  is to let the river go short while parties still draw water.
+  proportion to what they hold, so in a long drought it falls on those who saved. If two parties
+  hold 100 each and one draws it all, the other pays 60 of next month's 60, and not 30. That's close
+  to one party's release drawing on another's saved water. The alternative is to let the river go
+  short while parties still draw water.
 - **Is overflow passed on before space is borrowed?** Here it is, since borrowed water has to spill
-  first. So a flood can push borrowed water over the spillway, even the flood of the borrower itself,
-  while the overflow fills the lender's portion.
+  first. So a flood can push borrowed water over the spillway, even the flood of the borrower
+  itself, while the overflow fills the lender's portion. With portions of 100, a borrower that's at
+  its limit with 150 and gets 40 of inflow ends with 110, and the lender goes from 50 to 90, so in
+  effect 40 of its savings change hands. The alternative is to spill that overflow and leave the
+  borrowed water, which then wouldn't always spill first.
+- **Should rounding even out over a run?** Here it doesn't, so it can favour the same party by up to
+  a unit every month. With shares of 96 to 4 and an inflow of 10 a month, the second never gets any.
+  The alternative is to carry each party's fractions forward.
 - **What fills the common reserve?** Here it has the first call on inflow, and not a share of it.
 - **Where does the rate of evaporation come from?** The spec gives only the surface area. Here each
   month also gives a depth.
@@ -20,8 +33,8 @@
 4. Water kept in borrowed space spills first, and water in a party's own portion never spills.
 5. Nobody holds more than their portion and what they may borrow, and the reservoir never holds more
    than its capacity or releases more than its outlets can pass.
-6. Nobody goes short while they have water and the outlets have room, and nothing spills while the
-   reservoir has room that someone could use.
+6. Nobody goes short while the outlets have room and they have water, which doesn't count overflow
+   that they receive that month. Nothing spills while the reservoir has room that someone could use.
 7. Inflow is divided by the agreed shares, and evaporation by what each has stored.
 8. A shortage is what was asked for and not released. Only the part that the party had the water for
    is put down to the outlets.
@@ -29,8 +42,8 @@
 
 ## Other rules that a user would notice
 - Each division is rounded by itself. Odd units go to the largest remainders, and a tie goes to the
-  party that's listed first, with the reserve last. Nothing is carried to the next month, so choose a
-  unit that's small beside the flows.
+  party that's listed first, with the reserve last. Nothing is carried to the next month, so choose
+  a unit that's small beside the flows.
 - Evaporation is rounded to the nearest unit, with a half going to the even one, and is never more
   than the reservoir holds. The area between two points of the curve isn't rounded first. A depth
   can't be negative, so count rain on the lake as inflow.
@@ -42,7 +55,9 @@
   the reserve's. Borrowers who are pushed out spill in proportion to what each would have borrowed.
 - When only some overflow finds room, each party's is passed on and spilled in the same proportion.
 - A party's capacity and inflow share are at least 1, and the shares add up to at most 10^18. Names
-  have to differ by more than the spaces around them.
+  have to differ by more than the spaces around them, of whatever kind. Any other difference will
+  do, even of case, and a party may be called Reserve or Total, like the summary's last columns.
+- The curve's area may fall as its volume rises.
 - An unknown field or column, an empty cell, or a month that's missing or repeated is refused, and
   then no report is printed.
 - In the parties' CSV, a name that a spreadsheet would run as a formula gets a ' before it.

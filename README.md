@@ -11,7 +11,7 @@ stored water, releases, losses and shortages.
 
 The demo has a town, farms and orchards go through a flood and then a drought. The command exits
 with 1 for a mistake in a file, 2 for a wrong option or a file that it can't read, and 3 if it can't
-write its output.
+write its output. A closed pipe, as after `| head`, ends it quietly with 141.
 
 ## A month
 1. **Evaporation** is the month's depth times the surface area at the start of the month. The
@@ -23,7 +23,7 @@ write its output.
 4. **Each party's release** comes from its own water. If the dam's outlet can't pass them all, the
    parties share it by their capacities, and what one doesn't need goes to the others.
 5. **Overflow** is what a party holds beyond its portion and its borrow limit. It's given to the
-   parties with room, by their inflow shares.
+   parties with room, by their inflow shares, and they can draw on it from the next month.
 6. **Borrowed water** stays its owner's while there's still empty space for it. When there isn't,
    it spills, and after it any overflow that nobody had room for.
 
@@ -81,19 +81,21 @@ src/reservoir/rules.stet spells out the monthly ones.
 **In every month**
 - The parties' holdings and the common reserve equal the reservoir's contents. Each account in a
   month's statement balances, and the accounts' flows add up to the reservoir's.
-- Evaporation is the depth times the exact area on the agreement's curve, rounded once to the nearest
-  unit, with a half going to the even one. It's never more than the reservoir holds.
+- Evaporation is the depth times the exact area on the agreement's curve, rounded once to the
+  nearest unit, with a half going to the even one. It's never more than the reservoir holds.
 - A party's release comes out of its own water, and is no more than it asked for. Overflow that goes
-  to another party is never more than its giver's inflow that month, so savings never change hands.
+  to another party is never more than its giver's inflow that month. It can still push out what
+  the giver had saved in borrowed space, and so leave the giver with less than it had.
 - Overflow goes only to a party that has room for it in its own portion.
 - The environment gets all that it asks for, unless that's more than the outlet can pass or the
-  reservoir holds, and then no party gets a release. The parties pay for none of it while the reserve
-  has water.
+  reservoir holds, and then no party gets a release. The parties pay for none of it while the
+  reserve has water.
 - Only a full reservoir spills, and water in a party's own portion never does. Overflow spills only
   once no water is left in borrowed space.
 - Nobody holds more than their portion and their borrow limit, the reservoir holds no more than its
   capacity, and no outlet passes more than its limit.
-- A party goes short only if it has run out of water, or its own outlet or the dam's is at its limit.
+- A party goes short only if it has run out of water, or its own outlet or the dam's is at its
+  limit. Overflow that it receives that month doesn't count as water that it had.
 - A shortage, a party's or the environment's, is what was asked for and not released. A party's
   outlet shortage is just the part that it had the water for, and is 0 unless an outlet is at its
   limit.
@@ -119,10 +121,11 @@ The proofs stop at the library's edge, and don't say who gets the odd units of a
 - Who gets those units is checked by examples, and against a plain model of whole runs. The model
   checks every statement, shortage and total, for small reservoirs with up to four parties.
 - Reading the two files, the reason that's given for a refusal, and the exit codes are tested by
-  examples.
-- So is that the command runs and adds up each month once, and prints each figure under the right
-  heading. A script checks that the three reports agree, up to 120,000 months, 5,000 parties and the
-  largest volumes.
+  examples, and by reading generated months back.
+- Examples also check that the command runs and adds up each month once, and prints each figure
+  under the right heading. A script checks that the three reports agree, up to 120,000 months, 5,000
+  parties and the largest volumes.
+- Another script adds the library to a new project, and runs the example above there.
 
 ## What's checked at run time
 That the totals fit in 128 bits, and the command's own sums and indexes. A bug there would stop the

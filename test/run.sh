@@ -19,3 +19,11 @@ code=0
 "$PROGRAM" "$demo/agreement.json" "$demo/months.csv" > /dev/full 2> err || code=$?
 test "$code" = 3
 grep -q 'the output is incomplete' err
+
+# A pipe that nobody is reading ends it quietly.
+mkfifo pipe
+exec 3<> pipe 4> pipe 3<&-
+code=0
+"$PROGRAM" "$demo/agreement.json" "$demo/months.csv" >&4 2> err || code=$?
+test "$code" = 141
+test ! -s err

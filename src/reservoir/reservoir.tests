@@ -103,3 +103,38 @@ test "a month has to have a request for each party" {
 
   expect lake.contents == 0
 }
+
+// The rest are the examples in NOTES.md's open questions.
+const full_town = Party { name: "Town", capacity: 100, inflow_share: 99, initial_storage: 100 }
+const empty_farms = Party { name: "Farms", capacity: 100, inflow_share: 1 }
+
+test "overflow arrives after the releases, so a party can go short in a flood" {
+  var lake = tank(Reserve {}, [full_town, empty_farms])
+  month = lake.advance(Month { ..still, inflow: 1000, requests: [0, 50] })
+  expect (month.parties[1].shortage(), month.parties[1].closing, month.spilled) == (40, 100, 890)
+}
+
+test "a party that saves pays more for the environment once another has drawn its water" {
+  (drawn, paid) = each((0, 30), (100, 60))
+  var lake = tank(Reserve {}, [full_town, Party { ..empty_farms, initial_storage: 100 }])
+  _ = lake.advance(Month { ..still, requests: [0, drawn] })
+  expect lake.advance(Month { ..still, environmental_request: 60 }).parties[0].to_environment
+    == paid
+}
+
+test "a borrower's own overflow can push out what it had saved" {
+  borrower = Party { ..full_town, initial_storage: 150, borrow_limit: 50 }
+  var lake = tank(Reserve {}, [borrower, Party { ..empty_farms, initial_storage: 50 }])
+  month = lake.advance(Month { ..still, inflow: 40 })
+  expect month.parties.map(account => (account.inflow, account.closing)) == [(40, 110), (0, 90)]
+}
+
+test "rounding can favour the same party every month" {
+  var lake = tank(Reserve {}, [
+    Party { name: "Town", capacity: 20_000, inflow_share: 96 },
+    Party { ..empty_farms, inflow_share: 4 },
+  ])
+
+  for _ in 0..1200 { _ = lake.advance(Month { ..still, inflow: 10 }) }
+  expect lake.holdings.parties == [12_000, 0]
+}

@@ -223,7 +223,8 @@ pub spec fn shares_overflow_by_inflow_share(month: Statement, agreement: Agreeme
   }
 }
 
-// What goes to other parties is never saved water, but only new inflow that its owner may not keep.
+// What goes to other parties is no more than the month's inflow, and its owner may not keep it. It
+// may still take the place of the owner's borrowed water, which then spills.
 pub spec fn leaves_savings_with_their_owner(month: Statement, agreement: Agreement) -> Bool {
   month.parties.size == agreement.parties.size and every i, party in agreement.parties {
     account = month.parties[i]
