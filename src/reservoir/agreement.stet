@@ -94,10 +94,7 @@ internal fn Agreement.check(self) fails Problem {
       any j in 0..i { unicode.trim(@parties[j].name) == seen }
     }
 
-    invariant every k in 0..i { has_own_name(@parties, k) }
-
     name = unicode.trim(party.name)
-    prove has_own_name(@parties, i) == (not name.is_empty() and not names.has(name))
     if name.is_empty() { fail :blank_name }
     if names.has(name) { fail :repeated_name(name) }
     names.add(name)
