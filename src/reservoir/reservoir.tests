@@ -108,12 +108,6 @@ test "a month has to have a request for each party" {
 const full_town = Party { name: "Town", capacity: 100, inflow_share: 99, initial_storage: 100 }
 const empty_farms = Party { name: "Farms", capacity: 100, inflow_share: 1 }
 
-test "overflow arrives after the releases, so a party can go short in a flood" {
-  var lake = tank(Reserve {}, [full_town, empty_farms])
-  month = lake.advance(Month { ..still, inflow: 1000, requests: [0, 50] })
-  expect (month.parties[1].shortage(), month.parties[1].closing, month.spilled) == (40, 100, 890)
-}
-
 test "a party that saves pays more for the environment once another has drawn its water" {
   (drawn, paid) = each((0, 30), (100, 60))
   var lake = tank(Reserve {}, [full_town, Party { ..empty_farms, initial_storage: 100 }])

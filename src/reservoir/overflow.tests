@@ -1,0 +1,94 @@
+// Months in which one party overflows while another is short of its own water.
+import ./agreement { Party, Reserve }
+import ./reservoir { Month }
+import ./samples { tank }
+import ./statement { Statement }
+
+const full = Party { name: "A", capacity: 100, inflow_share: 99, initial_storage: 100 }
+const empty = Party { name: "B", capacity: 100, inflow_share: 1 }
+const flood = Month { inflow: 1000, outlet_limit: 1000, requests: [0, 50] }
+
+fn run(take parties: List<Party>, month: Month) -> Statement {
+  var lake = tank(Reserve {}, parties)
+  lake.advance(month)
+}
+
+data Outcome {
+  received: Int = 0,
+  released: Int = 0,
+  closing: Int,
+  short: Int = 0,
+  by_outlets: Int = 0,
+}
+
+fn outcome(month: Statement, position: Int) -> Outcome {
+  account = month.parties[position]
+  Outcome {
+    received: account.overflow_received,
+    released: account.released,
+    closing: account.closing,
+    short: account.shortage(),
+    by_outlets: account.outlet_shortage(),
+  }
+}
+
+test "a party releases overflow in the month that it receives it" {
+  month = run([full, empty], flood)
+  expect outcome(month, 1) == Outcome { received: 140, released: 50, closing: 100 }
+  giver = month.parties[0]
+  expect (giver.overflow_given, giver.spilled, giver.closing) == (140, 850, 100)
+}
+
+test "a party may release more overflow than its portion holds" {
+  month = run([full, empty], Month { ..flood, requests: [0, 500] })
+  expect outcome(month, 1) == Outcome { received: 590, released: 500, closing: 100 }
+  expect month.parties[0].spilled == 400
+}
+
+test "a party's own outlet limits both rounds together" {
+  month = run([full, Party { ..empty, outlet_limit: 30 }], flood)
+  expect outcome(month, 1)
+    == Outcome { received: 120, released: 30, closing: 100, short: 20, by_outlets: 20 }
+  expect month.parties[0].spilled == 870
+}
+
+test "overflow gets only the outlet that the environment and own water leave" {
+  busy = Month { inflow: 1020, outlet_limit: 75, environmental_request: 20, requests: [30, 50] }
+  month = run([full, empty], busy)
+  expect (month.to_environment, month.parties[0].released) == (20, 30)
+  expect outcome(month, 1)
+    == Outcome { received: 115, released: 25, closing: 100, short: 25, by_outlets: 25 }
+  expect month.parties[0].spilled == 845
+}
+
+test "being short gives no priority for overflow" {
+  parties = [Party { ..full, inflow_share: 8 }, empty, Party { ..empty, name: "C" }]
+  month = run(parties, Month { ..flood, inflow: 100, requests: [0, 80, 0] })
+  expect outcome(month, 1) == Outcome { received: 40, released: 50, closing: 0, short: 30 }
+  expect outcome(month, 2) == Outcome { received: 40, closing: 50 }
+  expect month.spilled == 0
+}
+
+test "overflow that can be neither released nor held goes to those with room" {
+  parties = [
+    Party { ..full, inflow_share: 27 },
+    Party { ..empty, capacity: 30 },
+    Party { ..empty, name: "C", capacity: 10 },
+    Party { ..empty, name: "D", capacity: 200 },
+  ]
+
+  month = run(parties, Month { inflow: 300, outlet_limit: 60, requests: [0, 100, 100, 0] })
+  expect outcome(month, 1)
+    == Outcome { received: 60, released: 40, closing: 30, short: 60, by_outlets: 30 }
+  expect outcome(month, 2)
+    == Outcome { received: 20, released: 20, closing: 10, short: 80, by_outlets: 10 }
+  expect outcome(month, 3) == Outcome { received: 190, closing: 200 }
+  expect month.spilled == 0
+}
+
+test "overflow that's released leaves its room to a borrower" {
+  borrower = Party { ..full, inflow_share: 9, initial_storage: 150, borrow_limit: 50 }
+  month = run([borrower, empty], Month { ..flood, inflow: 100, requests: [0, 70] })
+  expect outcome(month, 1) == Outcome { received: 90, released: 70, closing: 30 }
+  expect (month.parties[0].closing, month.parties[0].borrowed, month.spilled) == (150, 50, 0)
+}
