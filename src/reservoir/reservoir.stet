@@ -105,6 +105,10 @@ pub fn Reservoir.advance(edit self, month: Month) -> Statement fails WrongReques
   }
 
   claim if succeeds {
+    rules.leaves_nobody_short_beside_water(result, @agreement, month.outlet_limit)
+  }
+
+  claim if succeeds {
     rules.reports_shortages(result, @agreement, month.outlet_limit)
   }
 

@@ -121,6 +121,21 @@ pub spec fn releases_all_that_outlets_allow(
     }
 }
 
+// Nobody goes short and is left with water that the outlets could have passed, wherever that water
+// came from.
+pub spec fn leaves_nobody_short_beside_water(
+  month: Statement,
+  agreement: Agreement,
+  outlet_limit: Int,
+) -> Bool {
+  month.parties.size == agreement.parties.size and every i, account in month.parties {
+    account.released == account.requested
+      or account.closing + account.overflow_given + account.spilled == 0
+      or month.to_environment + month.released == outlet_limit
+      or agreement.parties[i].outlet_limit is some(limit) and account.released == limit
+  }
+}
+
 // A party that the dam's outlet holds back gets no less for its capacity than any other party.
 pub spec fn shares_the_outlet_by_capacity(month: Statement, agreement: Agreement) -> Bool {
   month.parties.size == agreement.parties.size and every i, party in agreement.parties {
