@@ -60,7 +60,7 @@ pub fn by_weight(total: Int, weights: [Int]) -> List<Int> {
 pub fn by_weight_up_to(total: Int, weights: [Int], limits: [Int]) -> List<Int> {
   proved require total >= 0 and none_negative(limits)
   proved require weights.size == limits.size and every weight in weights { weight > 0 }
-  proved require can_add_up(weights) and can_add_up(limits)
+  proved require can_add_up(weights)
 
   claim never panics
   claim are_within(result, limits)
@@ -68,7 +68,7 @@ pub fn by_weight_up_to(total: Int, weights: [Int], limits: [Int]) -> List<Int> {
   claim if limits.sum() <= total { result == limits }
   claim is_fair_up_to(result, weights, limits)
 
-  if limits.sum() <= total { return copy limits }
+  if limits.sum(limit => i128(limit)) <= total { return copy limits }
 
   // A position whose share would reach its limit gets just that, and drops out. This raises the
   // others' shares, so it's repeated until none drops out. Rounding comes last, and only once.

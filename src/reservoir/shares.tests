@@ -22,6 +22,11 @@ test "the largest volumes are divided exactly" {
   expect by_weight_up_to(2 * half, [half, half], [half - 1, 2 * half]) == [half - 1, half + 1]
 }
 
+test "the limits may add up to more than an Int holds" {
+  most = Int.max_value()
+  expect by_weight_up_to(90, [1, 1, 2], [6, most, most]) == [6, 28, 56]
+}
+
 data Claimant { weight: Int where 1 <= it <= 9, limit: Int where 0 <= it <= 40 }
 
 test "nobody with room gets less for their weight than another, but for rounding" (
