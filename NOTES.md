@@ -1,11 +1,6 @@
 # Notes
 
 ## Open questions about the spec
-- **May a party use overflow in the month that it receives it?** Here it may not, since overflow is
-  what's left after the releases. So a flood can show a shortage. With portions of 100, the first
-  full and the second empty, shares of 99 to 1 and an inflow of 1,000, the second asks for 50 and is
-  short by 40, though it ends the month full and 890 spills. The alternative is a second round of
-  releases once overflow has been passed on, which would lower such shortages.
 - **Who pays for the environmental release when the common reserve runs out?** The spec serves it
   before other requests, and doesn't say from whose water. Here the parties make up the rest, in
   proportion to what they hold, so in a long drought it falls on those who saved. If two parties
@@ -28,17 +23,20 @@
 ## Rules that must always hold
 1. The parties' holdings and the common reserve always equal the reservoir's contents, in whole
    units. No water appears or vanishes, in the reservoir or in anyone's account.
-2. One party's release never draws on another's saved water.
+2. A party releases only its own water and the overflow that it received that month, never another's
+   savings. Both rounds of releases together stay within its request and the outlet limits.
 3. The environmental release is served before other requests.
 4. Water kept in borrowed space spills first, and water in a party's own portion never spills.
 5. Nobody holds more than their portion and what they may borrow, and the reservoir never holds more
    than its capacity or releases more than its outlets can pass.
-6. Nobody goes short while the outlets have room and they have water, which doesn't count overflow
-   that they receive that month. Nothing spills while the reservoir has room that someone could use.
+6. A party that goes short ends the month with no water, unless its own outlet or the dam's is at
+   its limit. Nothing spills while the reservoir has room that someone could use.
 7. Inflow is divided by the agreed shares, and evaporation by what each has stored.
 8. A shortage is what was asked for and not released. Only the part that the party had the water for
-   is put down to the outlets.
-9. Overflow goes only to a party with room in its own portion.
+   is put down to the outlets, and that water includes the overflow that it received.
+9. Overflow goes only to a party with room in its own portion, and no more than it releases or can
+   hold there.
+10. Releases of overflow never cut the environmental release, or a party's release of its own water.
 
 ## Other rules that a user would notice
 - Each division is rounded by itself. Odd units go to the largest remainders, and a tie goes to the
@@ -50,6 +48,8 @@
 - All the water can be released. To allow for dead storage, measure volumes from the lowest outlet,
   and start the curve with the area at that level.
 - A shortage isn't owed later. Each month's requests stand alone.
+- Overflow that's handed back and divided again is only stored, since the dam's outlet is full by
+  then. The outlet isn't shared out afresh, even if that overflow goes to a party that's short.
 - Spills don't use the outlet, and don't count toward the environmental release.
 - Parties borrow from each other's empty space as a pool, free and without consent, and never from
   the reserve's. Borrowers who are pushed out spill in proportion to what each would have borrowed.

@@ -20,12 +20,19 @@ write its output. A closed pipe, as after `| head`, ends it quietly with 141.
    rest by their shares.
 3. **The environmental release** comes from the reserve. If that runs out, the parties make up the
    rest in proportion to what they hold.
-4. **Each party's release** comes from its own water. If the dam's outlet can't pass them all, the
-   parties share it by their capacities, and what one doesn't need goes to the others.
-5. **Overflow** is what a party holds beyond its portion and its borrow limit. It's given to the
-   parties with room, by their inflow shares, and they can draw on it from the next month.
-6. **Borrowed water** stays its owner's while there's still empty space for it. When there isn't,
-   it spills, and after it any overflow that nobody had room for.
+4. **Each party's release** comes first from its own water. If the dam's outlet can't pass them all,
+   the parties share it by their capacities, and what one doesn't need goes to the others.
+5. **Overflow** is what a party holds beyond its portion and its borrow limit. It's divided by
+   inflow shares, and a party can take its empty room plus its *need*. That's the least of what it's
+   still short, what its own outlet has left, and what the dam's has left.
+6. **A second round of releases** lets each party release what it took, up to its need. They share
+   what's left of the dam's outlet as in step 4. What a party can then neither release nor hold is
+   handed back, and is divided once more, by inflow shares, among the parties with room.
+7. **Borrowed water** stays its owner's while there's still empty space for it. When there isn't,
+   it spills, and after it any overflow that nobody could take.
+
+In the reports, a party's release is the sum of both rounds. Its overflow received includes what it
+released, and not what it handed back.
 
 ## The input
 Volumes are whole numbers from 0 to 10^18, in any one unit. Areas and depths may have three decimal
@@ -83,10 +90,12 @@ src/reservoir/rules.stet spells out the monthly ones.
   month's statement balances, and the accounts' flows add up to the reservoir's.
 - Evaporation is the depth times the exact area on the agreement's curve, rounded once to the
   nearest unit, with a half going to the even one. It's never more than the reservoir holds.
-- A party's release comes out of its own water, and is no more than it asked for. Overflow that goes
-  to another party is never more than its giver's inflow that month. It can still push out what
-  the giver had saved in borrowed space, and so leave the giver with less than it had.
-- Overflow goes only to a party that has room for it in its own portion.
+- A party's release comes out of its own water and the overflow that it received that month, and is
+  no more than it asked for. No overflow is released until each party has had as much of its own
+  water as it asked for and its own outlet can pass.
+- Overflow that goes to another party is never more than its giver's inflow that month. It can still
+  push out what the giver had saved in borrowed space, and so leave the giver with less than it had.
+- A party receives only overflow that it releases or has room for in its own portion.
 - The environment gets all that it asks for, unless that's more than the outlet can pass or the
   reservoir holds, and then no party gets a release. The parties pay for none of it while the
   reserve has water.
@@ -94,18 +103,22 @@ src/reservoir/rules.stet spells out the monthly ones.
   once no water is left in borrowed space.
 - Nobody holds more than their portion and their borrow limit, the reservoir holds no more than its
   capacity, and no outlet passes more than its limit.
-- A party goes short only if it has run out of water, or its own outlet or the dam's is at its
-  limit. Overflow that it receives that month doesn't count as water that it had.
+- A party that goes short ends the month with no water, and has given away and spilled none, unless
+  its own outlet or the dam's is at its limit.
 - A shortage, a party's or the environment's, is what was asked for and not released. A party's
-  outlet shortage is just the part that it had the water for, and is 0 unless an outlet is at its
-  limit.
+  outlet shortage is just the part that it had the water for, counting the overflow that it
+  received, and is 0 unless an outlet is at its limit.
 - Each of these is within a unit of its exact proportion: a party's part of the inflow that the
   reserve doesn't need, by the shares; its part and the reserve's of the evaporation, by what they
   stored; and its part of what the reserve lacks for the environment, by what it holds.
-- Between any two parties, these are in proportion but for a unit of rounding each: releases through
-  a busy outlet, by their capacities; overflow received, by their inflow shares; overflow passed on,
-  by their overflow; and borrowed water spilled, by what they would have borrowed. A party gets less
-  than that of the first two only if it can take no more.
+- Between any two parties, these are in proportion but for a unit of rounding each: each round's
+  releases through a busy outlet, by their capacities; overflow received, by their inflow shares;
+  overflow passed on, by their overflow; and borrowed water spilled, by what they would have
+  borrowed. A party gets less than that of the first two only if it can take no more.
+- Less is proved of a month in which overflow may have been handed back. That's one in which the
+  second round fills the dam's outlet, and a party ends both short and full. There, overflow
+  received is in proportion but for two units each, and how the second round shares the outlet is
+  only tested.
 
 **Over a run**
 - The totals start from what's held. Each statement that's added raises every flow and shortage by
@@ -119,7 +132,8 @@ src/reservoir/rules.stet spells out the monthly ones.
 ## What's only tested
 The proofs stop at the library's edge, and don't say who gets the odd units of a division.
 - Who gets those units is checked by examples, and against a plain model of whole runs. The model
-  checks every statement, shortage and total, for small reservoirs with up to four parties.
+  checks every statement, shortage and total, for small reservoirs with up to four parties. It also
+  checks single floods among six parties, through outlets so narrow that overflow is handed back.
 - Reading the two files, the reason that's given for a refusal, and the exit codes are tested by
   examples, and by reading generated months back.
 - Examples also check that the command runs and adds up each month once, and prints each figure

@@ -37,15 +37,15 @@ test "the summary has each holder's account" with scenarios {
                              Town  Farms  Reserve  Total
     Opening storage            30     10       10     50
     + inflow                   69     68        9    146
-    + overflow received         0     12        0     12
-    - overflow given           12      0        0     12
+    + overflow received         0     19        0     19
+    - overflow given           19      0        0     19
     - evaporation               3      1        1      5
     - environmental release     0      0        8      8
-    - releases                  0     29        0     29
-    - spills                   54      0        0     54
+    - releases                  0     36        0     36
+    - spills                   47      0        0     47
     Closing storage            30     60       10    100
       in borrowed space         0      0        0      0
-    Shortage                    4     11        0     15
+    Shortage                    4      4        0      8
       due to outlet limits      4      0        0      4
     Months short                1      1
 
@@ -61,11 +61,11 @@ test "the parties' sheet has each party's month" with scenarios {
   expected = """
     month,party,opening,evaporated,inflow,to_environment,released,overflow_given,overflow_received,spilled,closing,borrowed,requested,shortage,outlet_shortage
     2027-01,Town,30,3,20,0,0,7,0,0,40,10,0,0,0
-    2027-01,Farms,10,1,20,0,29,0,7,0,7,0,40,11,0
+    2027-01,Farms,10,1,20,0,36,0,7,0,0,0,40,4,0
     2027-02,Town,40,0,0,0,0,0,0,0,40,10,4,4,4
-    2027-02,Farms,7,0,0,0,0,0,0,0,7,0,0,0,0
-    2027-03,Town,40,0,49,0,0,5,0,54,30,0,0,0,0
-    2027-03,Farms,7,0,48,0,0,0,5,0,60,0,0,0,0
+    2027-02,Farms,0,0,0,0,0,0,0,0,0,0,0,0,0
+    2027-03,Town,40,0,49,0,0,12,0,47,30,0,0,0,0
+    2027-03,Farms,0,0,48,0,0,0,12,0,60,0,0,0,0
 
     """
   with_tool(() => {
@@ -76,9 +76,9 @@ test "the parties' sheet has each party's month" with scenarios {
 test "the reservoir's sheet has each month" with scenarios {
   expected = """
     month,opening,evaporated,inflow,to_environment,released,spilled,closing,reserve,environmental_shortage
-    2027-01,50,5,46,5,29,0,57,10,0
-    2027-02,57,0,0,3,0,0,54,7,2
-    2027-03,54,0,100,0,0,54,100,10,0
+    2027-01,50,5,46,5,36,0,50,10,0
+    2027-02,50,0,0,3,0,0,47,7,2
+    2027-03,47,0,100,0,0,47,100,10,0
 
     """
   with_tool(() => {

@@ -77,7 +77,7 @@ def check_account(account):
     change = sum(account[gain] for gain in GAINS) - sum(account[loss] for loss in LOSSES)
     assert account["closing"] == account["opening"] + change, account
     water = account["opening"] + account["inflow"] - account["evaporated"] - account["to_environment"]
-    lacked = max(account["requested"] - water, 0)
+    lacked = max(account["requested"] - water - account["overflow_received"], 0)
     assert account["shortage"] == account["requested"] - account["released"], account
     assert account["shortage"] == lacked + account["outlet_shortage"], account
 

@@ -2,9 +2,10 @@
 import ./agreement { Agreement, Party, Reserve }
 import ./curve { Point }
 import ./reservoir { Month, Reservoir }
+import ./samples { tank }
 import ./statement { Account, ReserveAccount, Statement }
 import ./totals { Tally, Totals }
-import ./units { Measure }
+import ./units { Measure, Volume }
 
 // Rounds each share down, and then hands out what's left a unit at a time.
 fn split(total: Int, weights: [Int]) -> List<Int> {
@@ -81,19 +82,46 @@ fn model_month(agreement: Agreement, edit held: List<Int>, month: Month) -> Outc
   }
 
   capacities = parties.map(party => Int(party.capacity))
-  released = split_up_to(month.outlet_limit - river, capacities, wanted)
-  unmet = List.filled_by(last, i => {
-    no_water = max(month.requests[i] - held[i], 0)
-    Unmet { no_water, no_outlet: month.requests[i] - no_water - released[i] }
-  })
-
+  own_water = copy held
+  var released = split_up_to(month.outlet_limit - river, capacities, wanted)
   for i in 0..last { held[i] -= released[i] }
 
+  dam_left = month.outlet_limit - river - released.sum()
+  var needs = List.filled_by(last, i => min(month.requests[i] - released[i], dam_left))
+  for i, party in parties {
+    if party.outlet_limit is some(limit) { needs[i] = min(needs[i], limit - released[i]) }
+  }
+
+  inflow_shares = parties.map(party => Int(party.inflow_share))
   overflow = List.filled_by(last, i => max(held[i] - capacities[i] - parties[i].borrow_limit, 0))
+  can_take = List.filled_by(last, i => max(capacities[i] - held[i], 0) + needs[i])
+  var received = split_up_to(overflow.sum(), inflow_shares, can_take)
+  more = split_up_to(dam_left, capacities, List.filled_by(last, i => min(received[i], needs[i])))
+
+  var handed_back = 0
+  for i in 0..last {
+    released[i] += more[i]
+    held[i] += received[i] - more[i]
+    while received[i] > 0 and held[i] > capacities[i] {
+      received[i] -= 1
+      held[i] -= 1
+      handed_back += 1
+    }
+  }
+
   room = List.filled_by(last, i => max(capacities[i] - held[i], 0))
-  received = split_up_to(overflow.sum(), parties.map(party => Int(party.inflow_share)), room)
+  for i, amount in split_up_to(handed_back, inflow_shares, room) {
+    received[i] += amount
+    held[i] += amount
+  }
+
   given = split(received.sum(), overflow)
-  for i in 0..last { held[i] += received[i] - given[i] }
+  for i in 0..last { held[i] -= given[i] }
+
+  unmet = List.filled_by(last, i => {
+    no_water = max(month.requests[i] - own_water[i] - received[i], 0)
+    Unmet { no_water, no_outlet: month.requests[i] - no_water - released[i] }
+  })
 
   // What's above the crest goes over it: the borrowed water, and then the overflow that's left.
   spill = max(held.sum() - agreement.capacity, 0)
@@ -272,4 +300,26 @@ test "every statement, shortage and total matches the model's" (
   }
 
   expect totals == model_totals(agreement, run)
+}
+
+// A party that starts empty. One that asks at all asks for more than its portion.
+data Taker { capacity: Positive, share: Int where 1 <= it <= 3, extra_request: Small? }
+
+// Overflow is seldom handed back in the runs above. So here a full party with most of the inflow
+// floods five empty ones, through every outlet limit from shut to ample.
+test "a flood through a narrow outlet matches the model" (takers: [Taker; 5], inflow: u8) {
+  var parties: List<Party> = [
+    Party { name: "giver", capacity: 1, inflow_share: 100, initial_storage: 1 },
+  ]
+  var requests: List<Volume> = [0]
+  for i, taker in takers {
+    parties.push(Party { name: "taker {i}", capacity: taker.capacity, inflow_share: taker.share })
+    requests.push(if taker.extra_request is some(extra) { taker.capacity + extra } else { 0 })
+  }
+
+  for outlet_limit in 0..=inflow {
+    var lake = tank(Reserve {}, parties), held: List<Int> = [1, 0, 0, 0, 0, 0, 0]
+    month = Month { inflow, outlet_limit, requests }
+    expect lake.advance(month) == model_month(lake.agreement, edit held, month).statement
+  }
 }

@@ -3,6 +3,7 @@ import ./agreement { Party, Reserve }
 import ./reservoir { Month }
 import ./samples { tank }
 import ./statement { Statement }
+import ./units { Volume, max_volume }
 
 const full = Party { name: "A", capacity: 100, inflow_share: 99, initial_storage: 100 }
 const empty = Party { name: "B", capacity: 100, inflow_share: 1 }
@@ -91,4 +92,13 @@ test "overflow that's released leaves its room to a borrower" {
   month = run([borrower, empty], Month { ..flood, inflow: 100, requests: [0, 70] })
   expect outcome(month, 1) == Outcome { received: 90, released: 70, closing: 30 }
   expect (month.parties[0].closing, month.parties[0].borrowed, month.spilled) == (150, 50, 0)
+}
+
+test "the parties' needs may add up to more than an Int holds" {
+  giver = Party { ..full, inflow_share: max_volume - 20 }
+  parties = [giver] + List.filled_by(20, i => Party { ..empty, name: "{i}" })
+  requests = [Volume(0)] + List.filled(20, Volume(max_volume))
+  month = run(parties, Month { inflow: max_volume, outlet_limit: max_volume, requests })
+  expect month.parties[1..].all(account => account.released == max_volume / 20)
+  expect (month.spilled, month.closing) == (0, 100)
 }

@@ -67,8 +67,8 @@ pub fn Reservoir.new(take agreement: Agreement) -> Reservoir
   Reservoir { agreement, contents: holdings.reserve + holdings.parties.sum(), holdings, curve }
 }
 
-// Runs one month: evaporation, inflow, the environmental release, the parties' releases, and then
-// overflow and spills.
+// Runs one month: evaporation, inflow, the environmental release, the parties' releases of their
+// own water, overflow and the releases from it, and then spills.
 pub fn Reservoir.advance(edit self, month: Month) -> Statement fails WrongRequestCount {
   spec before = old self
 
@@ -98,8 +98,13 @@ pub fn Reservoir.advance(edit self, month: Month) -> Statement fails WrongReques
   }
 
   claim if succeeds { rules.shares_the_environmental_release(result) }
-  claim if succeeds { rules.releases_only_own_water(result) }
+  claim if succeeds { rules.releases_only_what_each_has(result) }
+  claim if succeeds { rules.releases_own_water_first(result, @agreement) }
   claim if succeeds { rules.shares_the_outlet_by_capacity(result, @agreement) }
+  claim if succeeds {
+    rules.shares_the_outlet_for_overflow(result, @agreement, month.outlet_limit)
+  }
+
   claim if succeeds {
     rules.releases_all_that_outlets_allow(result, @agreement, month.outlet_limit)
   }
@@ -116,7 +121,10 @@ pub fn Reservoir.advance(edit self, month: Month) -> Statement fails WrongReques
   claim if succeeds { rules.spills_borrowed_water_first(result, @agreement) }
   claim if succeeds { rules.shares_spills_in_proportion(result, @agreement) }
   claim if succeeds { rules.passes_overflow_only_into_room(result, @agreement) }
-  claim if succeeds { rules.shares_overflow_by_inflow_share(result, @agreement) }
+  claim if succeeds {
+    rules.shares_overflow_by_inflow_share(result, @agreement, month.outlet_limit)
+  }
+
   claim if succeeds { rules.leaves_savings_with_their_owner(result, @agreement) }
 
   parties = @agreement.parties
@@ -141,10 +149,16 @@ pub fn Reservoir.advance(edit self, month: Month) -> Statement fails WrongReques
   outlet_room = month.outlet_limit - environmental_release
   granted = releases.grant(parties, available.parties, month.requests, outlet_room)
   prove none_negative(granted) and can_add_up(granted)
-  released = granted.sum()
+  outlet_left = outlet_room - granted.sum()
 
-  settled = space.settle(parties, shares.minus(available.parties, granted))
+  needs = releases.needs(parties, month.requests, granted, outlet_left)
+  remaining = shares.minus(available.parties, granted)
+  settled = space.settle(parties, remaining, needs, outlet_left)
+  prove none_negative(settled.released) and settled.released.sum() >= 0
   prove none_negative(settled.spilled) and can_add_up(settled.spilled)
+  both_rounds = shares.plus(granted, settled.released)
+  prove none_negative(both_rounds) and can_add_up(both_rounds)
+  released = both_rounds.sum()
   spilled = settled.spilled.sum()
 
   // The parties' water fitted in their space, so a spill means that some inflow got past the
@@ -157,6 +171,10 @@ pub fn Reservoir.advance(edit self, month: Month) -> Statement fails WrongReques
   prove @holdings.parties.size == parties.size and evaporated.parties.size == parties.size
   prove inflow.parties.size == parties.size and to_environment.parties.size == parties.size
   prove none_negative(settled.kept)
+  prove settled.kept.sum() >= 0 and available.reserve >= 0
+  prove opening - loss + month.inflow - environmental_release - released - spilled
+    == available.reserve + settled.kept.sum()
+  prove available.reserve + settled.kept.sum() <= @agreement.capacity
   statement = Statement {
     opening,
     evaporated: loss,
@@ -179,7 +197,7 @@ pub fn Reservoir.advance(edit self, month: Month) -> Statement fails WrongReques
       inflow: inflow.parties[i],
       to_environment: to_environment.parties[i],
       requested: month.requests[i],
-      released: granted[i],
+      released: both_rounds[i],
       overflow_given: settled.given[i],
       overflow_received: settled.received[i],
       spilled: settled.spilled[i],
@@ -187,6 +205,44 @@ pub fn Reservoir.advance(edit self, month: Month) -> Statement fails WrongReques
       borrowed: parties[i].borrowed(settled.kept[i]),
     }),
   }
+
+  prove statement.parties.size == parties.size
+  prove every i, account in statement.parties {
+    account.opening - account.evaporated + account.inflow == filled.parties[i]
+      and account.to_environment == to_environment.parties[i]
+      and filled.parties[i] - account.to_environment == available.parties[i]
+      and account.released == granted[i] + settled.released[i]
+      and account.requested == month.requests[i]
+      and account.overflow_received == settled.received[i]
+      and account.closing == settled.kept[i]
+  }
+
+  prove statement.opening - statement.evaporated + statement.inflow - filled.reserve
+    == filled.parties.sum()
+  prove statement.reserve.opening - statement.reserve.evaporated + statement.reserve.inflow
+    == filled.reserve
+  prove filled.parties.sum() >= 0
+  prove if filled.parties.sum() > 0 {
+    every account in statement.parties {
+      shares.is_proportional(
+        account.to_environment,
+        environmental_release - to_environment.reserve,
+        account.opening - account.evaporated + account.inflow,
+        filled.parties.sum(),
+      )
+    }
+  }
+
+  proof rules.both_rounds_are_fair(
+    statement,
+    @agreement,
+    month.outlet_limit,
+    granted,
+    settled.released,
+    settled.received,
+    space.empty_room(parties, remaining),
+    needs,
+  )
 
   @contents = statement.closing
   @holdings = Division { reserve: available.reserve, parties: settled.kept }

@@ -1,10 +1,13 @@
 // What's true of every month's statement. `Reservoir.advance` claims each of these.
+part proofs/rules
+
 import ./agreement { Agreement }
 import ./curve { is_evaporation }
-import ./shares { is_proportional, keeps_up }
+import ./overflow { is_passed_fairly }
+import ./shares { is_proportional, keeps_up, nearly_keeps_up, none_negative }
 import ./space { borrowing_of, evicted_from, overflow_of }
 import ./statement { Account, Statement }
-import ./units { Depth }
+import ./units { Depth, Volume }
 
 // The reservoir and each account balance, and the accounts' flows add up to the reservoir's.
 pub spec fn accounts_for_every_unit(month: Statement) -> Bool {
@@ -93,11 +96,23 @@ pub spec fn shares_the_environmental_release(month: Statement) -> Bool {
   }
 }
 
-// A release comes out of its own party's account, which it never overdraws.
-pub spec fn releases_only_own_water(month: Statement) -> Bool {
+// A release comes out of its own party's water and the overflow that it received, and never
+// overdraws them.
+pub spec fn releases_only_what_each_has(month: Statement) -> Bool {
   every account in month.parties {
-    account.released <= min(account.requested, own_water(account))
+    account.released <= min(account.requested, all_water(account))
   }
+}
+
+// No overflow is released until each party has had all that it can of its own water.
+pub spec fn releases_own_water_first(month: Statement, agreement: Agreement) -> Bool {
+  month.parties.size == agreement.parties.size
+    and if releases_overflow(month) {
+      every i, account in month.parties {
+        own_limit = agreement.parties[i].outlet_limit else account.requested
+        account.released >= min(min(account.requested, own_water(account)), own_limit)
+      }
+    }
 }
 
 // No outlet passes more than its limit. A party goes short only if it has run out of water, or its
@@ -115,7 +130,7 @@ pub spec fn releases_all_that_outlets_allow(
       own_limit = agreement.parties[i].outlet_limit else account.requested
       account.released <= own_limit
         and (account.released == account.requested
-          or account.released == own_water(account)
+          or account.released == all_water(account)
           or account.released == own_limit
           or through_dam == outlet_limit)
     }
@@ -136,16 +151,57 @@ pub spec fn leaves_nobody_short_beside_water(
   }
 }
 
-// A party that the dam's outlet holds back gets no less for its capacity than any other party.
+// A party whose own water the dam's outlet holds back gets no less for its capacity than any other
+// party.
 pub spec fn shares_the_outlet_by_capacity(month: Statement, agreement: Agreement) -> Bool {
   month.parties.size == agreement.parties.size and every i, party in agreement.parties {
     every j, other in agreement.parties {
       account = month.parties[i]
-      account.released == min(account.requested, own_water(account))
+      account.released >= min(account.requested, own_water(account))
         or account.released == (party.outlet_limit else account.requested)
         or keeps_up(account.released, party.capacity, month.parties[j].released, other.capacity)
     }
   }
+}
+
+// The same goes for releases of overflow. A statement doesn't show what each party had taken by
+// then, so this leaves out a month in which some may have been handed back.
+pub spec fn shares_the_outlet_for_overflow(
+  month: Statement,
+  agreement: Agreement,
+  outlet_limit: Int,
+) -> Bool {
+  month.parties.size == agreement.parties.size
+    and if not may_hand_back(month, agreement, outlet_limit) {
+      every i, party in agreement.parties {
+        every j, other in agreement.parties {
+          account = month.parties[i]
+          account.released == min(account.requested, all_water(account))
+            or account.released == (party.outlet_limit else account.requested)
+            or keeps_up(
+              from_overflow(account),
+              party.capacity,
+              from_overflow(month.parties[j]),
+              other.capacity,
+            )
+        }
+      }
+    }
+}
+
+// Overflow is only handed back if releases of it fill the dam's outlet, and leave a party both
+// short and full.
+spec fn may_hand_back(month: Statement, agreement: Agreement, outlet_limit: Int) -> Bool {
+  releases_overflow(month)
+    and month.to_environment + month.released == outlet_limit
+    and month.parties.size == agreement.parties.size
+    and any i, account in month.parties {
+      account.released < account.requested and account.closing == agreement.parties[i].capacity
+    }
+}
+
+spec fn releases_overflow(month: Statement) -> Bool {
+  any account in month.parties { from_overflow(account) > 0 }
 }
 
 // A shortage is what was asked for and not released. The part of it that the party had the water
@@ -157,21 +213,27 @@ pub spec fn reports_shortages(month: Statement, agreement: Agreement, outlet_lim
     and month.to_environment + month.environmental_shortage() == month.environmental_request
     and month.parties.size == agreement.parties.size
     and every i, account in month.parties {
-      lacked = max(account.requested - own_water(account), 0)
+      lacked = max(account.requested - all_water(account), 0)
       0 <= account.outlet_shortage() <= account.shortage()
         and account.released + account.shortage() == account.requested
         and account.outlet_shortage() + lacked == account.shortage()
-        and account.available() == own_water(account)
+        and account.available() == all_water(account)
         and (account.outlet_shortage() == 0
           or is_dam_busy
           or agreement.parties[i].outlet_limit is some(limit) and account.released == limit)
     }
 }
 
-// What a party has when the releases are made. Overflow from the others only reaches it later.
-pub spec fn own_water(account: Account) -> Int {
+// What a party has for the first round of releases, before any overflow reaches it.
+spec fn own_water(account: Account) -> Int {
   account.opening - account.evaporated + account.inflow - account.to_environment
 }
+
+pub spec fn all_water(account: Account) -> Int { own_water(account) + account.overflow_received }
+
+// The two parts of a party's release. It draws on overflow only once its own water is gone.
+spec fn from_own(account: Account) -> Int { min(account.released, own_water(account)) }
+spec fn from_overflow(account: Account) -> Int { account.released - from_own(account) }
 
 pub spec fn spills_only_when_full(month: Statement, agreement: Agreement) -> Bool {
   month.spilled == 0 or month.closing == agreement.capacity
@@ -197,8 +259,8 @@ pub spec fn shares_spills_in_proportion(month: Statement, agreement: Agreement) 
     every j, other in agreement.parties {
       ours = month.parties[i]
       theirs = month.parties[j]
-      held = own_water(ours) - ours.released
-      other_held = own_water(theirs) - theirs.released
+      held = own_water(ours) - from_own(ours)
+      other_held = own_water(theirs) - from_own(theirs)
       keeps_up(
         ours.overflow_given,
         overflow_of(party, held),
@@ -215,7 +277,7 @@ pub spec fn shares_spills_in_proportion(month: Statement, agreement: Agreement) 
   }
 }
 
-// Overflow goes only to a party that has room for it in its own portion, and stays there.
+// A party receives only overflow that it releases or has room for in its own portion.
 pub spec fn passes_overflow_only_into_room(month: Statement, agreement: Agreement) -> Bool {
   month.parties.size == agreement.parties.size and every i, party in agreement.parties {
     account = month.parties[i]
@@ -227,13 +289,20 @@ pub spec fn passes_overflow_only_into_room(month: Statement, agreement: Agreemen
 }
 
 // A party that still has room has received no less for its inflow share than any other party.
-pub spec fn shares_overflow_by_inflow_share(month: Statement, agreement: Agreement) -> Bool {
+// What's handed back is divided again, which may cost one more unit of rounding.
+pub spec fn shares_overflow_by_inflow_share(
+  month: Statement,
+  agreement: Agreement,
+  outlet_limit: Int,
+) -> Bool {
   month.parties.size == agreement.parties.size and every i, party in agreement.parties {
     every j, other in agreement.parties {
       received = month.parties[i].overflow_received
       other_received = month.parties[j].overflow_received
       month.parties[i].closing >= party.capacity
         or keeps_up(received, party.inflow_share, other_received, other.inflow_share)
+        or (may_hand_back(month, agreement, outlet_limit)
+          and nearly_keeps_up(received, party.inflow_share, other_received, other.inflow_share))
     }
   }
 }

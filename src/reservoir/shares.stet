@@ -33,6 +33,11 @@ pub spec fn keeps_up(share: Int, weight: Int, other_share: Int, other_weight: In
   weight == 0 or (share + 1) * other_weight > (other_share - 1) * weight
 }
 
+// The same for shares that each come from two divisions, and so have two units of rounding.
+pub spec fn nearly_keeps_up(share: Int, weight: Int, other_share: Int, other_weight: Int) -> Bool {
+  keeps_up(share + 1, weight, other_share - 1, other_weight)
+}
+
 // Divides `total` in proportion to the weights. The units that are left after rounding down go to
 // the largest remainders, and a tie goes to the earlier position.
 pub fn by_weight(total: Int, weights: [Int]) -> List<Int> {

@@ -1,13 +1,23 @@
 // Fits the parties' water into their space at the end of a month.
 //
 // Water beyond a party's portion is *borrowing* up to the party's borrow limit, and *overflow* past
-// that. Overflow is given to the parties with room, and becomes theirs. Borrowing stays its
-// owner's, but only gets the room that's still empty after that, which is why it spills first.
+// that. Overflow is given to the parties that can release it or hold it, and becomes theirs.
+// Borrowing stays its owner's, but only gets the room that's still empty after that, which is why
+// it spills first.
 import ./agreement { Party }
+import ./overflow { Passed, is_passed_fairly, pass_on }
+import ./releases { are_needs }
 import ./shares { are_within, can_add_up, keeps_up, minus, none_negative, plus }
+import ./units { Volume }
 
 // Each list has an amount for each party.
-pub data Settlement { given: List<Int>, received: List<Int>, spilled: List<Int>, kept: List<Int> }
+pub data Settlement {
+  given: List<Int>,
+  received: List<Int>,
+  released: List<Int>,  // This is part of what was received.
+  spilled: List<Int>,
+  kept: List<Int>,
+}
 
 pub spec fn overflow_of(party: Party, held: Int) -> Int {
   max(held - party.capacity - party.borrow_limit, 0)
@@ -22,28 +32,44 @@ pub spec fn evicted_from(party: Party, held: Int, kept: Int) -> Int {
   borrowing_of(party, held) - borrowing_of(party, kept)
 }
 
-pub fn settle(parties: [Party], holdings: [Int]) -> Settlement {
+// `holdings` and `outlet_room` are what's left once the parties have released their own water.
+pub fn settle(parties: [Party], holdings: [Int], needs: [Volume], outlet_room: Int) -> Settlement {
   proved require holdings.size == parties.size and none_negative(holdings)
   proved require can_add_up(holdings) and can_add_up(parties.map(party => party.capacity))
   proved require can_add_up(parties.map(party => party.inflow_share))
+  proved require are_needs(needs, parties, outlet_room)
+  proved require every i in 0..parties.size { needs[i] == 0 or holdings[i] == 0 }
 
   spec count = parties.size
   spec space = parties.sum(party => party.capacity)
 
   claim never panics
-  claim result.given.size == count and result.received.size == count
+  claim result.given.size == count
+    and result.received.size == count
+    and result.released.size == count
   claim result.spilled.size == count and result.kept.size == count
   claim every i in 0..count {
     result.given[i] >= 0
-      and result.received[i] >= 0
+      and 0 <= result.released[i] <= min(result.received[i], needs[i])
       and result.spilled[i] >= 0
-      and result.kept[i] == holdings[i] - result.given[i] + result.received[i] - result.spilled[i]
+      and result.kept[i]
+        == holdings[i]
+          - result.given[i]
+          + result.received[i]
+          - result.released[i]
+          - result.spilled[i]
+  }
+
+  // A party releases what it receives, up to its need, unless the outlet is full.
+  claim result.released.sum() <= outlet_room
+  claim every i in 0..count {
+    result.released[i] == min(result.received[i], needs[i]) or result.released.sum() == outlet_room
   }
 
   // Only what the portions can't hold between them is spilled.
   claim result.given.sum() == result.received.sum()
-  claim result.spilled.sum() == max(holdings.sum() - space, 0)
-  claim result.kept.sum() == min(holdings.sum(), space)
+  claim result.spilled.sum() == max(holdings.sum() - result.released.sum() - space, 0)
+  claim result.kept.sum() == min(holdings.sum() - result.released.sum(), space)
 
   // A party keeps all that fits in its own portion, and no more than it may borrow besides.
   claim every i, party in parties {
@@ -53,10 +79,10 @@ pub fn settle(parties: [Party], holdings: [Int]) -> Settlement {
   // Only a party whose own portion stays full spills anything.
   claim every i, party in parties { result.spilled[i] == 0 or result.kept[i] >= party.capacity }
 
-  // A party gives away only what it may not keep, and receives only what fits in its own portion.
+  // A party gives away only what it may not keep, and stores only what fits in its own portion.
   claim every i, party in parties {
     result.given[i] <= max(holdings[i] - party.capacity - party.borrow_limit, 0)
-      and result.received[i] <= max(party.capacity - holdings[i], 0)
+      and result.received[i] - result.released[i] <= max(party.capacity - holdings[i], 0)
   }
 
   // While anyone still has water in borrowed space, all overflow has been passed on, so none
@@ -67,13 +93,14 @@ pub fn settle(parties: [Party], holdings: [Int]) -> Settlement {
     }
   }
 
-  // Those with room receive overflow by their inflow shares.
-  claim every i, party in parties {
-    every j, other in parties {
-      result.kept[i] >= party.capacity
-        or keeps_up(result.received[i], party.inflow_share, result.received[j], other.inflow_share)
-    }
-  }
+  // Overflow goes by inflow shares, and the outlet by capacities.
+  claim is_passed_fairly(
+    result.received,
+    result.released,
+    parties,
+    empty_room(parties, holdings),
+    needs,
+  )
 
   // Each has the same part of its overflow passed on, and the same part of its borrowing spilled.
   claim every i, party in parties {
@@ -93,7 +120,7 @@ pub fn settle(parties: [Party], holdings: [Int]) -> Settlement {
     }
   }
 
-  room = List.filled_by(parties.size, i => max(parties[i].capacity - holdings[i], 0))
+  room = empty_room(parties, holdings)
   excess = List.filled_by(parties.size, i => max(holdings[i] - parties[i].capacity, 0))
   borrowing = List.filled_by(parties.size, i => min(excess[i], parties[i].borrow_limit))
   overflow = minus(excess, borrowing)
@@ -104,24 +131,43 @@ pub fn settle(parties: [Party], holdings: [Int]) -> Settlement {
   prove excess.sum() <= holdings.sum()
   prove none_negative(borrowing) and none_negative(overflow) and none_negative(room)
   prove can_add_up(borrowing) and can_add_up(overflow)
-  received = shares.by_weight_up_to(overflow.sum(), parties.map(party => party.inflow_share), room)
+  Passed { received, released } = pass_on(overflow.sum(), parties, room, needs, outlet_room)
+  stored = minus(received, released)
+  prove none_negative(received) and can_add_up(received)
+  prove none_negative(stored) and can_add_up(stored)
   given = shares.by_weight(received.sum(), overflow)
 
-  still_empty = room.sum() - received.sum()
+  still_empty = room.sum() - stored.sum()
   evicted = shares.by_weight(max(borrowing.sum() - still_empty, 0), borrowing)
   spilled = plus(evicted, minus(overflow, given))
 
   proof room_and_excess_balance(parties, holdings, room, excess)
-  prove if overflow.sum() <= room.sum() { given == overflow } else { evicted == borrowing }
+  prove if received.sum() == overflow.sum() { given == overflow } else { evicted == borrowing }
 
-  kept = minus(plus(holdings, received), plus(given, spilled))
+  kept = minus(plus(holdings, stored), plus(given, spilled))
+  prove every i in 0..count {
+    kept[i] == holdings[i] + stored[i] - overflow[i] - evicted[i]
+      and 0 <= stored[i] <= room[i]
+      and 0 <= evicted[i] <= borrowing[i]
+  }
+
   prove every i, party in parties {
     overflow[i] == overflow_of(party, holdings[i])
       and borrowing[i] == borrowing_of(party, holdings[i])
       and evicted[i] == evicted_from(party, holdings[i], kept[i])
   }
 
-  Settlement { given, received, spilled, kept }
+  Settlement { given, received, released, spilled, kept }
+}
+
+pub fn empty_room(parties: [Party], holdings: [Int]) -> List<Int> {
+  proved require holdings.size == parties.size and none_negative(holdings)
+
+  claim never panics
+  claim result.size == parties.size
+  claim every i, party in parties { result[i] == max(party.capacity - holdings[i], 0) }
+
+  List.filled_by(parties.size, i => max(parties[i].capacity - holdings[i], 0))
 }
 
 proof fn room_and_excess_balance(parties: [Party], holdings: [Int], room: [Int], excess: [Int]) {

@@ -27,9 +27,9 @@ pub data Account {
   inflow: Int,
   to_environment: Int,
   requested: Int,
-  released: Int,
+  released: Int,  // This is from its own water and from overflow together.
   overflow_given: Int,
-  overflow_received: Int,
+  overflow_received: Int,  // This includes the overflow that it released.
   spilled: Int,
   closing: Int,
   borrowed: Int,  // The part of `closing` that's in other parties' space.
@@ -37,8 +37,10 @@ pub data Account {
 
 pub fn Statement.environmental_shortage(self) -> Int { @environmental_request - @to_environment }
 
-// The water that the party had to draw on.
-pub fn Account.available(self) -> Int { @opening - @evaporated + @inflow - @to_environment }
+// The water that the party had to draw on, which is its own and the overflow that it received.
+pub fn Account.available(self) -> Int {
+  @opening - @evaporated + @inflow - @to_environment + @overflow_received
+}
 
 pub fn Account.shortage(self) -> Int { @requested - @released }
 

@@ -133,7 +133,7 @@ spec fn Tally.starts_with(self, stored: Int, borrowed: Int) -> Bool {
 
 // Each flow and shortage has grown by the month's, and the storage is what the month ended with.
 spec fn Tally.adds_party(self, before: Tally, account: Account) -> Bool {
-  had_water_for = min(account.requested, rules.own_water(account))
+  had_water_for = min(account.requested, rules.all_water(account))
 
   @opening == before.opening
     and @evaporated - before.evaporated == account.evaporated
