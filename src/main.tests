@@ -156,6 +156,7 @@ table Mistake   | right: Str                  | wrong: Str                   | m
   fine_area     | `"area": 20`                | `"area": 20.0004`            | `"curve[1].area": must have at most 3 digits after the point`
   high_curve    | `"volume": 0`               | `"volume": 1`                | "the curve has to start at a volume of 0"
   flat_curve    | `"volume": 100`             | `"volume": 0`                | "each point of the curve has to have a larger volume than the one before"
+  falling_area  | `"area": 0`                 | `"area": 20.001`             | "the curve's area can't fall as its volume rises"
   blank_name    | "Farms"                     | " "                          | "each party has to have a name"
   same_name     | "Farms"                     | "Town"                       | "two parties are called Town"
   huge_shares   | `share": 1`                 | `share": 500000000000000001` | "the inflow shares add up to more than 1000000000000000000"

@@ -14,6 +14,20 @@ test "$code" = 1
 test ! -s out
 grep -q 'months.csv' err
 
+# The last area may be the same as the one before, which is 700, but no less.
+sed 's/"area": 1050/"area": 700/' "$demo/agreement.json" > level.json
+"$PROGRAM" level.json "$demo/months.csv" > out
+grep -q '^24 months' out
+
+for area in 105 699.999; do
+  sed "s/\"area\": 1050/\"area\": $area/" "$demo/agreement.json" > falling.json
+  code=0
+  "$PROGRAM" falling.json "$demo/months.csv" > out 2> err || code=$?
+  test "$code" = 1
+  test ! -s out
+  grep -q "area can't fall as its volume rises" err
+done
+
 # A report that can't be written isn't a success.
 code=0
 "$PROGRAM" "$demo/agreement.json" "$demo/months.csv" > /dev/full 2> err || code=$?
