@@ -8,6 +8,13 @@ pub data Point { volume: Volume, area: Area }
 pub type Curve { pub readonly points: List<Point>, pub readonly capacity: Volume }
   claim covers(@points, @capacity)
 
+  // A lake's surface doesn't shrink as it fills.
+  claim every low in @points {
+    every high in @points {
+      if low.volume <= high.volume { low.area <= high.area }
+    }
+  }
+
 // The volumes start at empty, and rise to at least `capacity`.
 pub spec fn covers(points: [Point], capacity: Int) -> Bool {
   points.size > 0

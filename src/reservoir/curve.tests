@@ -70,3 +70,17 @@ test "no more evaporates than there is" (area: Area, depth: Depth) {
   huge = Curve([point(0, 0), point(max_volume, area)], max_volume)
   expect huge.evaporation(max_volume - 1, depth, 1) < max_volume
 }
+
+data Rise { volume: Int where 1 <= it <= 9, area: u8 }
+type Rises = List<Rise> where it.size <= 4
+
+test "on any curve that's accepted, a fuller lake loses no less" (first_area: u8, rises: Rises) {
+  var points: List<Point> = [point(0, Measure(first_area))], capacity = 0
+  for rise in rises {
+    capacity += rise.volume
+    points.push(point(capacity, Measure(rise.area)))
+  }
+
+  curve = Curve(points, capacity) catch _ { return }
+  expect List.filled_by(capacity + 1, contents => curve.evaporation(contents, 0.05, 1)).is_sorted()
+}
