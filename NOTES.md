@@ -37,6 +37,8 @@
 9. Overflow goes only to a party with room in its own portion, and no more than it releases or can
    hold there.
 10. Releases of overflow never cut the environmental release, or a party's release of its own water.
+11. The surface never shrinks as the reservoir fills. An agreement is refused if any point of its
+    curve, even above the capacity, has a smaller area than the one before.
 
 ## Other rules that a user would notice
 - Each division is rounded by itself. Odd units go to the largest remainders, and a tie goes to the
@@ -57,7 +59,7 @@
 - A party's capacity and inflow share are at least 1, and the shares add up to at most 10^18. Names
   have to differ by more than the spaces around them, of whatever kind. Any other difference will
   do, even of case, and a party may be called Reserve or Total, like the summary's last columns.
-- The curve's area may fall as its volume rises.
+- A falling area is the reason for a refusal only if nothing else is wrong with the agreement.
 - An unknown field or column, an empty cell, or a month that's missing or repeated is refused, and
   then no report is printed.
 - In the parties' CSV, a name that a spreadsheet would run as a formula gets a ' before it.

@@ -43,7 +43,7 @@ places. The agreement is JSON, as in [demo/agreement.json](demo/agreement.json):
 | `capacity` | The whole reservoir's. The portions and the reserve have to add up to it. |
 | `reserve` | The common reserve's `capacity` and `initial_storage`. Both are 0 by default. |
 | `parties` | For each: a `name`, a `capacity`, and an `inflow_share`, which is a whole-number weight. Optionally an `initial_storage` (0), a `borrow_limit` (0), and a monthly `outlet_limit` of its own (none). |
-| `curve` | Points with a `volume` and an `area`, from empty to at least full, joined by straight lines. |
+| `curve` | Points with a `volume` and an `area`, from empty to at least full, joined by straight lines. The area may stay level as the volume rises, but can't fall. |
 | `area_depth_per_volume` | How much area times depth makes a unit of volume: 1000 for m², mm and m³, 100 for hectares, mm and megalitres, or 12 for acres, inches and acre-feet. |
 
 The months are CSV, as in [demo/months.csv](demo/months.csv), with a row for each month in order.
@@ -82,7 +82,7 @@ src/reservoir/rules.stet spells out the monthly ones.
 **At the start**
 - An agreement is accepted exactly when it has at least one party, each with a name of its own, the
   portions and the reserve add up to the capacity, the shares add up to at most 10^18, the initial
-  water fits, and the curve's volumes rise from empty to at least full.
+  water fits, the curve's volumes rise from empty to at least full, and its areas never fall.
 - Each party and the reserve start with the agreement's initial storage.
 
 **In every month**

@@ -23,10 +23,16 @@ pub spec fn covers(points: [Point], capacity: Int) -> Bool {
     and every i in 1..points.size { points[i - 1].volume < points[i].volume }
 }
 
+// No point has a smaller area than the one before.
+pub spec fn never_narrows(points: [Point]) -> Bool {
+  every i in 1..points.size { points[i - 1].area <= points[i].area }
+}
+
 pub table Problem | message: Str {
   misses_empty    | "the curve has to start at a volume of 0"
   not_rising      | "each point of the curve has to have a larger volume than the one before"
   misses_full     | "the curve has to reach the reservoir's capacity"
+  area_falls      | "the curve's area can't fall as its volume rises"
 }
 
 pub Problem is Shown {
@@ -34,7 +40,7 @@ pub Problem is Shown {
 }
 
 pub fn Curve.new(points: [Point], capacity: Volume) -> Curve fails Problem {
-  claim succeeds == covers(points, capacity)
+  claim succeeds == (covers(points, capacity) and never_narrows(points))
   claim if succeeds { result.points == points and result.capacity == capacity }
 
   if points.is_empty() or points[0].volume != 0 { fail :misses_empty }
@@ -43,6 +49,12 @@ pub fn Curve.new(points: [Point], capacity: Volume) -> Curve fails Problem {
   }
 
   if points[points.size - 1].volume < capacity { fail :misses_full }
+
+  // This comes last, since points that are out of order would also make the area seem to fall.
+  for i in 1..points.size {
+    if points[i].area < points[i - 1].area { fail :area_falls }
+  }
+
   Curve { points: copy points, capacity }
 }
 

@@ -27,6 +27,18 @@ test "a curve has to cover every volume, in order" {
   expect Curve([point(0, 1), point(9, 2)], 10) fails :misses_full
 }
 
+test "the area may stay level, but may not fall, even above the capacity" {
+  _ = Curve([point(0, 2), point(5, 2), point(10, 2)], 10)
+  expect Curve([point(0, 2), point(5, 1.999), point(10, 3)], 10) fails :area_falls
+  expect Curve([point(0, 1), point(10, 3), point(20, 2)], 10) fails :area_falls
+}
+
+test "a mistake in the volumes is reported before a falling area" {
+  expect Curve([point(1, 2), point(10, 1)], 10) fails :misses_empty
+  expect Curve([point(0, 2), point(10, 1), point(10, 3)], 10) fails :not_rising
+  expect Curve([point(0, 2), point(9, 1)], 10) fails :misses_full
+}
+
 test "evaporation is area times depth, to the nearest unit" {
   // 90 hectares lose 200 millimetres, which is 180 megalitres.
   expect valley().evaporation(3000, 200, 100) == 180

@@ -251,10 +251,12 @@ fn Basin.agreement(self) -> Agreement {
     })
   }
 
-  var curve: List<Point> = [Point { volume: 0, area: 1 }], volume = 0
-  for bend in @bends {
+  // The areas are sorted, since a curve whose area falls is refused.
+  areas = ([quarters(4)] + @bends.map(bend => quarters(bend.area_in_quarters))).sorted()
+  var curve: List<Point> = [Point { volume: 0, area: areas[0] }], volume = 0
+  for i, bend in @bends {
     volume += bend.distance
-    curve.push(Point { volume, area: quarters(bend.area_in_quarters) })
+    curve.push(Point { volume, area: areas[i + 1] })
   }
 
   curve.push(Point { volume: 200, area: 201 })

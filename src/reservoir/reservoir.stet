@@ -1,6 +1,6 @@
 // A reservoir that's shared under an agreement, and is run a month at a time.
 import ./agreement { Agreement }
-import ./curve { Curve, covers }
+import ./curve { Curve, covers, never_narrows }
 import ./division { Division }
 import ./releases
 import ./rules
@@ -48,7 +48,8 @@ pub fn Reservoir.new(take agreement: Agreement) -> Reservoir
   claim succeeds
     == (agreement.is_sound()
       and agreement.names_each_party()
-      and covers(agreement.curve, agreement.capacity))
+      and covers(agreement.curve, agreement.capacity)
+      and never_narrows(agreement.curve))
   claim if succeeds {
     result.agreement == agreement
       and result.holdings.reserve == agreement.reserve.initial_storage
