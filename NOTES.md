@@ -1,24 +1,7 @@
 # Notes
 
 ## Open questions about the spec
-- **Who pays for the environmental release when the common reserve runs out?** The spec serves it
-  before other requests, and doesn't say from whose water. Here the parties make up the rest, in
-  proportion to what they hold, so in a long drought it falls on those who saved. If two parties
-  hold 100 each and one draws it all, the other pays 60 of next month's 60, and not 30. That's close
-  to one party's release drawing on another's saved water. The alternative is to let the river go
-  short while parties still draw water.
-- **Is overflow passed on before space is borrowed?** Here it is, since borrowed water has to spill
-  first. So a flood can push borrowed water over the spillway, even the flood of the borrower
-  itself, while the overflow fills the lender's portion. With portions of 100, a borrower that's at
-  its limit with 150 and gets 40 of inflow ends with 110, and the lender goes from 50 to 90, so in
-  effect 40 of its savings change hands. The alternative is to spill that overflow and leave the
-  borrowed water, which then wouldn't always spill first.
-- **Should rounding even out over a run?** Here it doesn't, so it can favour the same party by up to
-  a unit every month. With shares of 96 to 4 and an inflow of 10 a month, the second never gets any.
-  The alternative is to carry each party's fractions forward.
-- **What fills the common reserve?** Here it has the first call on inflow, and not a share of it.
-- **Where does the rate of evaporation come from?** The spec gives only the surface area. Here each
-  month also gives a depth.
+There are none.
 
 ## Rules that must always hold
 1. The parties' holdings and the common reserve always equal the reservoir's contents, in whole
@@ -41,9 +24,18 @@
     curve, even above the capacity, has a smaller area than the one before.
 
 ## Other rules that a user would notice
+- The reserve has the first call on inflow, and not a share of it.
+- Each month gives its own depth of evaporation.
+- When the reserve runs out, the parties make up the environmental release by what they hold, so in
+  a long drought it falls on those who saved. If two parties hold 100 each and one draws it all, the
+  other pays 60 of next month's 60, and not 30.
+- Overflow gets room before borrowed water, even the borrower's own overflow. That's the risk of
+  borrowing. With portions of 100, a borrower that's at its limit with 150 and gets 40 of inflow
+  ends with 110, and the lender goes from 50 to 90.
 - Each division is rounded by itself. Odd units go to the largest remainders, and a tie goes to the
-  party that's listed first, with the reserve last. Nothing is carried to the next month, so choose
-  a unit that's small beside the flows.
+  party that's listed first, with the reserve last. Nothing is carried forward, so choose a unit
+  that's small beside the flows. With shares of 96 to 4 and an inflow of 10 a month, the second
+  party never gets any.
 - Evaporation is rounded to the nearest unit, with a half going to the even one, and is never more
   than the reservoir holds. The area between two points of the curve isn't rounded first. A depth
   can't be negative, so count rain on the lake as inflow.
