@@ -54,15 +54,7 @@ pub proof fn both_rounds_are_fair(
   claim shares_the_outlet_for_overflow(month, agreement, outlet_limit)
   claim shares_overflow_by_inflow_share(month, agreement, outlet_limit)
 
-  prove every i in 0..parties.size { second[i] <= second.sum() }
-  prove every i, account in month.parties {
-    from_own(account) == first[i] and from_overflow(account) == second[i]
-  }
-
   prove if second.sum() > 0 { releases_overflow(month) }
-  prove if overflow.may_hand_back(received, second, room, needs) {
-    may_hand_back(month, agreement, outlet_limit)
-  }
 
   // A party whose need was all the outlet that was left has left none for the others.
   prove every i in 0..parties.size {
