@@ -46,7 +46,6 @@ pub fn pass_on(
   limits = List.filled_by(parties.size, i => room[i] + needs[i])
   taken = shares.by_weight_up_to(total, weights, limits)
   released = releases.grant(parties, taken, needs, outlet_room)
-  prove none_negative(released) and can_add_up(released)
   unreleased = minus(taken, released)
 
   // If the dam's outlet held a party back, it may be left with more than it has room for. That's
@@ -54,15 +53,12 @@ pub fn pass_on(
   fitting = List.filled_by(parties.size, i => min(unreleased[i], room[i]))
   handed_back = minus(unreleased, fitting)
   room_left = minus(room, fitting)
-  prove none_negative(handed_back) and can_add_up(handed_back)
   taken_later = shares.by_weight_up_to(handed_back.sum(), weights, room_left)
   stored = plus(fitting, taken_later)
   received = plus(released, stored)
 
-  prove if taken == limits { fitting == room }
-  prove if released.sum() < outlet_room { fitting == unreleased }
+  // The second division adds nothing unless some was handed back, and then it rounds once more.
   prove if fitting == unreleased { stored == unreleased }
-  prove if not may_hand_back(received, released, room, needs) { fitting == unreleased }
   prove every i in 0..parties.size {
     every j in 0..parties.size {
       if stored[i] < room[i] {

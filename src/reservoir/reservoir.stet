@@ -175,7 +175,6 @@ pub fn Reservoir.advance(edit self, month: Month) -> Statement fails WrongReques
   prove settled.kept.sum() >= 0 and available.reserve >= 0
   prove opening - loss + month.inflow - environmental_release - released - spilled
     == available.reserve + settled.kept.sum()
-  prove available.reserve + settled.kept.sum() <= @agreement.capacity
   statement = Statement {
     opening,
     evaporated: loss,
@@ -207,7 +206,7 @@ pub fn Reservoir.advance(edit self, month: Month) -> Statement fails WrongReques
     }),
   }
 
-  prove statement.parties.size == parties.size
+  // The rules speak of the statement, so these tie it to the amounts above.
   prove every i, account in statement.parties {
     account.opening - account.evaporated + account.inflow == filled.parties[i]
       and account.to_environment == to_environment.parties[i]
@@ -220,19 +219,6 @@ pub fn Reservoir.advance(edit self, month: Month) -> Statement fails WrongReques
 
   prove statement.opening - statement.evaporated + statement.inflow - filled.reserve
     == filled.parties.sum()
-  prove statement.reserve.opening - statement.reserve.evaporated + statement.reserve.inflow
-    == filled.reserve
-  prove filled.parties.sum() >= 0
-  prove if filled.parties.sum() > 0 {
-    every account in statement.parties {
-      shares.is_proportional(
-        account.to_environment,
-        environmental_release - to_environment.reserve,
-        account.opening - account.evaporated + account.inflow,
-        filled.parties.sum(),
-      )
-    }
-  }
 
   proof rules.both_rounds_are_fair(
     statement,

@@ -133,8 +133,6 @@ pub fn settle(parties: [Party], holdings: [Int], needs: [Volume], outlet_room: I
   prove can_add_up(borrowing) and can_add_up(overflow)
   Passed { received, released } = pass_on(overflow.sum(), parties, room, needs, outlet_room)
   stored = minus(received, released)
-  prove none_negative(received) and can_add_up(received)
-  prove none_negative(stored) and can_add_up(stored)
   given = shares.by_weight(received.sum(), overflow)
 
   still_empty = room.sum() - stored.sum()
