@@ -7,7 +7,8 @@ There are none.
 1. The parties' holdings and the common reserve always equal the reservoir's contents, in whole
    units. No water appears or vanishes, in the reservoir or in anyone's account.
 2. A party releases only its own water and the overflow that it received that month, never another's
-   savings. Both rounds of releases together stay within its request and the outlet limits.
+   savings. Both rounds of releases together stay within its request less its cut, and the outlet
+   limits.
 3. The environmental release is served before other requests.
 4. Water kept in borrowed space spills first, and water in a party's own portion never spills.
 5. Nobody holds more than their portion and what they may borrow, and the reservoir never holds more
@@ -15,13 +16,19 @@ There are none.
 6. A party that goes short ends the month with no water, unless its own outlet or the dam's is at
    its limit. Nothing spills while the reservoir has room that someone could use.
 7. Inflow is divided by the agreed shares, and evaporation by what each has stored.
-8. A shortage is what was asked for and not released. Only the part that the party had the water for
-   is put down to the outlets, and that water includes the overflow that it received.
+8. Every request is exactly its release, its cut and its shortage together, so a cut isn't a
+   shortage, and "short" is always measured after the cut. Only the part of a shortage that the party
+   had the water for is put down to the outlets, and that water includes the overflow that it
+   received.
 9. Overflow goes only to a party with room in its own portion, and no more than it releases or can
    hold there.
 10. Releases of overflow never cut the environmental release, or a party's release of its own water.
 11. The surface never shrinks as the reservoir fills. An agreement is refused if any point of its
     curve, even above the capacity, has a smaller area than the one before.
+12. A drought plan never cuts essential use or the environmental release.
+13. A party's stage depends only on its own plan, its opening storage, its previous stage and the
+    month of the year. One that opens with a full portion is never cut.
+14. A month that's refused changes nothing, neither a storage nor a stage.
 
 ## Other rules that a user would notice
 - The reserve has the first call on inflow, and not a share of it.
@@ -41,7 +48,18 @@ There are none.
   can't be negative, so count rain on the lake as inflow.
 - All the water can be released. To allow for dead storage, measure volumes from the lowest outlet,
   and start the curve with the area at that level.
-- A shortage isn't owed later. Each month's requests stand alone.
+- Neither a shortage nor a cut is owed later. Each month's requests stand alone.
+- A stage holds for the whole month, so a party can be cut while the reservoir spills. The water that
+  a cut saves is stored like any other: it evaporates, pays for the environment and may spill.
+- Essential use is spared the cut, but isn't guaranteed, and has no first call on the outlet.
+- A trigger of 0 never starts its stage, but a party that's already in that stage or a deeper one is
+  held there while its storage is below the lift margin.
+- A list of triggers needs the month of the year even if all twelve are the same. A library caller's
+  months of the year needn't follow one another.
+- A restriction goes on through a change of stage, and only a month at stage 0 ends it. Totals that a
+  library caller starts partway through a run count restrictions and the lowest storage from there.
+- A plan that breaks a rule is refused by its party's name. A malformed value in one, such as a
+  percentage of 12.5, is refused by its place in the file, as in `parties[0].drought_plan`.
 - Overflow that's handed back and divided again is only stored, since the dam's outlet is full by
   then. The outlet isn't shared out afresh, even if that overflow goes to a party that's short.
 - Spills don't use the outlet, and don't count toward the environmental release.
