@@ -8,6 +8,7 @@ pub module
 import ./src/reservoir/agreement
 import ./src/reservoir/curve
 import ./src/reservoir/division
+import ./src/reservoir/drought
 import ./src/reservoir/reservoir
 import ./src/reservoir/statement
 import ./src/reservoir/totals
@@ -18,8 +19,12 @@ pub type Agreement = agreement.Agreement
 pub type Party = agreement.Party
 pub type Reserve = agreement.Reserve
 pub type Point = curve.Point
+pub type DroughtPlan = drought.DroughtPlan
+pub type Stage = drought.Stage
+pub type Trigger = drought.Trigger
 pub type AgreementProblem = agreement.Problem
 pub type CurveProblem = curve.Problem
+pub type DroughtPlanProblem = drought.Problem
 
 // Running a month.
 pub type Reservoir = reservoir.Reservoir

@@ -215,6 +215,90 @@ test "a missing file or operand exits with 2" with scenarios {
   })
 }
 
+const stages = `[{"below": 60, "cut_percent": 25}, {"below": 30, "cut_percent": 50}]`
+const plan = `{"essential_use": 20, "lift_margin": 10, "stages": ` + stages + `}`
+
+// Writes an agreement in which A, with a portion of 100, is the only party, and then its months.
+fn write_study(storage: Int, drought_plan: Str, rows: [Str]) {
+  write_file(
+    "terms",
+    """
+      \{"capacity": 100,
+       "parties": [\{"name": "A", "capacity": 100, "inflow_share": 1, "initial_storage": {storage},
+                    "drought_plan": {drought_plan}}],
+       "curve": [\{"volume": 0, "area": 0}, \{"volume": 100, "area": 0}],
+       "area_depth_per_volume": 1}
+      """,
+  )
+
+  columns = "month,inflow,evaporation_depth,outlet_limit,environmental_request,request:A"
+  write_file("record", "{columns}\n{rows.join("\n")}")
+}
+
+const no_stages = "it has to have at least one stage"
+const not_twelve = "a list of triggers has to have twelve, for January to December"
+const not_rising = "the percentages have to rise from stage to stage, within 1 to 100"
+const out_of_order = "a trigger can't be above the previous stage's in any month"
+const too_high = "a trigger plus the lift margin can't be more than the party's capacity"
+
+table PlanMistake | right: Str | wrong: Str                                 | reason: Str {
+  empty_stages    | stages     | "[]"                                       | no_stages
+  empty_plan      | plan       | `{}`                                       | no_stages
+  no_triggers     | "30"       | "[]"                                       | not_twelve
+  eleven          | "30"       | "[30,30,30,30,30,30,30,30,30,30,30]"       | not_twelve
+  thirteen        | "30"       | "[30,30,30,30,30,30,30,30,30,30,30,30,30]" | not_twelve
+  level_cuts      | "50"       | "25"                                       | not_rising
+  falling_cuts    | "50"       | "24"                                       | not_rising
+  no_cut          | "25"       | "0"                                        | not_rising
+  over_100        | "50"       | "101"                                      | not_rising
+  rises           | "30"       | "61"                                       | out_of_order
+  rises_in_july   | "30"       | "[30,30,30,30,30,30,61,30,30,30,30,30]"    | out_of_order
+  dips_in_january | "60"       | "[29,60,60,60,60,60,60,60,60,60,60,60]"    | out_of_order
+  wide_margin     | "10"       | "41"                                       | too_high
+  high_december   | "60"       | "[60,60,60,60,60,60,60,60,60,60,60,91]"    | too_high
+}
+
+test "a mistake in a drought plan is explained, with its party's name" with scenarios {
+  mistake = each(PlanMistake.all)
+  with_tool(() => {
+    write_study(60, plan.replace(mistake.right, mistake.wrong), [])
+    expect run_command("terms record") == refusal(1, "terms: in A's drought plan, {mistake.reason}")
+  })
+}
+
+table BadValue     | right: Str    | wrong: Str   | message: Str {
+  fraction         | "25"          | "12.5"       | `.stages[0].cut_percent": must be a whole number`
+  negative         | "30"          | "-30"        | `.stages[1].below": must be 0 to 1000000000000000000`
+  negative_in_list | "30"          | "[30,-30]"   | `.stages[1].below[1]": must be 0 to 1000000000000000000`
+  quoted           | "30"          | `"30"`       | `.stages[1].below": must be a number or a list`
+  negative_use     | "20"          | "-20"        | `.essential_use": must be 0 to 1000000000000000000`
+  misspelled       | "lift_margin" | "lift_margn" | `": line 3: lift_margn isn't allowed here. Did you mean lift_margin?`
+}
+
+test "a malformed value in a drought plan is refused as in other fields" with scenarios {
+  bad = each(BadValue.all)
+  with_tool(() => {
+    write_study(60, plan.replace(bad.right, bad.wrong), [])
+    expect run_command("terms record")
+      == refusal(1, `terms: "parties[0].drought_plan` + bad.message)
+  })
+}
+
+test "a drought plan at the edge of each rule runs" with scenarios {
+  edge = each(
+    plan.replace("30", "60"),
+    plan.replace("25", "1").replace("50", "100"),
+    plan.replace("10", "40"),
+    plan.replace("20", "500"),
+  )
+
+  with_tool(() => {
+    write_study(60, edge, ["2027-01,0,0,1000,0,40"])
+    ran = run_command("terms record")
+    expect ran.exit_code == 0 and ran.stdout.starts_with("1 month")
+  })
+}
+
 test "damaged input is run or refused" (is_terms: Bool, position: u16, new_byte: Ascii?)
     with scenarios {
   var damaged = copy (if is_terms { terms } else { record }).bytes

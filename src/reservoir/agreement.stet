@@ -2,6 +2,7 @@
 import json { Json }
 import unicode
 import ./curve { Point }
+import ./drought { DroughtPlan }
 import ./units { AreaDepthPerVolume, Volume, max_volume }
 
 // Each party owns some of the capacity and some of the inflow.
@@ -14,6 +15,7 @@ pub data Party {
   initial_storage: Volume = 0,
   borrow_limit: Volume = 0,      // The most that it may keep in other parties' empty space.
   outlet_limit: Volume? = none,  // The most that its own offtake can pass in a month.
+  drought_plan: DroughtPlan? = none,
 }
 
 // How much of a holding is in other parties' space.
@@ -41,6 +43,7 @@ pub type Problem =
   | reserve_overfull
   | party_overfull(Text)
   | no_space_to_borrow
+  | bad_drought_plan(party: Text, problem: drought.Problem)
 
 pub Problem is Shown {
   fn text(self) -> Text {
@@ -54,6 +57,7 @@ pub Problem is Shown {
       :reserve_overfull => "the reserve starts with more than its capacity"
       :party_overfull(name) => "{name} starts with more than its capacity and its borrow limit"
       :no_space_to_borrow => "the parties start with more than their portions can hold together"
+      :bad_drought_plan(party, problem) => "in {party}'s drought plan, {problem.message}"
     }
   }
 }
@@ -67,6 +71,12 @@ pub spec fn Agreement.is_sound(self) -> Bool {
     and @reserve.initial_storage <= @reserve.capacity
     and @parties.sum(party => party.initial_storage) <= @parties.sum(party => party.capacity)
     and every party in @parties { party.initial_storage <= party.capacity + party.borrow_limit }
+}
+
+pub spec fn Agreement.has_sound_plans(self) -> Bool {
+  every party in @parties {
+    if party.drought_plan is some(plan) { plan.is_sound(party.capacity) }
+  }
 }
 
 // No name is blank, and any two differ by more than the spaces around them.
@@ -84,7 +94,7 @@ spec fn has_own_name(parties: [Party], at: Int) -> Bool {
 // Fails if the terms contradict each other. The curve is checked by `Curve.new`.
 internal fn Agreement.check(self) fails Problem {
   claim never panics
-  claim succeeds == (@is_sound() and @names_each_party())
+  claim succeeds == (@is_sound() and @names_each_party() and @has_sound_plans())
 
   if @parties.is_empty() { fail :no_parties }
   var names = Set<Text>()
@@ -113,4 +123,10 @@ internal fn Agreement.check(self) fails Problem {
   }
 
   if @parties.sum(party => i128(party.initial_storage)) > party_space { fail :no_space_to_borrow }
+
+  for party in @parties {
+    if party.drought_plan?.problem(party.capacity) is some(problem) {
+      fail :bad_drought_plan(party.name, problem)
+    }
+  }
 }

@@ -1,3 +1,5 @@
+import ./drought { Stage }
+
 const town = Party { name: "Town", capacity: 30, inflow_share: 1 }
 const farms = Party { name: "Farms", capacity: 60, inflow_share: 2 }
 
@@ -12,8 +14,9 @@ test "what an agreement leaves out is no water, no borrowing and no limit" {
     """)
 
   expect agreement.reserve == Reserve { capacity: 0, initial_storage: 0 }
-  expect agreement.parties
-    == [Party { ..town, initial_storage: 0, borrow_limit: 0, outlet_limit: none }]
+  expect agreement.parties == [
+    Party { ..town, initial_storage: 0, borrow_limit: 0, outlet_limit: none, drought_plan: none },
+  ]
 }
 
 test "the portions and the reserve have to make up the capacity" {
@@ -52,4 +55,24 @@ test "totals that are too large for an Int are refused" {
   expect between(giants).check() fails :capacities_differ(_, 100)
   expect between([town, Party { ..farms, inflow_share: max_volume }])
     .check() fails :shares_too_large
+}
+
+test "a drought plan has no essential use and no lift margin unless it gives them" {
+  expect json.decode_strict<Agreement>("""
+    \{"capacity": 30, "curve": [], "area_depth_per_volume": 1, "parties": [
+      \{"name": "Town", "capacity": 30, "inflow_share": 1,
+       "drought_plan": \{"stages": [\{"below": 9, "cut_percent": 5}]}}]}
+    """).parties[0].drought_plan
+    == DroughtPlan {
+      essential_use: 0,
+      lift_margin: 0,
+      stages: [Stage { below: :all_year(9), cut_percent: 5 }],
+    }
+}
+
+test "a trigger has to fit in its own party's portion, whatever it may borrow" {
+  plan = DroughtPlan { stages: [Stage { below: :all_year(31), cut_percent: 5 }] }
+  between([town, Party { ..farms, drought_plan: plan }]).check()
+  borrower = Party { ..town, borrow_limit: 10, drought_plan: plan }
+  expect between([farms, borrower]).check() fails :bad_drought_plan("Town", :trigger_too_high)
 }

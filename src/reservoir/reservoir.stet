@@ -26,7 +26,7 @@ pub type Reservoir {
   pub readonly holdings: Division,
   curve: Curve,
 }
-  claim @agreement.is_sound()
+  claim @agreement.is_sound() and @agreement.has_sound_plans()
   claim @curve.points == @agreement.curve and @curve.capacity == @agreement.capacity
   claim @holdings.parties.size == @agreement.parties.size and @holdings.has_none_negative()
 
@@ -48,6 +48,7 @@ pub fn Reservoir.new(take agreement: Agreement) -> Reservoir
   claim succeeds
     == (agreement.is_sound()
       and agreement.names_each_party()
+      and agreement.has_sound_plans()
       and covers(agreement.curve, agreement.capacity)
       and never_narrows(agreement.curve))
   claim if succeeds {
