@@ -14,6 +14,8 @@ import ./src/reservoir/statement
 import ./src/reservoir/totals
 import ./src/reservoir/units
 
+pub type MonthOfYear = drought.MonthOfYear
+
 // The terms, and why they may be refused.
 pub type Agreement = agreement.Agreement
 pub type Party = agreement.Party

@@ -41,7 +41,7 @@ pub spec fn DroughtPlan.is_sound(self, capacity: Int) -> Bool {
     }
 }
 
-spec fn DroughtPlan.is_well_formed(self) -> Bool {
+pub spec fn DroughtPlan.is_well_formed(self) -> Bool {
   every stage in @stages {
     1 <= stage.cut_percent <= 100 and covers_the_year(stage.below)
   }
@@ -89,11 +89,64 @@ internal fn DroughtPlan.problem(self, capacity: Volume) -> Problem? {
   none
 }
 
-fn Trigger.at(self, month: MonthOfYear) -> Volume {
-  proved require covers_the_year(self)
+// Whether any trigger depends on the month of the year.
+pub fn DroughtPlan.is_seasonal(self) -> Bool { @stages.any(stage => stage.below is :by_month(_)) }
+
+// Returns the deepest stage that applies to a party that opens a month with `storage`, or else 0.
+internal fn DroughtPlan.stage(self, storage: Int, previous: Size, month: MonthOfYear?) -> Size {
+  proved require @is_well_formed() and (month is not none or not @is_seasonal())
+
+  claim never panics
+  claim @is_deepest_stage(result, storage, previous, month)
+
+  for i in reverse 0..@stages.size {
+    margin = if i < previous { @lift_margin } else { 0 }
+    if storage < @stages[i].below.at(month) + margin { return i + 1 }
+  }
+
+  0
+}
+
+// The stage applies, or is 0, and no deeper one does. If the month isn't known, then no trigger is
+// a list, and January stands for any.
+pub spec fn DroughtPlan.is_deepest_stage(
+  self,
+  stage: Int,
+  storage: Int,
+  previous: Int,
+  month: MonthOfYear?,
+) -> Bool {
+  0 <= stage <= @stages.size and every i, each in @stages {
+    number = i + 1
+    trigger = level(each.below, month else 1)
+    applies = storage < trigger or (previous >= number and storage < trigger + @lift_margin)
+    (number != stage or applies) and (number <= stage or not applies)
+  }
+}
+
+// Returns how much of a request is cut at a stage.
+internal fn DroughtPlan.cut(self, stage: Size, request: Volume) -> Volume {
+  proved require @is_well_formed() and stage <= @stages.size
+
+  claim never panics
+  claim @is_cut(result, stage, request)
+  claim request - result >= min(request, @essential_use)
+
+  if stage == 0 or request <= @essential_use { return 0 }
+  Int(i128(request - @essential_use) * @stages[stage - 1].cut_percent / 100)
+}
+
+// The cut is the stage's percentage of what the request exceeds essential use by, rounded down.
+pub spec fn DroughtPlan.is_cut(self, cut: Int, stage: Int, request: Int) -> Bool {
+  percent = if 1 <= stage <= @stages.size { @stages[stage - 1].cut_percent } else { 0 }
+  100 * cut <= percent * max(request - @essential_use, 0) < 100 * (cut + 1)
+}
+
+fn Trigger.at(self, month: MonthOfYear?) -> Volume {
+  proved require covers_the_year(self) and (month is not none or self is :all_year(_))
 
   match self {
     :all_year(volume) => volume
-    :by_month(volumes) => volumes[month - 1]
+    :by_month(volumes) => volumes[(month else panic("a list is only used in a known month")) - 1]
   }
 }

@@ -1,6 +1,7 @@
 // Reservoirs for the tests to share.
 import ./agreement { Agreement, Party, Reserve }
 import ./curve { Point }
+import ./drought { DroughtPlan, Stage }
 import ./reservoir { Month, Reservoir }
 import ./units { Volume }
 
@@ -21,3 +22,12 @@ pub fn town_and_farms(reserve: Volume, town: Volume, farms: Volume) -> Reservoir
 
 // A month in which nothing happens, and the outlet is no obstacle.
 pub const still = Month { inflow: 0, outlet_limit: 10_000, requests: [0, 0] }
+
+pub const plan = DroughtPlan {
+  essential_use: 20,
+  lift_margin: 10,
+  stages: [
+    Stage { below: :all_year(60), cut_percent: 25 },
+    Stage { below: :all_year(30), cut_percent: 50 },
+  ],
+}
