@@ -55,7 +55,8 @@ There are none.
 - A trigger of 0 never starts its stage, but a party that's already in that stage or a deeper one is
   held there while its storage is below the lift margin.
 - A list of triggers needs the month of the year even if all twelve are the same. A library caller's
-  months of the year needn't follow one another.
+  months of the year needn't follow one another. A month that lacks one, and also has the wrong number
+  of requests, is refused for its requests.
 - A restriction goes on through a change of stage, and only a month at stage 0 ends it. Totals that a
   library caller starts partway through a run count restrictions and the lowest storage from there.
 - A plan that breaks a rule is refused by its party's name. A malformed value in one, such as a

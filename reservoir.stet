@@ -14,8 +14,6 @@ import ./src/reservoir/statement
 import ./src/reservoir/totals
 import ./src/reservoir/units
 
-pub type MonthOfYear = drought.MonthOfYear
-
 // The terms, and why they may be refused.
 pub type Agreement = agreement.Agreement
 pub type Party = agreement.Party
@@ -32,7 +30,10 @@ pub type DroughtPlanProblem = drought.Problem
 pub type Reservoir = reservoir.Reservoir
 pub type Division = division.Division
 pub type Month = reservoir.Month
-pub type WrongRequestCount = reservoir.WrongRequestCount
+pub type MonthOfYear = drought.MonthOfYear
+pub type RefusedMonth = reservoir.RefusedMonth
+pub type MonthProblem = reservoir.MonthProblem
+pub type WrongRequestCount = reservoir.WrongRequestCount  // This is RefusedMonth's older name.
 
 // What happened in a month, and over a run.
 pub type Statement = statement.Statement

@@ -55,7 +55,8 @@ fn run(options: Options) {
         exit_code: 3,
         message: "the output is incomplete: {reason}",
       }
-      reservoir.WrongRequestCount(_) => panic("each month was read with a request for each party")
+      reservoir.RefusedMonth(_) =>
+        panic("each month was read with its date and a request for each party")
       reservoir.NotNextMonth(_) =>
         panic("each month is added to the totals as soon as it has been run")
     }

@@ -55,6 +55,7 @@ pub fn parse(text: Str, parties: [Party]) -> List<DatedMonth> {
       outlet_limit: read_volume(reader, columns.outlet_limit),
       environmental_request: read_volume(reader, columns.environmental_request),
       requests: columns.requests.map(column => read_volume(reader, column)),
+      month_of_year: date.month,
     }
 
     months.push(DatedMonth { date, month })

@@ -17,6 +17,7 @@ test "columns are found by name, in a file as a spreadsheet saves it" {
     outlet_limit: 3,
     environmental_request: 4,
     requests: [5, 6],
+    month_of_year: 12,
   }
 
   expect parse(text, parties) == [DatedMonth { date: YearMonth { year: 2026, month: 12 }, month }]
@@ -37,6 +38,7 @@ test "every month that's written is read back" (
         outlet_limit,
         environmental_request,
         requests: [first, second],
+        month_of_year: 1,
       },
     ]
 }

@@ -79,6 +79,11 @@ pub spec fn Agreement.has_sound_plans(self) -> Bool {
   }
 }
 
+// Whether some party's triggers depend on the month of the year.
+internal fn Agreement.is_seasonal(self) -> Bool {
+  @parties.any(party => party.drought_plan is some(plan) and plan.is_seasonal())
+}
+
 // No name is blank, and any two differ by more than the spaces around them.
 pub spec fn Agreement.names_each_party(self) -> Bool {
   every i in 0..@parties.size { has_own_name(@parties, i) }

@@ -90,10 +90,29 @@ internal fn DroughtPlan.problem(self, capacity: Volume) -> Problem? {
 }
 
 // Whether any trigger depends on the month of the year.
-pub fn DroughtPlan.is_seasonal(self) -> Bool { @stages.any(stage => stage.below is :by_month(_)) }
+internal fn DroughtPlan.is_seasonal(self) -> Bool {
+  @stages.any(stage => stage.below is :by_month(_))
+}
+
+// What a plan does to its party in one month.
+pub data Restriction { stage: Size = 0, cut: Volume = 0 }
+
+// `storage` is what the party opens the month with, and `previous` is last month's stage.
+internal fn DroughtPlan.restriction(
+  self,
+  storage: Int,
+  previous: Size,
+  month: MonthOfYear?,
+  request: Volume,
+) -> Restriction {
+  proved require @is_well_formed() and (month is not none or not @is_seasonal())
+
+  stage = @stage(storage, previous, month)
+  Restriction { stage, cut: @cut(stage, request) }
+}
 
 // Returns the deepest stage that applies to a party that opens a month with `storage`, or else 0.
-internal fn DroughtPlan.stage(self, storage: Int, previous: Size, month: MonthOfYear?) -> Size {
+fn DroughtPlan.stage(self, storage: Int, previous: Size, month: MonthOfYear?) -> Size {
   proved require @is_well_formed() and (month is not none or not @is_seasonal())
 
   claim never panics
@@ -125,7 +144,7 @@ pub spec fn DroughtPlan.is_deepest_stage(
 }
 
 // Returns how much of a request is cut at a stage.
-internal fn DroughtPlan.cut(self, stage: Size, request: Volume) -> Volume {
+fn DroughtPlan.cut(self, stage: Size, request: Volume) -> Volume {
   proved require @is_well_formed() and stage <= @stages.size
 
   claim never panics

@@ -2,6 +2,7 @@
 import ./agreement { Agreement }
 import ./curve { Curve, covers, never_narrows }
 import ./division { Division }
+import ./drought { MonthOfYear, Restriction }
 import ./releases
 import ./rules
 import ./shares { can_add_up, none_negative }
@@ -14,21 +15,44 @@ pub data Month {
   evaporation_depth: Depth = 0,
   outlet_limit: Volume,  // The most that the dam can release in the month, for everyone together.
   environmental_request: Volume = 0,
-  requests: List<Volume>,  // One for each party, in the agreement's order.
+  requests: List<Volume>,              // One for each party, in the agreement's order.
+  month_of_year: MonthOfYear? = none,  // This is needed if some drought plan's trigger is a list.
 }
 
-pub data WrongRequestCount { parties: Size, requests: Size }
+// Callers from before drought plans name this as the only failure of `advance`, and list its
+// fields. A second type or a third field would stop them compiling, so the reason is a method.
+pub data RefusedMonth { parties: Size, requests: Size }
+pub type WrongRequestCount = RefusedMonth
+
+pub type MonthProblem = wrong_request_count | no_month_of_year
+
+pub fn RefusedMonth.reason(self) -> MonthProblem {
+  if @requests != @parties { :wrong_request_count } else { :no_month_of_year }
+}
+
+pub RefusedMonth is Shown {
+  fn text(self) -> Text {
+    match @reason() {
+      :wrong_request_count =>
+        "the month needs one request for each party, which is {@parties} and not {@requests}"
+      :no_month_of_year =>
+        "the month has to say which month of the year it is, since a trigger is a list"
+    }
+  }
+}
 
 // `contents` follows from what crosses the reservoir's edge alone, and not from the holdings.
 pub type Reservoir {
   pub readonly agreement: Agreement,
   pub readonly contents: Volume,
   pub readonly holdings: Division,
+  pub readonly stages: List<Size>,  // Each party's stage last month.
   curve: Curve,
 }
   claim @agreement.is_sound() and @agreement.has_sound_plans()
   claim @curve.points == @agreement.curve and @curve.capacity == @agreement.capacity
   claim @holdings.parties.size == @agreement.parties.size and @holdings.has_none_negative()
+  claim @stages.size == @agreement.parties.size
 
   // The parties' holdings and the common reserve always equal the reservoir's contents.
   claim @holdings.reserve + @holdings.parties.sum() == @contents
@@ -55,7 +79,7 @@ pub fn Reservoir.new(take agreement: Agreement) -> Reservoir
     result.agreement == agreement
       and result.holdings.reserve == agreement.reserve.initial_storage
       and every i, party in agreement.parties {
-        result.holdings.parties[i] == party.initial_storage
+        result.holdings.parties[i] == party.initial_storage and result.stages[i] == 0
       }
   }
 
@@ -66,18 +90,22 @@ pub fn Reservoir.new(take agreement: Agreement) -> Reservoir
     parties: agreement.parties.map(party => party.initial_storage),
   }
 
-  Reservoir { agreement, contents: holdings.reserve + holdings.parties.sum(), holdings, curve }
+  contents = holdings.reserve + holdings.parties.sum()
+  stages = List.filled(agreement.parties.size, Size(0))
+  Reservoir { agreement, contents, holdings, stages, curve }
 }
 
-// Runs one month: evaporation, inflow, the environmental release, the parties' releases of their
-// own water, overflow and the releases from it, and then spills.
-pub fn Reservoir.advance(edit self, month: Month) -> Statement fails WrongRequestCount {
+// Runs one month: the drought plans' cuts, evaporation, inflow, the environmental release, the
+// parties' releases of their own water, overflow and the releases from it, and then spills.
+pub fn Reservoir.advance(edit self, month: Month) -> Statement fails RefusedMonth {
   spec before = old self
 
   claim never panics
   claim terminates
   claim @agreement == before.agreement
-  claim fails == (month.requests.size != @agreement.parties.size)
+  claim fails
+    == (month.requests.size != @agreement.parties.size
+      or (month.month_of_year is none and rules.has_a_list_of_triggers(@agreement)))
   claim if fails { identical(self, before) }
 
   // The statement is about this month, and starts and ends with what's really held.
@@ -87,6 +115,15 @@ pub fn Reservoir.advance(edit self, month: Month) -> Statement fails WrongReques
       and result.parties.map(a => a.requested) == month.requests
       and before.holds(result.opening, result.reserve.opening, result.parties.map(a => a.opening))
       and @holds(result.closing, result.reserve.closing, result.parties.map(a => a.closing))
+      and result.parties.map(a => a.stage) == @stages
+  }
+
+  claim if succeeds {
+    rules.follows_drought_plans(result, @agreement, before.stages, month.month_of_year)
+  }
+
+  claim if succeeds {
+    rules.spares_essential_use_and_full_portions(result, @agreement)
   }
 
   claim if succeeds { rules.accounts_for_every_unit(result) }
@@ -130,9 +167,18 @@ pub fn Reservoir.advance(edit self, month: Month) -> Statement fails WrongReques
   claim if succeeds { rules.leaves_savings_with_their_owner(result, @agreement) }
 
   parties = @agreement.parties
-  if month.requests.size != parties.size {
-    fail WrongRequestCount { parties: parties.size, requests: month.requests.size }
+  if month.requests.size != parties.size
+      or (month.month_of_year is none and @agreement.is_seasonal()) {
+    fail RefusedMonth { parties: parties.size, requests: month.requests.size }
   }
+
+  restrictions = List.filled_by(parties.size, i => {
+    plan = parties[i].drought_plan else return Restriction {}
+    plan.restriction(@holdings.parties[i], @stages[i], month.month_of_year, month.requests[i])
+  })
+
+  requests: List<Volume> =
+    List.filled_by(parties.size, i => month.requests[i] - restrictions[i].cut)
 
   opening = @contents
   loss = @curve.evaporation(opening, month.evaporation_depth, @agreement.area_depth_per_volume)
@@ -149,11 +195,11 @@ pub fn Reservoir.advance(edit self, month: Month) -> Statement fails WrongReques
   available = filled.minus(to_environment)
 
   outlet_room = month.outlet_limit - environmental_release
-  granted = releases.grant(parties, available.parties, month.requests, outlet_room)
+  granted = releases.grant(parties, available.parties, requests, outlet_room)
   prove none_negative(granted) and can_add_up(granted)
   outlet_left = outlet_room - granted.sum()
 
-  needs = releases.needs(parties, month.requests, granted, outlet_left)
+  needs = releases.needs(parties, requests, granted, outlet_left)
   remaining = shares.minus(available.parties, granted)
   settled = space.settle(parties, remaining, needs, outlet_left)
   prove none_negative(settled.released) and settled.released.sum() >= 0
@@ -198,6 +244,8 @@ pub fn Reservoir.advance(edit self, month: Month) -> Statement fails WrongReques
       inflow: inflow.parties[i],
       to_environment: to_environment.parties[i],
       requested: month.requests[i],
+      stage: restrictions[i].stage,
+      cut: restrictions[i].cut,
       released: both_rounds[i],
       overflow_given: settled.given[i],
       overflow_received: settled.received[i],
@@ -213,7 +261,7 @@ pub fn Reservoir.advance(edit self, month: Month) -> Statement fails WrongReques
       and account.to_environment == to_environment.parties[i]
       and filled.parties[i] - account.to_environment == available.parties[i]
       and account.released == granted[i] + settled.released[i]
-      and account.requested == month.requests[i]
+      and account.requested - account.cut == requests[i]
       and account.overflow_received == settled.received[i]
       and account.closing == settled.kept[i]
   }
@@ -234,6 +282,7 @@ pub fn Reservoir.advance(edit self, month: Month) -> Statement fails WrongReques
 
   @contents = statement.closing
   @holdings = Division { reserve: available.reserve, parties: settled.kept }
+  @stages = restrictions.map(restriction => restriction.stage)
   statement
 }
 

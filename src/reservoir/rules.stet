@@ -3,11 +3,52 @@ part proofs/rules
 
 import ./agreement { Agreement }
 import ./curve { is_evaporation }
+import ./drought { MonthOfYear }
 import ./overflow { is_passed_fairly }
 import ./shares { is_proportional, keeps_up, nearly_keeps_up, none_negative }
 import ./space { borrowing_of, evicted_from, overflow_of }
 import ./statement { Account, Statement }
 import ./units { Depth, Volume }
+
+// Each party's stage and cut follow from its own plan, its opening storage and its `previous`
+// stage.
+pub spec fn follows_drought_plans(
+  month: Statement,
+  agreement: Agreement,
+  previous: [Size],
+  month_of_year: MonthOfYear?,
+) -> Bool {
+  month.parties.size == agreement.parties.size
+    and previous.size == agreement.parties.size
+    and every i, account in month.parties {
+      if agreement.parties[i].drought_plan is some(plan) {
+        plan.is_deepest_stage(account.stage, account.opening, previous[i], month_of_year)
+          and plan.is_cut(account.cut, account.stage, account.requested)
+      } else {
+        account.stage == 0 and account.cut == 0
+      }
+    }
+}
+
+// A cut never adds to a request or reaches essential use, and a party that opens with a full
+// portion isn't restricted at all.
+pub spec fn spares_essential_use_and_full_portions(month: Statement, agreement: Agreement) -> Bool {
+  month.parties.size == agreement.parties.size and every i, party in agreement.parties {
+    account = month.parties[i]
+    essential = party.drought_plan?.essential_use else account.requested
+    min(account.requested, essential) <= after_cut(account) <= account.requested
+      and (account.opening < party.capacity or (account.stage == 0 and account.cut == 0))
+  }
+}
+
+pub spec fn has_a_list_of_triggers(agreement: Agreement) -> Bool {
+  any party in agreement.parties {
+    party.drought_plan is some(plan) and any stage in plan.stages { stage.below is :by_month(_) }
+  }
+}
+
+// The request that the rest of the month runs on, and that "short" is measured against.
+pub spec fn after_cut(account: Account) -> Int { account.requested - account.cut }
 
 // The reservoir and each account balance, and the accounts' flows add up to the reservoir's.
 pub spec fn accounts_for_every_unit(month: Statement) -> Bool {
@@ -100,7 +141,7 @@ pub spec fn shares_the_environmental_release(month: Statement) -> Bool {
 // overdraws them.
 pub spec fn releases_only_what_each_has(month: Statement) -> Bool {
   every account in month.parties {
-    account.released <= min(account.requested, all_water(account))
+    account.released <= min(after_cut(account), all_water(account))
   }
 }
 
@@ -109,8 +150,8 @@ pub spec fn releases_own_water_first(month: Statement, agreement: Agreement) -> 
   month.parties.size == agreement.parties.size
     and if releases_overflow(month) {
       every i, account in month.parties {
-        own_limit = agreement.parties[i].outlet_limit else account.requested
-        account.released >= min(min(account.requested, own_water(account)), own_limit)
+        own_limit = agreement.parties[i].outlet_limit else after_cut(account)
+        account.released >= min(min(after_cut(account), own_water(account)), own_limit)
       }
     }
 }
@@ -127,9 +168,9 @@ pub spec fn releases_all_that_outlets_allow(
   through_dam <= outlet_limit
     and month.parties.size == agreement.parties.size
     and every i, account in month.parties {
-      own_limit = agreement.parties[i].outlet_limit else account.requested
+      own_limit = agreement.parties[i].outlet_limit else after_cut(account)
       account.released <= own_limit
-        and (account.released == account.requested
+        and (account.released == after_cut(account)
           or account.released == all_water(account)
           or account.released == own_limit
           or through_dam == outlet_limit)
@@ -144,7 +185,7 @@ pub spec fn leaves_nobody_short_beside_water(
   outlet_limit: Int,
 ) -> Bool {
   month.parties.size == agreement.parties.size and every i, account in month.parties {
-    account.released == account.requested
+    account.released == after_cut(account)
       or account.closing + account.overflow_given + account.spilled == 0
       or month.to_environment + month.released == outlet_limit
       or agreement.parties[i].outlet_limit is some(limit) and account.released == limit
@@ -157,8 +198,8 @@ pub spec fn shares_the_outlet_by_capacity(month: Statement, agreement: Agreement
   month.parties.size == agreement.parties.size and every i, party in agreement.parties {
     every j, other in agreement.parties {
       account = month.parties[i]
-      account.released >= min(account.requested, own_water(account))
-        or account.released == (party.outlet_limit else account.requested)
+      account.released >= min(after_cut(account), own_water(account))
+        or account.released == (party.outlet_limit else after_cut(account))
         or keeps_up(account.released, party.capacity, month.parties[j].released, other.capacity)
     }
   }
@@ -176,8 +217,8 @@ pub spec fn shares_the_outlet_for_overflow(
       every i, party in agreement.parties {
         every j, other in agreement.parties {
           account = month.parties[i]
-          account.released == min(account.requested, all_water(account))
-            or account.released == (party.outlet_limit else account.requested)
+          account.released == min(after_cut(account), all_water(account))
+            or account.released == (party.outlet_limit else after_cut(account))
             or keeps_up(
               from_overflow(account),
               party.capacity,
@@ -196,7 +237,7 @@ spec fn may_hand_back(month: Statement, agreement: Agreement, outlet_limit: Int)
     and month.to_environment + month.released == outlet_limit
     and month.parties.size == agreement.parties.size
     and any i, account in month.parties {
-      account.released < account.requested and account.closing == agreement.parties[i].capacity
+      account.released < after_cut(account) and account.closing == agreement.parties[i].capacity
     }
 }
 
@@ -204,8 +245,8 @@ spec fn releases_overflow(month: Statement) -> Bool {
   any account in month.parties { from_overflow(account) > 0 }
 }
 
-// A shortage is what was asked for and not released. The part of it that the party had the water
-// for is put down to the outlets, and there's none of that unless one of them is at its limit.
+// A shortage is what was asked for and neither cut nor released. The part of it that the party had
+// the water for is put down to the outlets, and there's none of that unless one is at its limit.
 pub spec fn reports_shortages(month: Statement, agreement: Agreement, outlet_limit: Int) -> Bool {
   is_dam_busy = month.to_environment + month.released == outlet_limit
 
@@ -213,9 +254,9 @@ pub spec fn reports_shortages(month: Statement, agreement: Agreement, outlet_lim
     and month.to_environment + month.environmental_shortage() == month.environmental_request
     and month.parties.size == agreement.parties.size
     and every i, account in month.parties {
-      lacked = max(account.requested - all_water(account), 0)
+      lacked = max(after_cut(account) - all_water(account), 0)
       0 <= account.outlet_shortage() <= account.shortage()
-        and account.released + account.shortage() == account.requested
+        and account.released + account.cut + account.shortage() == account.requested
         and account.outlet_shortage() + lacked == account.shortage()
         and account.available() == all_water(account)
         and (account.outlet_shortage() == 0

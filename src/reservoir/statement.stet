@@ -26,7 +26,9 @@ pub data Account {
   evaporated: Int,
   inflow: Int,
   to_environment: Int,
-  requested: Int,
+  requested: Int,   // This is the whole request, before any cut.
+  stage: Size = 0,  // The stage of its drought plan, or 0 if none applies.
+  cut: Int = 0,
   released: Int,  // This is from its own water and from overflow together.
   overflow_given: Int,
   overflow_received: Int,  // This includes the overflow that it released.
@@ -42,7 +44,8 @@ pub fn Account.available(self) -> Int {
   @opening - @evaporated + @inflow - @to_environment + @overflow_received
 }
 
-pub fn Account.shortage(self) -> Int { @requested - @released }
+// A cut isn't a shortage.
+pub fn Account.shortage(self) -> Int { @requested - @cut - @released }
 
 // The part of the shortage that the party had the water for, but an outlet couldn't pass.
-pub fn Account.outlet_shortage(self) -> Int { min(@requested, @available()) - @released }
+pub fn Account.outlet_shortage(self) -> Int { min(@requested - @cut, @available()) - @released }

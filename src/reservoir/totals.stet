@@ -133,7 +133,7 @@ spec fn Tally.starts_with(self, stored: Int, borrowed: Int) -> Bool {
 
 // Each flow and shortage has grown by the month's, and the storage is what the month ended with.
 spec fn Tally.adds_party(self, before: Tally, account: Account) -> Bool {
-  had_water_for = min(account.requested, rules.all_water(account))
+  had_water_for = min(rules.after_cut(account), rules.all_water(account))
 
   @opening == before.opening
     and @evaporated - before.evaporated == account.evaporated
@@ -145,9 +145,9 @@ spec fn Tally.adds_party(self, before: Tally, account: Account) -> Bool {
     and @spilled - before.spilled == account.spilled
     and @closing == account.closing
     and @borrowed == account.borrowed
-    and @shortage - before.shortage == account.requested - account.released
+    and @shortage - before.shortage == rules.after_cut(account) - account.released
     and @outlet_shortage - before.outlet_shortage == had_water_for - account.released
-    and @months_short - before.months_short == one_if(account.released < account.requested)
+    and @months_short - before.months_short == one_if(account.released < rules.after_cut(account))
 }
 
 // The same for the reserve's three flows, and nothing else has changed.

@@ -21,7 +21,7 @@ pub proof fn both_rounds_are_fair(
   require month.released == first.sum() + second.sum()
   require none_negative(second), second.sum() <= outlet_left
   require every i, account in month.parties {
-    allowed = min(account.requested, parties[i].outlet_limit else account.requested)
+    allowed = min(after_cut(account), parties[i].outlet_limit else after_cut(account))
     account.released == first[i] + second[i]
       and account.overflow_received == received[i]
       and 0 <= first[i] <= min(allowed, own_water(account))
@@ -41,8 +41,8 @@ pub proof fn both_rounds_are_fair(
     every j, other in parties {
       account = month.parties[i]
       first[i] == min(
-        min(account.requested, own_water(account)),
-        party.outlet_limit else account.requested,
+        min(after_cut(account), own_water(account)),
+        party.outlet_limit else after_cut(account),
       ) or keeps_up(first[i], party.capacity, first[j], other.capacity)
     }
   }
