@@ -1,6 +1,7 @@
 // Compares the library with a slow, plain model of the rules, which calls none of its code.
 import ./agreement { Agreement, Party, Reserve }
 import ./curve { Point }
+import ./drought { DroughtPlan, MonthOfYear, Stage, Trigger }
 import ./reservoir { Month, Reservoir }
 import ./samples { tank }
 import ./statement { Account, ReserveAccount, Statement }
@@ -53,15 +54,54 @@ fn model_loss(agreement: Agreement, contents: Int, depth: Measure) -> Int {
   loss
 }
 
+// Lists every stage that applies, and takes the deepest.
+fn model_stage(plan: DroughtPlan, storage: Int, previous: Int, month: Month) -> Size {
+  var applying: List<Size> = [0]
+  for i, stage in plan.stages {
+    trigger = match stage.below {
+      :all_year(volume) => volume
+      :by_month(volumes) => volumes[(month.month_of_year else panic("no month")) - 1]
+    }
+
+    if storage < trigger { applying.push(i + 1) }
+    if previous >= i + 1 and storage < trigger + plan.lift_margin { applying.push(i + 1) }
+  }
+
+  applying.max() else 0
+}
+
+// Cuts a unit at a time, for as long as that stays within the stage's percentage.
+fn model_cut(plan: DroughtPlan, stage: Size, request: Int) -> Int {
+  var cut = 0
+  while stage > 0
+      and 100 * (cut + 1) <= plan.stages[stage - 1].cut_percent * (request - plan.essential_use) {
+    cut += 1
+  }
+
+  cut
+}
+
 // How much of a request wasn't met, by its cause.
 data Unmet { no_water: Int, no_outlet: Int }
 data Outcome { statement: Statement, unmet: List<Unmet>, river_unmet: Int }
 
-// `held` has each party's water, and then the reserve's.
-fn model_month(agreement: Agreement, edit held: List<Int>, month: Month) -> Outcome {
+// `held` has each party's water, and then the reserve's. `stages` has each party's latest.
+fn model_month(
+  agreement: Agreement,
+  edit held: List<Int>,
+  edit stages: List<Size>,
+  month: Month,
+) -> Outcome {
   parties = agreement.parties
   last = parties.size
   opening = copy held
+
+  var asked = month.requests.map(request => Int(request))
+  for i, party in parties {
+    plan = party.drought_plan else continue
+    stages[i] = model_stage(plan, opening[i], stages[i], month)
+    asked[i] -= model_cut(plan, stages[i], asked[i])
+  }
 
   loss = model_loss(agreement, held.sum(), month.evaporation_depth)
   evaporated = split(loss, held)
@@ -76,7 +116,7 @@ fn model_month(agreement: Agreement, edit held: List<Int>, month: Month) -> Outc
   to_river = split(river - from_reserve, held[..last]) + [from_reserve]
   for i in 0..=last { held[i] -= to_river[i] }
 
-  var wanted = List.filled_by(last, i => min(month.requests[i], held[i]))
+  var wanted = List.filled_by(last, i => min(asked[i], held[i]))
   for i, party in parties {
     if party.outlet_limit is some(limit) and limit < wanted[i] { wanted[i] = limit }
   }
@@ -87,7 +127,7 @@ fn model_month(agreement: Agreement, edit held: List<Int>, month: Month) -> Outc
   for i in 0..last { held[i] -= released[i] }
 
   dam_left = month.outlet_limit - river - released.sum()
-  var needs = List.filled_by(last, i => min(month.requests[i] - released[i], dam_left))
+  var needs = List.filled_by(last, i => min(asked[i] - released[i], dam_left))
   for i, party in parties {
     if party.outlet_limit is some(limit) { needs[i] = min(needs[i], limit - released[i]) }
   }
@@ -119,8 +159,8 @@ fn model_month(agreement: Agreement, edit held: List<Int>, month: Month) -> Outc
   for i in 0..last { held[i] -= given[i] }
 
   unmet = List.filled_by(last, i => {
-    no_water = max(month.requests[i] - own_water[i] - received[i], 0)
-    Unmet { no_water, no_outlet: month.requests[i] - no_water - released[i] }
+    no_water = max(asked[i] - own_water[i] - received[i], 0)
+    Unmet { no_water, no_outlet: asked[i] - no_water - released[i] }
   })
 
   // What's above the crest goes over it: the borrowed water, and then the overflow that's left.
@@ -152,6 +192,8 @@ fn model_month(agreement: Agreement, edit held: List<Int>, month: Month) -> Outc
       inflow: inflow[i],
       to_environment: to_river[i],
       requested: month.requests[i],
+      stage: stages[i],
+      cut: month.requests[i] - asked[i],
       released: released[i],
       overflow_given: given[i],
       overflow_received: received[i],
@@ -214,6 +256,46 @@ data Terms {
   storage: u8,
   borrow_limit: Small,
   outlet_limit: Small?,
+  plan: Sketch?,
+}
+
+// The makings of a drought plan. Each step lowers the trigger and raises the cut.
+data Sketch {
+  essential_use: Int where 0 <= it <= 12,
+  lift_margin: Int where 0 <= it <= 8,
+  steps: List<Step> where 1 <= it.size <= 3,
+}
+
+data Step { fall: Fall, seasonal_falls: [Fall; 12]?, extra_percent: Int where 1 <= it <= 50 }
+type Fall = Int where 0 <= it <= 12
+
+fn Sketch.plan(self, capacity: Positive) -> DroughtPlan {
+  lift_margin = min(@lift_margin, capacity)
+  var stages = List<Stage>(), levels = List.filled(12, capacity - lift_margin), cut_percent = 0
+  for step in @steps {
+    if cut_percent == 100 { break }
+    cut_percent = min(cut_percent + step.extra_percent, 100)
+    lowest = levels.min() else 0
+    for i in 0..12 {
+      lower = if step.seasonal_falls is some(falls) {
+        levels[i] - falls[i]
+      } else {
+        lowest - step.fall
+      }
+
+      levels[i] = max(lower, 0)
+    }
+
+    below: Trigger = if step.seasonal_falls is none {
+      :all_year(levels[0])
+    } else {
+      :by_month(levels.map(level => Volume(level)))
+    }
+
+    stages.push(Stage { below, cut_percent })
+  }
+
+  DroughtPlan { essential_use: @essential_use, lift_margin, stages }
 }
 
 data Bend { distance: Positive, area_in_quarters: u8 }
@@ -248,6 +330,7 @@ fn Basin.agreement(self) -> Agreement {
       initial_storage,
       borrow_limit: terms.borrow_limit,
       outlet_limit: terms.outlet_limit,
+      drought_plan: terms.plan?.plan(terms.capacity),
     })
   }
 
@@ -275,23 +358,26 @@ fn quarters(count: Int) -> Measure { Measure.units(250 * count) }
 test "every statement, shortage and total matches the model's" (
   basin: Basin,
   record: List<Weather>,
+  first_month: MonthOfYear,
 ) {
   agreement = basin.agreement()
   var lake = Reservoir(agreement), totals = Totals(lake), run = List<Outcome>()
   var held = agreement.parties.map(party => Int(party.initial_storage))
   held.push(agreement.reserve.initial_storage)
+  var stages = List.filled(agreement.parties.size, Size(0))
 
-  for weather in record {
+  for elapsed, weather in record {
     month = Month {
       inflow: weather.inflow,
       evaporation_depth: quarters(weather.depth_in_quarters),
       outlet_limit: weather.outlet_limit,
       environmental_request: weather.river,
       requests: List.filled_by(agreement.parties.size, i => weather.requests[i]),
+      month_of_year: (first_month - 1 + elapsed) % 12 + 1,
     }
 
     statement = lake.advance(month)
-    expected = model_month(agreement, edit held, month)
+    expected = model_month(agreement, edit held, edit stages, month)
     expect statement == expected.statement
     expect statement.environmental_shortage() == expected.river_unmet
     expect statement.parties.map(account => (account.shortage(), account.outlet_shortage()))
@@ -321,7 +407,9 @@ test "a flood through a narrow outlet matches the model" (takers: [Taker; 5], in
 
   for outlet_limit in 0..=inflow {
     var lake = tank(Reserve {}, parties), held: List<Int> = [1, 0, 0, 0, 0, 0, 0]
+    var stages = List.filled(parties.size, Size(0))
     month = Month { inflow, outlet_limit, requests }
-    expect lake.advance(month) == model_month(lake.agreement, edit held, month).statement
+    expect lake.advance(month)
+      == model_month(lake.agreement, edit held, edit stages, month).statement
   }
 }
