@@ -211,6 +211,11 @@ fn model_tally(party: Party, position: Int, run: [Outcome]) -> Tally {
   accounts: List<Account> = run.map(month => month.statement.parties[position])
   unmet: List<Unmet> = run.map(month => month.unmet[position])
   closing = accounts.last()?.closing else party.initial_storage
+  deepest = accounts.map(account => account.stage).max() else 0
+
+  // With an x for each restricted month and a space for the others, a restriction is a word.
+  marks = accounts.map(account => if account.stage > 0 { "x" } else { " " }).join("")
+  restrictions = marks.words().map(word => word.size)
   Tally {
     opening: party.initial_storage,
     evaporated: accounts.sum(account => account.evaporated),
@@ -225,7 +230,17 @@ fn model_tally(party: Party, position: Int, run: [Outcome]) -> Tally {
     shortage: unmet.sum(month => month.no_water + month.no_outlet),
     outlet_shortage: unmet.sum(month => month.no_outlet),
     months_short: unmet.count(month => month.no_water > 0 or month.no_outlet > 0),
+    cut: accounts.sum(account => account.cut),
+    stage_months: List.filled_by(deepest, i => accounts.count(account => account.stage == i + 1)),
+    times_restricted: restrictions.size,
+    current_restriction: if marks.ends_with("x") { restrictions[restrictions.size - 1] } else { 0 },
+    longest_restriction: restrictions.max() else 0,
+    drawdown: model_drawdown(party.initial_storage, accounts.map(account => account.closing)),
   }
+}
+
+fn model_drawdown(initial: Int, closings: [Int]) -> Int {
+  initial - (closings + [initial]).sorted()[0]
 }
 
 fn model_totals(agreement: Agreement, run: [Outcome]) -> Totals {
@@ -239,6 +254,10 @@ fn model_totals(agreement: Agreement, run: [Outcome]) -> Totals {
       inflow: reserve.sum(account => account.inflow),
       to_environment: reserve.sum(account => account.to_environment),
       closing: reserve.last()?.closing else agreement.reserve.initial_storage,
+      drawdown: model_drawdown(
+        agreement.reserve.initial_storage,
+        reserve.map(account => account.closing),
+      ),
     },
     environmental_release: run.sum(month => month.statement.to_environment),
     environmental_shortage: run.sum(month => month.river_unmet),

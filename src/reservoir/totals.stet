@@ -18,7 +18,25 @@ pub data Tally {
   shortage: i128 = 0,
   outlet_shortage: i128 = 0,
   months_short: Int = 0,
+  cut: i128 = 0,
+  stage_months: List<Int> = [],  // This runs from stage 1 to the deepest that has been reached.
+
+  // A restriction is an unbroken run of months at stage 1 or deeper. Its length is in months.
+  times_restricted: Int = 0,
+  current_restriction: Int = 0,
+  longest_restriction: Int = 0,
+  drawdown: Int = 0,  // The furthest below `opening` that any month has closed.
 }
+
+// A month counts only under its own stage.
+pub fn Tally.months_in_stage(self, stage: Int) -> Int {
+  require stage >= 1
+
+  if stage <= @stage_months.size { @stage_months[stage - 1] } else { 0 }
+}
+
+// The least of the opening storage and every closing storage.
+pub fn Tally.lowest_storage(self) -> Int { @opening - @drawdown }
 
 pub data Totals {
   parties: List<Tally>,
@@ -69,6 +87,10 @@ pub fn Totals.add(edit self, month: Statement) fails NotNextMonth {
     every i, account in month.parties { @parties[i].adds_party(before.parties[i], account) }
   }
 
+  claim if succeeds {
+    every i, account in month.parties { @parties[i].adds_stage(before.parties[i], account.stage) }
+  }
+
   claim if succeeds { @reserve.adds_reserve(before.reserve, month.reserve) }
   claim if succeeds {
     @environmental_release == before.environmental_release + month.to_environment
@@ -100,18 +122,38 @@ fn Tally.add_party(edit self, account: Account) {
   @overflow_given += account.overflow_given
   @overflow_received += account.overflow_received
   @spilled += account.spilled
-  @closing = account.closing
+  @close_with(account.closing)
   @borrowed = account.borrowed
   @shortage += account.shortage()
   @outlet_shortage += account.outlet_shortage()
   if account.shortage() > 0 { @months_short += 1 }
+  @cut += account.cut
+  @count_stage(account.stage)
+}
+
+fn Tally.count_stage(edit self, stage: Size) {
+  if stage == 0 {
+    @current_restriction = 0
+    return
+  }
+
+  @stage_months.grow_to(stage, 0)
+  @stage_months[stage - 1] += 1
+  if @current_restriction == 0 { @times_restricted += 1 }
+  @current_restriction += 1
+  @longest_restriction = max(@longest_restriction, @current_restriction)
 }
 
 fn Tally.add_reserve(edit self, account: ReserveAccount) {
   @evaporated += account.evaporated
   @inflow += account.inflow
   @to_environment += account.to_environment
-  @closing = account.closing
+  @close_with(account.closing)
+}
+
+fn Tally.close_with(edit self, storage: Int) {
+  @closing = storage
+  @drawdown = max(@drawdown, @opening - storage)
 }
 
 // Each holder has what it began with, and what it has gained and not lost since.
@@ -148,19 +190,47 @@ spec fn Tally.adds_party(self, before: Tally, account: Account) -> Bool {
     and @shortage - before.shortage == rules.after_cut(account) - account.released
     and @outlet_shortage - before.outlet_shortage == had_water_for - account.released
     and @months_short - before.months_short == one_if(account.released < rules.after_cut(account))
+    and @cut - before.cut == account.cut
+    and @is_lowest_after(before, account.closing)
 }
 
-// The same for the reserve's three flows, and nothing else has changed.
+// The month counts under its stage alone, and either starts or lengthens a restriction, or ends
+// one.
+spec fn Tally.adds_stage(self, before: Tally, stage: Int) -> Bool {
+  is_restricted = stage > 0
+
+  @current_restriction == (if is_restricted { before.current_restriction + 1 } else { 0 })
+    and @times_restricted - before.times_restricted
+      == one_if(is_restricted and before.current_restriction == 0)
+    and @longest_restriction
+      == (if is_restricted {
+        max(before.longest_restriction, @current_restriction)
+      } else {
+        before.longest_restriction
+      })
+    and every counted: Int {
+      counted < 1
+        or @months_in_stage(counted) - before.months_in_stage(counted) == one_if(counted == stage)
+    }
+}
+
+spec fn Tally.is_lowest_after(self, before: Tally, closing: Int) -> Bool {
+  @opening - @drawdown == min(before.opening - before.drawdown, closing)
+}
+
+// The same for the reserve's three flows and its storage, and nothing else has changed.
 spec fn Tally.adds_reserve(self, before: Tally, account: ReserveAccount) -> Bool {
   @evaporated - before.evaporated == account.evaporated
     and @inflow - before.inflow == account.inflow
     and @to_environment - before.to_environment == account.to_environment
+    and @is_lowest_after(before, account.closing)
     and self == Tally {
       ..before,
       evaporated: @evaporated,
       inflow: @inflow,
       to_environment: @to_environment,
       closing: account.closing,
+      drawdown: @drawdown,
     }
 }
 

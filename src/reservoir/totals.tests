@@ -1,7 +1,7 @@
 import ./agreement { Party, Reserve }
 import ./reservoir { Month }
-import ./samples { still, tank, town_and_farms }
-import ./units { Depth, max_volume }
+import ./samples { plan, still, tank, town_and_farms }
+import ./units { Depth, Volume, max_volume }
 
 fn totals_of(take lake: Reservoir, months: [Month]) -> Totals {
   var totals = Totals(lake)
@@ -30,6 +30,7 @@ test "shortages are added up, and so are the months that had one" {
     shortage: 20,
     outlet_shortage: 5,
     months_short: 2,
+    drawdown: 50,
   }
 
   expect (totals.environmental_release, totals.environmental_shortage) == (6, 4)
@@ -85,7 +86,7 @@ test "a month that's repeated, skipped or from another reservoir is refused" {
   stray = each(first, third, other.advance(drawn))
   expect totals.add(stray) fails NotNextMonth {}
   totals.add(second)
-  expect totals.parties[0] == Tally { opening: 50, released: 20, closing: 30 }
+  expect totals.parties[0] == Tally { opening: 50, released: 20, closing: 30, drawdown: 20 }
 }
 
 test "a month with another reserve or other parties is refused" {
@@ -97,4 +98,42 @@ test "a month with another reserve or other parties is refused" {
   ])
 
   expect totals.add(alone.advance(Month { ..still, requests: [0] })) fails NotNextMonth {}
+}
+
+fn planner(initial_storage: Volume) -> Reservoir {
+  tank(Reserve {}, [
+    Party { name: "A", capacity: 100, inflow_share: 1, initial_storage, drought_plan: plan },
+  ])
+}
+
+test "a cut isn't added to the shortage, and a skipped stage has no months" {
+  tally = totals_of(planner(60), List.filled(2, Month { ..still, requests: [40] })).parties[0]
+  expect (tally.shortage, tally.months_short, tally.cut) == (10, 1, 10)
+  expect (tally.months_in_stage(1), tally.months_in_stage(2), tally.months_in_stage(3)) == (0, 1, 0)
+  expect (tally.times_restricted, tally.longest_restriction, tally.lowest_storage()) == (1, 1, 0)
+}
+
+test "a restriction lasts through a change of stage, and counts before it has ended" {
+  record: List<(Volume, Volume)> = [
+    (10, 0),
+    (1, 0),
+    (29, 0),
+    (1, 0),
+    (0, 10),
+    (0, 1),
+    (0, 25),
+    (0, 0),
+  ]
+  months = record.map(((inflow, request)) => Month { ..still, inflow, requests: [request] })
+  tally = totals_of(planner(29), months).parties[0]
+  expect (tally.months_in_stage(1), tally.months_in_stage(2), tally.months_short) == (4, 2, 0)
+  expect (tally.times_restricted, tally.longest_restriction, tally.lowest_storage()) == (2, 4, 29)
+}
+
+test "totals that start during a restriction count it from there" {
+  var lake = planner(50)
+  drawn = Month { ..still, requests: [5] }
+  _ = lake.advance(drawn)
+  tally = totals_of(lake, [Month { ..drawn, inflow: 20 }, drawn]).parties[0]
+  expect (tally.times_restricted, tally.longest_restriction, tally.lowest_storage()) == (1, 2, 45)
 }
