@@ -59,13 +59,13 @@ test "the summary has each holder's account" with scenarios {
 
 test "the parties' sheet has each party's month" with scenarios {
   expected = """
-    month,party,opening,evaporated,inflow,to_environment,released,overflow_given,overflow_received,spilled,closing,borrowed,requested,shortage,outlet_shortage
-    2027-01,Town,30,3,20,0,0,7,0,0,40,10,0,0,0
-    2027-01,Farms,10,1,20,0,36,0,7,0,0,0,40,4,0
-    2027-02,Town,40,0,0,0,0,0,0,0,40,10,4,4,4
-    2027-02,Farms,0,0,0,0,0,0,0,0,0,0,0,0,0
-    2027-03,Town,40,0,49,0,0,12,0,47,30,0,0,0,0
-    2027-03,Farms,0,0,48,0,0,0,12,0,60,0,0,0,0
+    month,party,opening,evaporated,inflow,to_environment,released,overflow_given,overflow_received,spilled,closing,borrowed,requested,shortage,outlet_shortage,stage,cut
+    2027-01,Town,30,3,20,0,0,7,0,0,40,10,0,0,0,0,0
+    2027-01,Farms,10,1,20,0,36,0,7,0,0,0,40,4,0,0,0
+    2027-02,Town,40,0,0,0,0,0,0,0,40,10,4,4,4,0,0
+    2027-02,Farms,0,0,0,0,0,0,0,0,0,0,0,0,0,0,0
+    2027-03,Town,40,0,49,0,0,12,0,47,30,0,0,0,0,0,0
+    2027-03,Farms,0,0,48,0,0,0,12,0,60,0,0,0,0,0,0
 
     """
   with_tool(() => {
@@ -114,8 +114,8 @@ test "a drought's reports show who paid for the river, and what's still borrowed
     expect run_command("terms record") == CommandResult { stdout: summary }
     sheet = run_command("terms record --report parties").stdout
     expect sheet.lines()[1..] == [
-      "2027-01,Town,40,0,0,4,0,0,0,0,36,6,0,0,0",
-      "2027-01,Farms,10,0,0,1,3,0,0,0,6,0,20,17,6",
+      "2027-01,Town,40,0,0,4,0,0,0,0,36,6,0,0,0,0,0",
+      "2027-01,Farms,10,0,0,1,3,0,0,0,6,0,20,17,6,0,0",
     ]
   })
 }
@@ -219,7 +219,7 @@ const stages = `[{"below": 60, "cut_percent": 25}, {"below": 30, "cut_percent": 
 const plan = `{"essential_use": 20, "lift_margin": 10, "stages": ` + stages + `}`
 
 // Writes an agreement in which A, with a portion of 100, is the only party, and then its months.
-fn write_study(storage: Int, drought_plan: Str, rows: [Str]) {
+fn write_study(storage: Int, drought_plan: Str, rows: [Text]) {
   write_file(
     "terms",
     """
@@ -233,6 +233,31 @@ fn write_study(storage: Int, drought_plan: Str, rows: [Str]) {
 
   columns = "month,inflow,evaporation_depth,outlet_limit,environmental_request,request:A"
   write_file("record", "{columns}\n{rows.join("\n")}")
+}
+
+test "the parties' sheet has the whole request, and then the stage and the cut" with scenarios {
+  with_tool(() => {
+    write_study(60, plan, ["2027-01,0,0,1000,0,40", "2027-02,0,0,1000,0,40"])
+    expect run_command("terms record --report parties").stdout.lines()[1..] == [
+      "2027-01,A,60,0,0,0,40,0,0,0,20,0,40,0,0,0,0",
+      "2027-02,A,20,0,0,0,20,0,0,0,0,0,40,10,0,2,10",
+    ]
+  })
+}
+
+test "each month's date picks its trigger from a list" with scenarios {
+  winter =
+    `{"lift_margin": 10, "stages": [{"below": [40,0,0,0,0,0,0,0,0,0,0,80], "cut_percent": 50}]}`
+  dates = ["2026-11", "2026-12", "2027-01", "2027-02"]
+  with_tool(() => {
+    write_study(50, winter, dates.map(date => "{date},0,0,1000,0,4"))
+    expect run_command("terms record --report parties").stdout.lines()[1..] == [
+      "2026-11,A,50,0,0,0,4,0,0,0,46,0,4,0,0,0,0",
+      "2026-12,A,46,0,0,0,2,0,0,0,44,0,4,0,0,1,2",
+      "2027-01,A,44,0,0,0,2,0,0,0,42,0,4,0,0,1,2",
+      "2027-02,A,42,0,0,0,4,0,0,0,38,0,4,0,0,0,0",
+    ]
+  })
 }
 
 const no_stages = "it has to have at least one stage"

@@ -55,6 +55,8 @@ type PartyColumn =
   | requested
   | shortage
   | outlet_shortage
+  | stage
+  | cut
 
 fn party_cell(column: PartyColumn, account: Account) -> Int {
   match column {
@@ -71,6 +73,8 @@ fn party_cell(column: PartyColumn, account: Account) -> Int {
     :requested => account.requested
     :shortage => account.shortage()
     :outlet_shortage => account.outlet_shortage()
+    :stage => account.stage
+    :cut => account.cut
   }
 }
 
