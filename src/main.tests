@@ -260,6 +260,66 @@ test "each month's date picks its trigger from a list" with scenarios {
   })
 }
 
+test "with a plan, the summary has the restrictions of every party" with scenarios {
+  expected = """
+    Shortage                    4      1        0      5
+      due to outlet limits      4      0        0      4
+    Months short                1      1
+    Cut by drought plan         0      3        0      3
+    Months in stage 1           0      1
+    Months in stage 2           0      2
+    Months in stage 3           0      0
+    Times restricted            0      1
+    Longest restriction         0      3
+    Lowest storage             30      0
+
+    The environment received 8, and was short by 2 over 1 month.
+
+    """
+  planned = `10, "drought_plan": {"essential_use": 10, "stages": [{"below": 11, "cut_percent": 10}, {"below": 5, "cut_percent": 20}, {"below": 0, "cut_percent": 30}]}}]`
+  with_tool(() => {
+    write_file("terms", terms.replace("10}]", planned))
+    expect run_command("terms record").stdout.lines()[13..] == expected.lines()
+  })
+}
+
+// Returns the summary from "Shortage" to the end of its table, with one space between cells.
+fn last_rows() -> List<Text> {
+  lines = run_command("terms record").stdout.lines()
+  lines[13..lines.size - 2].map(line => line.words().list().join(" "))
+}
+
+test "the summary keeps a cut apart from a shortage" with scenarios {
+  with_tool(() => {
+    write_study(60, plan, ["2027-01,0,0,1000,0,40", "2027-02,0,0,1000,0,40"])
+    expect last_rows() == [
+      "Shortage 10 0 10",
+      "due to outlet limits 0 0 0",
+      "Months short 1",
+      "Cut by drought plan 10 0 10",
+      "Months in stage 1 0",
+      "Months in stage 2 1",
+      "Times restricted 1",
+      "Longest restriction 1",
+      "Lowest storage 0",
+    ]
+  })
+}
+
+test "a plan has its rows in the summary even if there are no months" with scenarios {
+  with_tool(() => {
+    write_study(29, plan, [])
+    expect last_rows()[3..] == [
+      "Cut by drought plan 0 0 0",
+      "Months in stage 1 0",
+      "Months in stage 2 0",
+      "Times restricted 0",
+      "Longest restriction 0",
+      "Lowest storage 29",
+    ]
+  })
+}
+
 const no_stages = "it has to have at least one stage"
 const not_twelve = "a list of triggers has to have twelve, for January to December"
 const not_rising = "the percentages have to rise from stage to stage, within 1 to 100"

@@ -1,5 +1,5 @@
 // The report for people: each holder's account over the whole run.
-import reservoir { Reservoir, Tally, Totals }
+import reservoir { Party, Reservoir, Tally, Totals }
 import unicode { Align }
 import ./months { DatedMonth }
 
@@ -7,8 +7,7 @@ pub fn report(take lake: Reservoir, months: [DatedMonth]) -> Text {
   var totals = Totals(lake)
   for dated in months { totals.add(lake.advance(dated.month)) }
 
-  names: List<Text> = lake.agreement.parties.map(party => party.name)
-  "{period(months)}\n\n{accounts(names, totals)}\n{environment(totals)}\n"
+  "{period(months)}\n\n{accounts(lake.agreement.parties, totals)}\n{environment(totals)}\n"
 }
 
 fn period(months: [DatedMonth]) -> Text {
@@ -16,10 +15,11 @@ fn period(months: [DatedMonth]) -> Text {
   "{months.size.with_noun("month", "months")}, {first.date} to {months[months.size - 1].date}"
 }
 
-fn accounts(names: [Text], totals: Totals) -> Text {
+fn accounts(parties: [Party], totals: Totals) -> Text {
+  names: List<Text> = parties.map(party => party.name)
   holders = totals.parties + [totals.reserve]
   heading: List<Text> = [""] + names + ["Reserve", "Total"]
-  rows: List<List<Text>> = [
+  var rows: List<List<Text>> = [
     heading,
     row("Opening storage", holders, tally => tally.opening),
     row("+ inflow", holders, tally => tally.inflow),
@@ -33,8 +33,21 @@ fn accounts(names: [Text], totals: Totals) -> Text {
     row("  in borrowed space", holders, tally => tally.borrowed),
     row("Shortage", holders, tally => tally.shortage),
     row("  due to outlet limits", holders, tally => tally.outlet_shortage),
-    ["Months short"] + totals.parties.map(tally => "{tally.months_short}"),
+    parties_row("Months short", totals, tally => tally.months_short),
   ]
+
+  if parties.filter_map(party => party.drought_plan?.stages.size).max() is some(most_stages) {
+    rows.push(row("Cut by drought plan", holders, tally => tally.cut))
+    for stage in 1..=most_stages {
+      rows.push(
+        parties_row("Months in stage {stage}", totals, tally => tally.months_in_stage(stage))
+      )
+    }
+
+    rows.push(parties_row("Times restricted", totals, tally => tally.times_restricted))
+    rows.push(parties_row("Longest restriction", totals, tally => tally.longest_restriction))
+    rows.push(parties_row("Lowest storage", totals, tally => tally.lowest_storage()))
+  }
 
   unicode.format_table(rows, [Align.left] + List.filled(heading.size - 1, Align.right))
 }
@@ -43,6 +56,13 @@ fn row(label: Str, holders: [Tally], amount: fn(Tally) -> i128) -> List<Text> {
   var cells: List<Text> = [label]
   for tally in holders { cells.push("{amount(tally)}") }
   cells.push("{holders.sum(amount)}")
+  cells
+}
+
+// A row with no figures for the reserve or the total.
+fn parties_row(label: Str, totals: Totals, figure: fn(Tally) -> Int) -> List<Text> {
+  var cells: List<Text> = [label]
+  for tally in totals.parties { cells.push("{figure(tally)}") }
   cells
 }
 
