@@ -8,12 +8,15 @@ stored water, releases, losses and shortages.
     tmp/main demo/agreement.json demo/months.csv                      # totals for the whole run
     tmp/main demo/agreement.json demo/months.csv --report parties     # CSV, by month and party
     tmp/main demo/agreement.json demo/months.csv --report reservoir   # CSV, by month
+    tmp/main demo/drought_plans.json demo/months.csv                  # the same, with drought plans
 
 The demo has a town, farms and orchards go through a flood and then a drought. The command exits
 with 1 for a mistake in a file, 2 for a wrong option or a file that it can't read, and 3 if it can't
 write its output. A closed pipe, as after `| head`, ends it quietly with 141.
 
 ## A month
+A party's [drought plan](#drought-plans) may first cut its request. The steps run on what's left.
+
 1. **Evaporation** is the month's depth times the surface area at the start of the month. The
    parties and the common reserve bear it in proportion to what they have stored.
 2. **Inflow** first covers the environmental release and refills the reserve. The parties divide the
@@ -42,13 +45,56 @@ places. The agreement is JSON, as in [demo/agreement.json](demo/agreement.json):
 |-|-|
 | `capacity` | The whole reservoir's. The portions and the reserve have to add up to it. |
 | `reserve` | The common reserve's `capacity` and `initial_storage`. Both are 0 by default. |
-| `parties` | For each: a `name`, a `capacity`, and an `inflow_share`, which is a whole-number weight. Optionally an `initial_storage` (0), a `borrow_limit` (0), and a monthly `outlet_limit` of its own (none). |
+| `parties` | For each: a `name`, a `capacity`, and an `inflow_share`, which is a whole-number weight. Optionally an `initial_storage` (0), a `borrow_limit` (0), a monthly `outlet_limit` of its own (none), and a `drought_plan` (none). |
 | `curve` | Points with a `volume` and an `area`, from empty to at least full, joined by straight lines. The area may stay level as the volume rises, but can't fall. |
 | `area_depth_per_volume` | How much area times depth makes a unit of volume: 1000 for m², mm and m³, 100 for hectares, mm and megalitres, or 12 for acres, inches and acre-feet. |
 
 The months are CSV, as in [demo/months.csv](demo/months.csv), with a row for each month in order.
 The columns are `month` (as in 2027-01), `inflow`, `evaporation_depth`, `outlet_limit` (the dam's),
 `environmental_request`, and `request:NAME` for each party.
+
+## Drought plans
+A plan cuts a party's requests in stages as its storage falls:
+
+    "drought_plan": { "essential_use": 20, "lift_margin": 10, "stages": [
+      { "below": 60, "cut_percent": 25 }, { "below": 30, "cut_percent": 50 } ] }
+
+`essential_use` (monthly) and `lift_margin` are volumes, and 0 by default. Stages are numbered from
+1, mildest first. A stage's trigger, `below`, is one volume, or a list of twelve for January to
+December.
+
+- **A stage applies** if the party's opening storage is below this month's trigger. If last month's
+  stage was that one or a deeper one, it applies below the trigger plus the lift margin. The party's
+  stage is the deepest that applies, or else 0, and holds for the whole month.
+- **The cut** is the stage's percentage of what the request exceeds essential use by, rounded down.
+  The water that it saves stays the party's.
+- **A cut isn't a shortage.** Shortages and months short are measured against the request less the
+  cut.
+
+A plan needs at least one stage, and whole percentages that rise from stage to stage, within 1 to
+100. In no month may a trigger be above the previous stage's, or a trigger plus the lift margin be
+more than the party's capacity.
+
+The parties' CSV always ends with `stage` and `cut`, and its `requested` is the whole request. If any
+party has a plan, the summary gains these rows:
+
+| Row | Meaning |
+|-|-|
+| Cut by drought plan | All the cuts together. |
+| Months in stage 1, 2, … | A month counts only under its own stage, even if nothing was cut. |
+| Times restricted | The unbroken runs of months at stage 1 or deeper, including an unfinished one. |
+| Longest restriction | The longest such run, in months. |
+| Lowest storage | The least of the initial storage and every closing storage. |
+
+[demo/drought_plans.json](demo/drought_plans.json) is the demo's agreement with two plans added. The
+town's triggers are the same all year, and it spares 600 a month. The farms' triggers follow their
+season: highest in October and November, with the summer's watering ahead, and 0 from May to July,
+when it's normal for them to be low. The orchards have no plan.
+
+Without a plan the farms run dry twice, and are short by 15,254. With it they never do, and are short
+by only the 1,200 that the dam's outlet held back. The price is 20,800 in cuts, and some of what they
+saved is lost in the flood, where they spill 4,629 and not 2,873. The town is cut by 980, though in
+these two years it wouldn't have gone short.
 
 ## The library
 It does no input or output. `Reservoir.advance` runs a month and returns its `Statement`, and
@@ -74,6 +120,11 @@ test "the town saves in space that the farms aren't using" {
   expect (june.parties[1].released, june.parties[1].shortage()) == (400, 50)
 }
 ```
+
+If some trigger is a list, give each `Month` its `month_of_year`, from 1 to 12. Otherwise `advance`
+fails with a `RefusedMonth`, whose `reason()` says why. That type's older name, `WrongRequestCount`,
+still works. An `Account` has the month's `stage` and `cut`, and a `Tally` has `cut`,
+`months_in_stage(n)`, `times_restricted`, `longest_restriction` and `lowest_storage()`.
 
 ## What's proved
 The claims are on `Reservoir`, `Reservoir.new`, `Reservoir.advance` and the methods of `Totals`, and

@@ -8,6 +8,21 @@ demo=$(dirname "$0")/../demo
 grep -q '^24 months, 2025-01 to 2026-12$' summary
 grep -q '^Closing storage  *9509  *0  *0  *7878  *17387$' summary
 
+# With no plans, the reports are as they were before plans, but for two last columns of zeros.
+"$PROGRAM" "$demo/agreement.json" "$demo/months.csv" --report reservoir > reservoir
+"$PROGRAM" "$demo/agreement.json" "$demo/months.csv" --report parties > parties
+test "$(cksum < summary)" = '941658449 978'
+test "$(cksum < reservoir)" = '1998794059 1276'
+test "$(sed -e '1s/,stage,cut$//' -e '2,$s/,0,0$//' parties | cksum)" = '2363126997 4191'
+
+# These are the figures that README.md gives for the demo with plans.
+"$PROGRAM" "$demo/drought_plans.json" "$demo/months.csv" > summary
+grep -q '^Shortage  *0  *1200  *172  *0  *1372$' summary
+grep -q '^  due to outlet limits  *0  *1200  *0  *0  *1200$' summary
+grep -q '^Cut by drought plan  *980  *20800  *0  *0  *21780$' summary
+grep -q '^Lowest storage  *10370  *1060  *0$' summary
+grep -q '^- spills  *17507  *4629 ' summary
+
 code=0
 "$PROGRAM" "$demo/months.csv" "$demo/agreement.json" > out 2> err || code=$?
 test "$code" = 1
