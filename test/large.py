@@ -1,6 +1,6 @@
 #!/usr/bin/env python3
 """Runs the longest record and the largest volumes through the built program, $PROGRAM, and checks
-in exact arithmetic that the three reports balance and agree."""
+in exact arithmetic that the three reports balance and agree, and follow any drought plans."""
 import csv
 import json
 import os
@@ -8,6 +8,7 @@ import random
 import re
 import subprocess
 from collections import Counter
+from itertools import groupby
 
 MAX_VOLUME = 10**18
 GAINS = ["inflow", "overflow_received"]
@@ -27,7 +28,21 @@ SUMMED_ROWS = {
 }
 
 
-def write_study(party_count, month_count):
+def draw_plan(rng, capacity, stage_count):
+    margin = rng.randint(0, capacity // 10)
+    seasons = [rng.randint(0, capacity // 10) for _ in range(12)]
+    levels = sorted((rng.randint(0, capacity * 7 // 10) for _ in range(stage_count)), reverse=True)
+    percents = sorted(rng.sample(range(1, 101), stage_count))
+    is_seasonal = rng.random() < 0.5
+    stages = [
+        {"below": [level + extra for extra in seasons] if is_seasonal else level, "cut_percent": percent}
+        for level, percent in zip(levels, percents)
+    ]
+    return {"essential_use": rng.randint(0, capacity // 8), "lift_margin": margin, "stages": stages}
+
+
+def write_study(party_count, month_count, stage_count):
+    """Every other party gets a plan with `stage_count` stages, unless that's 0. Returns the plans."""
     rng = random.Random(1)
     portion = MAX_VOLUME // (party_count + 1)
     parties = [
@@ -39,6 +54,10 @@ def write_study(party_count, month_count):
         }
         for i in range(party_count)
     ]
+    if stage_count > 0:
+        for party in parties[::2]:
+            party["drought_plan"] = draw_plan(rng, party["capacity"], stage_count)
+
     agreement = {
         "capacity": MAX_VOLUME,
         "reserve": {"capacity": MAX_VOLUME - sum(party["capacity"] for party in parties)},
@@ -62,6 +81,8 @@ def write_study(party_count, month_count):
             ] + [rng.choice([0, MAX_VOLUME, rng.randint(0, portion // 4)]) for _ in parties]
             print(",".join(map(str, row)), file=file)
 
+    return [party.get("drought_plan") for party in parties]
+
 
 def report(name):
     command = [os.environ["PROGRAM"], "agreement.json", "months.csv", "--report", name]
@@ -77,12 +98,38 @@ def check_account(account):
     change = sum(account[gain] for gain in GAINS) - sum(account[loss] for loss in LOSSES)
     assert account["closing"] == account["opening"] + change, account
     water = account["opening"] + account["inflow"] - account["evaporated"] - account["to_environment"]
-    lacked = max(account["requested"] - water - account["overflow_received"], 0)
-    assert account["shortage"] == account["requested"] - account["released"], account
+    lacked = max(account["requested"] - account["cut"] - water - account["overflow_received"], 0)
+    assert account["requested"] == account["released"] + account["cut"] + account["shortage"], account
     assert account["shortage"] == lacked + account["outlet_shortage"], account
 
 
-def check_summary(tallies, whole, last_accounts, last_month):
+def check_plan(plan, account, previous, month_index):
+    stage = cut = 0
+    for number, each in enumerate(plan["stages"] if plan else [], 1):
+        below = each["below"]
+        trigger = below[month_index % 12] if isinstance(below, list) else below
+        if account["opening"] < trigger + (plan["lift_margin"] if previous >= number else 0):
+            stage = number
+            cut = max(account["requested"] - plan["essential_use"], 0) * each["cut_percent"] // 100
+
+    assert (account["stage"], account["cut"]) == (stage, cut), account
+
+
+def drought_rows(tallies, histories, stage_count):
+    cuts = [tally["cut"] for tally in tallies]
+    counts = [Counter(stages) for stages in histories]
+    runs = [[len(list(run)) for is_on, run in groupby(stages, bool) if is_on] for stages in histories]
+    assert sum(cuts) > 0
+    return {
+        "Cut by drought plan": cuts + [0, sum(cuts)],
+        **{f"Months in stage {n}": [count[n] for count in counts] for n in range(1, stage_count + 1)},
+        "Times restricted": [len(lengths) for lengths in runs],
+        "Longest restriction": [max(lengths, default=0) for lengths in runs],
+        "Lowest storage": [0] * len(tallies),  # Every party starts empty.
+    }
+
+
+def check_summary(tallies, whole, last_accounts, last_month, last_rows):
     _, _, _, *table, _, environment = report("summary")
     cells = (re.split(" {2,}", line.strip()) for line in table)
     rows = {label: [int(amount) for amount in amounts] for label, *amounts in cells}
@@ -94,32 +141,39 @@ def check_summary(tallies, whole, last_accounts, last_month):
     closing = [account["closing"] for account in last_accounts]
     assert rows["Closing storage"] == closing + [last_month["reserve"], last_month["closing"]]
     assert rows["Months short"] == [tally["months_short"] for tally in tallies]
+    assert list(rows.items())[list(rows).index("Months short") + 1 :] == list(last_rows.items())
     assert environment == (
         f"The environment received {whole['to_environment']}, and was short by "
         f"{whole['environmental_shortage']} over {whole['months_short']:,} months."
     )
 
 
-def check(party_count, month_count):
-    write_study(party_count, month_count)
+def check(party_count, month_count, stage_count=0):
+    plans = write_study(party_count, month_count, stage_count)
     rows = figures("parties")
     tallies = [Counter() for _ in range(party_count)]
+    histories = [[0] for _ in range(party_count)]  # Each party's stages, from before the first month.
     whole = Counter()
     contents = 0
-    for month in figures("reservoir"):
+    for month_index, month in enumerate(figures("reservoir")):
         accounts = [next(rows) for _ in range(party_count)]
         outflow = month["to_environment"] + month["released"] + month["spilled"]
         contents += month["inflow"] - month["evaporated"] - outflow
         held = sum(account["closing"] for account in accounts)
         assert held + month["reserve"] == month["closing"] == contents, month
         whole.update(month, months=1, months_short=int(month["environmental_shortage"] > 0))
-        for tally, account in zip(tallies, accounts):
+        for plan, tally, stages, account in zip(plans, tallies, histories, accounts):
             check_account(account)
+            check_plan(plan, account, stages[-1], month_index)
+            stages.append(account["stage"])
             tally.update(account, months_short=int(account["shortage"] > 0))
 
     assert whole["months"] == month_count and next(rows, None) is None
-    check_summary(tallies, whole, accounts, month)
+    last_rows = drought_rows(tallies, histories, stage_count) if stage_count > 0 else {}
+    check_summary(tallies, whole, accounts, month, last_rows)
 
 
 check(party_count=3, month_count=120_000)  # This is every month from 0000-01 to 9999-12.
 check(party_count=5000, month_count=60)
+check(party_count=3, month_count=120_000, stage_count=100)  # No plan can have more stages.
+check(party_count=5000, month_count=60, stage_count=5)
