@@ -94,25 +94,8 @@ internal fn DroughtPlan.is_seasonal(self) -> Bool {
   @stages.any(stage => stage.below is :by_month(_))
 }
 
-// What a plan does to its party in one month.
-pub data Restriction { stage: Size = 0, cut: Volume = 0 }
-
-// `storage` is what the party opens the month with, and `previous` is last month's stage.
-internal fn DroughtPlan.restriction(
-  self,
-  storage: Int,
-  previous: Size,
-  month: MonthOfYear?,
-  request: Volume,
-) -> Restriction {
-  proved require @is_well_formed() and (month is not none or not @is_seasonal())
-
-  stage = @stage(storage, previous, month)
-  Restriction { stage, cut: @cut(stage, request) }
-}
-
 // Returns the deepest stage that applies to a party that opens a month with `storage`, or else 0.
-fn DroughtPlan.stage(self, storage: Int, previous: Size, month: MonthOfYear?) -> Size {
+internal fn DroughtPlan.stage(self, storage: Int, previous: Size, month: MonthOfYear?) -> Size {
   proved require @is_well_formed() and (month is not none or not @is_seasonal())
 
   claim never panics
@@ -143,8 +126,26 @@ pub spec fn DroughtPlan.is_deepest_stage(
   }
 }
 
+// No stage applies to a party whose portion is full.
+pub proof fn full_portion_has_no_stage(
+  plan: DroughtPlan,
+  capacity: Int,
+  stage: Int,
+  storage: Int,
+  previous: Int,
+  month: MonthOfYear?,
+) {
+  require plan.is_sound(capacity), plan.is_deepest_stage(stage, storage, previous, month)
+
+  claim storage < capacity or stage == 0
+
+  prove if stage > 0 {
+    level(plan.stages[stage - 1].below, month else 1) + plan.lift_margin <= capacity
+  }
+}
+
 // Returns how much of a request is cut at a stage.
-fn DroughtPlan.cut(self, stage: Size, request: Volume) -> Volume {
+internal fn DroughtPlan.cut(self, stage: Size, request: Volume) -> Volume {
   proved require @is_well_formed() and stage <= @stages.size
 
   claim never panics

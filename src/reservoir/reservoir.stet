@@ -2,8 +2,9 @@
 import ./agreement { Agreement }
 import ./curve { Curve, covers, never_narrows }
 import ./division { Division }
-import ./drought { MonthOfYear, Restriction }
+import ./drought { MonthOfYear }
 import ./releases
+import ./restrictions
 import ./rules
 import ./shares { can_add_up, none_negative }
 import ./space
@@ -172,13 +173,18 @@ pub fn Reservoir.advance(edit self, month: Month) -> Statement fails RefusedMont
     fail RefusedMonth { parties: parties.size, requests: month.requests.size }
   }
 
-  restrictions = List.filled_by(parties.size, i => {
-    plan = parties[i].drought_plan else return Restriction {}
-    plan.restriction(@holdings.parties[i], @stages[i], month.month_of_year, month.requests[i])
-  })
+  restricted = List.filled_by(
+    parties.size,
+    i => restrictions.of_party(
+      parties[i],
+      @holdings.parties[i],
+      @stages[i],
+      month.month_of_year,
+      month.requests[i],
+    ),
+  )
 
-  requests: List<Volume> =
-    List.filled_by(parties.size, i => month.requests[i] - restrictions[i].cut)
+  requests: List<Volume> = List.filled_by(parties.size, i => month.requests[i] - restricted[i].cut)
 
   opening = @contents
   loss = @curve.evaporation(opening, month.evaporation_depth, @agreement.area_depth_per_volume)
@@ -244,8 +250,8 @@ pub fn Reservoir.advance(edit self, month: Month) -> Statement fails RefusedMont
       inflow: inflow.parties[i],
       to_environment: to_environment.parties[i],
       requested: month.requests[i],
-      stage: restrictions[i].stage,
-      cut: restrictions[i].cut,
+      stage: restricted[i].stage,
+      cut: restricted[i].cut,
       released: both_rounds[i],
       overflow_given: settled.given[i],
       overflow_received: settled.received[i],
@@ -256,16 +262,29 @@ pub fn Reservoir.advance(edit self, month: Month) -> Statement fails RefusedMont
   }
 
   // The rules speak of the statement, so these tie it to the amounts above.
+  proof rules.flows_add_up(
+    statement.parties, evaporated.parties, inflow.parties, to_environment.parties, both_rounds,
+    settled.given, settled.received, settled.spilled,
+  )
+
   prove every i, account in statement.parties {
     account.opening - account.evaporated + account.inflow == filled.parties[i]
       and account.to_environment == to_environment.parties[i]
       and filled.parties[i] - account.to_environment == available.parties[i]
       and account.released == granted[i] + settled.released[i]
       and account.requested - account.cut == requests[i]
+      and account.overflow_given == settled.given[i]
       and account.overflow_received == settled.received[i]
+      and account.spilled == settled.spilled[i]
       and account.closing == settled.kept[i]
   }
 
+  prove every i, party in parties {
+    remaining[i] <= party.capacity + party.borrow_limit + inflow.parties[i]
+  }
+
+  prove rules.leaves_savings_with_their_owner(statement, @agreement)
+  prove rules.spills_borrowed_water_first(statement, @agreement)
   prove statement.opening - statement.evaporated + statement.inflow - filled.reserve
     == filled.parties.sum()
 
@@ -282,7 +301,7 @@ pub fn Reservoir.advance(edit self, month: Month) -> Statement fails RefusedMont
 
   @contents = statement.closing
   @holdings = Division { reserve: available.reserve, parties: settled.kept }
-  @stages = restrictions.map(restriction => restriction.stage)
+  @stages = restricted.map(restriction => restriction.stage)
   statement
 }
 

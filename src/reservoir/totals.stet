@@ -36,7 +36,11 @@ pub fn Tally.months_in_stage(self, stage: Int) -> Int {
 }
 
 // The least of the opening storage and every closing storage.
-pub fn Tally.lowest_storage(self) -> Int { @opening - @drawdown }
+pub fn Tally.lowest_storage(self) -> Int {
+  claim result == @lowest()
+
+  @opening - @drawdown
+}
 
 pub data Totals {
   parties: List<Tally>,
@@ -58,6 +62,7 @@ pub fn Totals.new(lake: Reservoir) -> Totals {
   claim result.reserve.starts_with(lake.holdings.reserve, 0)
   claim result.environmental_release == 0 and result.environmental_shortage == 0
   claim result.environmental_months_short == 0
+  claim every tally in result.parties { tally.lowest() == tally.opening }
   claim result.is_balanced()
 
   held = lake.holdings
@@ -191,7 +196,7 @@ spec fn Tally.adds_party(self, before: Tally, account: Account) -> Bool {
     and @outlet_shortage - before.outlet_shortage == had_water_for - account.released
     and @months_short - before.months_short == one_if(account.released < rules.after_cut(account))
     and @cut - before.cut == account.cut
-    and @is_lowest_after(before, account.closing)
+    and @lowest() == min(before.lowest(), account.closing)
 }
 
 // The month counts under its stage alone, and either starts or lengthens a restriction, or ends
@@ -214,16 +219,14 @@ spec fn Tally.adds_stage(self, before: Tally, stage: Int) -> Bool {
     }
 }
 
-spec fn Tally.is_lowest_after(self, before: Tally, closing: Int) -> Bool {
-  @opening - @drawdown == min(before.opening - before.drawdown, closing)
-}
+spec fn Tally.lowest(self) -> Int { @opening - @drawdown }
 
 // The same for the reserve's three flows and its storage, and nothing else has changed.
 spec fn Tally.adds_reserve(self, before: Tally, account: ReserveAccount) -> Bool {
   @evaporated - before.evaporated == account.evaporated
     and @inflow - before.inflow == account.inflow
     and @to_environment - before.to_environment == account.to_environment
-    and @is_lowest_after(before, account.closing)
+    and @lowest() == min(before.lowest(), account.closing)
     and self == Tally {
       ..before,
       evaporated: @evaporated,

@@ -1,4 +1,4 @@
-// Why a statement, which adds the two rounds of releases together, shows that each was fair.
+// Why a statement keeps the rules, though it adds the two rounds of releases together.
 part of rules
 
 // `first` is released from the parties' own water, and `second` from the overflow that they
@@ -60,4 +60,32 @@ pub proof fn both_rounds_are_fair(
   prove every i in 0..parties.size {
     every j in 0..parties.size { i == j or second[i] + second[j] <= second.sum() }
   }
+}
+
+// Adding up the accounts gives the same as adding up the lists that they were made from.
+pub proof fn flows_add_up(
+  accounts: [Account],
+  evaporated: [Int],
+  inflow: [Int],
+  to_environment: [Int],
+  released: [Int],
+  given: [Int],
+  received: [Int],
+  spilled: [Int],
+) {
+  require accounts.map(account => account.evaporated) == evaporated
+  require accounts.map(account => account.inflow) == inflow
+  require accounts.map(account => account.to_environment) == to_environment
+  require accounts.map(account => account.released) == released
+  require accounts.map(account => account.overflow_given) == given
+  require accounts.map(account => account.overflow_received) == received
+  require accounts.map(account => account.spilled) == spilled
+
+  claim accounts.sum(account => account.evaporated) == evaporated.sum()
+  claim accounts.sum(account => account.inflow) == inflow.sum()
+  claim accounts.sum(account => account.to_environment) == to_environment.sum()
+  claim accounts.sum(account => account.released) == released.sum()
+  claim accounts.sum(account => account.overflow_given) == given.sum()
+  claim accounts.sum(account => account.overflow_received) == received.sum()
+  claim accounts.sum(account => account.spilled) == spilled.sum()
 }
