@@ -17,8 +17,8 @@ There are none.
    its limit. Nothing spills while the reservoir has room that someone could use.
 7. Inflow is divided by the agreed shares, and evaporation by what each has stored.
 8. Every request is exactly its release, its cut and its shortage together, so a cut isn't a
-   shortage, and "short" is always measured after the cut. Only the part of a shortage that the party
-   had the water for is put down to the outlets, and that water includes the overflow that it
+   shortage, and "short" is always measured after the cut. Only the part of a shortage that the
+   party had the water for is put down to the outlets, and that water includes the overflow that it
    received.
 9. Overflow goes only to a party with room in its own portion, and no more than it releases or can
    hold there.
@@ -49,16 +49,17 @@ There are none.
 - All the water can be released. To allow for dead storage, measure volumes from the lowest outlet,
   and start the curve with the area at that level.
 - Neither a shortage nor a cut is owed later. Each month's requests stand alone.
-- A stage holds for the whole month, so a party can be cut while the reservoir spills. The water that
-  a cut saves is stored like any other: it evaporates, pays for the environment and may spill.
+- A stage holds for the whole month, so a party can be cut while the reservoir spills. The water
+  that a cut saves is stored like any other: it evaporates, pays for the environment and may spill.
 - Essential use is spared the cut, but isn't guaranteed, and has no first call on the outlet.
 - A trigger of 0 never starts its stage, but a party that's already in that stage or a deeper one is
   held there while its storage is below the lift margin.
 - A list of triggers needs the month of the year even if all twelve are the same. A library caller's
-  months of the year needn't follow one another. A month that lacks one, and also has the wrong number
-  of requests, is refused for its requests.
-- A restriction goes on through a change of stage, and only a month at stage 0 ends it. Totals that a
-  library caller starts partway through a run count restrictions and the lowest storage from there.
+  months of the year needn't follow one another. A month that lacks one, and also has the wrong
+  number of requests, is refused for its requests.
+- A restriction goes on through a change of stage, and only a month at stage 0 ends it. Totals that
+  a library caller starts partway through a run count restrictions and the lowest storage from
+  there.
 - A plan that breaks a rule is refused by its party's name. A malformed value in one, such as a
   percentage of 12.5, is refused by its place in the file, as in `parties[0].drought_plan`.
 - Overflow that's handed back and divided again is only stored, since the dam's outlet is full by

@@ -75,8 +75,8 @@ A plan needs at least one stage, and whole percentages that rise from stage to s
 100. In no month may a trigger be above the previous stage's, or a trigger plus the lift margin be
 more than the party's capacity.
 
-The parties' CSV always ends with `stage` and `cut`, and its `requested` is the whole request. If any
-party has a plan, the summary gains these rows:
+The parties' CSV always ends with `stage` and `cut`, and its `requested` is the whole request. If
+any party has a plan, the summary gains these rows:
 
 | Row | Meaning |
 |-|-|
@@ -91,10 +91,10 @@ town's triggers are the same all year, and it spares 600 a month. The farms' tri
 season: highest in October and November, with the summer's watering ahead, and 0 from May to July,
 when it's normal for them to be low. The orchards have no plan.
 
-Without a plan the farms run dry twice, and are short by 15,254. With it they never do, and are short
-by only the 1,200 that the dam's outlet held back. The price is 20,800 in cuts, and some of what they
-saved is lost in the flood, where they spill 4,629 and not 2,873. The town is cut by 980, though in
-these two years it wouldn't have gone short.
+Without a plan the farms run dry twice, and are short by 15,254. With it they never do, and are
+short by only the 1,200 that the dam's outlet held back. The price is 20,800 in cuts, and some of
+what they saved is lost in the flood, where they spill 4,629 and not 2,873. The town is cut by 980,
+though in these two years it wouldn't have gone short.
 
 ## The library
 It does no input or output. `Reservoir.advance` runs a month and returns its `Statement`, and
@@ -133,10 +133,16 @@ src/reservoir/rules.stet spells out the monthly ones.
 **At the start**
 - An agreement is accepted exactly when it has at least one party, each with a name of its own, the
   portions and the reserve add up to the capacity, the shares add up to at most 10^18, the initial
-  water fits, the curve's volumes rise from empty to at least full, and its areas never fall.
-- Each party and the reserve start with the agreement's initial storage.
+  water fits, the curve's volumes rise from empty to at least full, its areas never fall, and every
+  drought plan keeps the rules above for its stages, percentages and triggers.
+- Each party and the reserve start with the agreement's initial storage, and each party at stage 0.
 
 **In every month**
+- A party's stage is the deepest that applies, by its own plan, opening storage and previous stage
+  and the month of the year. Its cut is exactly that stage's, rounded down. A party with no plan is
+  at stage 0 and isn't cut, and the same goes for one that opens with a full portion.
+- A cut never reaches essential use, and each request is exactly its release, cut and shortage
+  together. In the rest of this list, what a party "asked for" is its request less its cut.
 - The parties' holdings and the common reserve equal the reservoir's contents. Each account in a
   month's statement balances, and the accounts' flows add up to the reservoir's.
 - Evaporation is the depth times the exact area on the agreement's curve, rounded once to the
@@ -174,27 +180,35 @@ src/reservoir/rules.stet spells out the monthly ones.
 **Over a run**
 - The totals start from what's held. Each statement that's added raises every flow and shortage by
   that month's, counts the month for those that went short, and sets the closing storages.
+- It also adds each party's cut, counts the month under that party's stage alone, and keeps the
+  lowest storage. A month at stage 1 or deeper starts a restriction or lengthens the current one,
+  and the longest keeps up with it. A month at stage 0 ends it.
 - A statement is added exactly when it opens with the storages that the totals close with, and if
   it's refused then nothing changes. So whichever of the library's statements are offered, in
   whatever order, each holder's totals balance.
 - Making a reservoir and running a month never overflow or panic, and a month always ends. A month
-  is refused only if it has the wrong number of requests, and then nothing changes.
+  is refused exactly when it has the wrong number of requests, or lacks its month of the year while
+  some trigger is a list, and then nothing changes.
 
 ## What's only tested
 The proofs stop at the library's edge, and don't say who gets the odd units of a division.
 - Who gets those units is checked by examples, and against a plain model of whole runs. The model
-  checks every statement, shortage and total, for small reservoirs with up to four parties. It also
-  checks single floods among six parties, through outlets so narrow that overflow is handed back.
-- Reading the two files, the reason that's given for a refusal, and the exit codes are tested by
-  examples, and by reading generated months back.
+  checks every statement, shortage and total, for small reservoirs with up to four parties, with and
+  without drought plans. It also checks single floods among six parties, through outlets so narrow
+  that overflow is handed back.
+- Reading the two files, taking the month of the year from a row's date, the reason that's given for
+  a refusal, and the exit codes are tested by examples, and by reading generated months back.
 - Examples also check that the command runs and adds up each month once, and prints each figure
   under the right heading. A script checks that the three reports agree, up to 120,000 months, 5,000
-  parties and the largest volumes.
-- Another script adds the library to a new project, and runs the example above there.
+  parties and the largest volumes. It works out each stage and cut afresh, for plans of up to 100
+  stages.
+- Another script adds the library to a new project, and runs the example above there, and a
+  caller that was written before drought plans.
 
 ## What's checked at run time
 That the totals fit in 128 bits, and the command's own sums and indexes. A bug there would stop the
 program instead of giving a wrong figure.
 
 `Totals` knows the next month only by its opening storages. So it can't tell if a caller skips or
-repeats months over which no storage changed, as when the reservoir stays empty.
+repeats months over which no storage changed, as when the reservoir stays empty. Nor does `advance`
+check that a caller's months of the year follow one another.
