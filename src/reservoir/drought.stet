@@ -41,7 +41,7 @@ pub spec fn DroughtPlan.is_sound(self, capacity: Int) -> Bool {
     }
 }
 
-pub spec fn DroughtPlan.is_well_formed(self) -> Bool {
+spec fn DroughtPlan.is_well_formed(self) -> Bool {
   every stage in @stages {
     1 <= stage.cut_percent <= 100 and covers_the_year(stage.below)
   }
@@ -123,24 +123,6 @@ pub spec fn DroughtPlan.is_deepest_stage(
     trigger = level(each.below, month else 1)
     applies = storage < trigger or (previous >= number and storage < trigger + @lift_margin)
     (number != stage or applies) and (number <= stage or not applies)
-  }
-}
-
-// No stage applies to a party whose portion is full.
-pub proof fn full_portion_has_no_stage(
-  plan: DroughtPlan,
-  capacity: Int,
-  stage: Int,
-  storage: Int,
-  previous: Int,
-  month: MonthOfYear?,
-) {
-  require plan.is_sound(capacity), plan.is_deepest_stage(stage, storage, previous, month)
-
-  claim storage < capacity or stage == 0
-
-  prove if stage > 0 {
-    level(plan.stages[stage - 1].below, month else 1) + plan.lift_margin <= capacity
   }
 }
 

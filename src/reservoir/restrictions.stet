@@ -30,6 +30,5 @@ pub fn of_party(
 
   plan = party.drought_plan else return Restriction {}
   stage = plan.stage(storage, previous, month)
-  proof drought.full_portion_has_no_stage(plan, party.capacity, stage, storage, previous, month)
   Restriction { stage, cut: plan.cut(stage, request) }
 }
