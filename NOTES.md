@@ -1,7 +1,19 @@
 # Notes
 
 ## Open questions about the spec
-There are none.
+A negative depth is a gain, which goes by what each has stored. That leaves three cases open. In
+each the whole gain is still counted, and reported as negative evaporation.
+1. **What if the reserve can't hold its part?** A full reserve would break rule 5, so this will be
+   common. For now it gains only what it has room for or passes to the environment that month, and
+   the parties divide the rest by what they have stored. If A holds 60, B 20 and a full reserve 20,
+   a gain of 10 goes 8, 2 and 0.
+2. **What if the parties' part would spill while the reserve has room?** That would break rule 6.
+   For now the reserve gains just enough more to stop the spill or to end the month full, and the
+   parties divide the rest by what they have stored. If A is full with 100 and releases 3, and the
+   reserve holds 20 of 50, a gain of 12 goes 3 and 9, and not 10 and 2.
+3. **Who gains when no party has anything stored?** There's then no proportion to go by, though a
+   curve may give even an empty reservoir a surface. For now the gain is divided as inflow is: the
+   reserve takes what it needs, and the rest goes by the inflow shares.
 
 ## Rules that must always hold
 1. The parties' holdings and the common reserve always equal the reservoir's contents, in whole
@@ -15,7 +27,9 @@ There are none.
    than its capacity or releases more than its outlets can pass.
 6. A party that goes short ends the month with no water, unless its own outlet or the dam's is at
    its limit. Nothing spills while the reservoir has room that someone could use.
-7. Inflow is divided by the agreed shares, and evaporation by what each has stored.
+7. Inflow is divided by the agreed shares, and evaporation by what each has stored. So is a gain,
+   but for the three cases above. Whatever its sign, the parties' and the reserve's evaporation add
+   up to the reservoir's.
 8. Every request is exactly its release, its cut and its shortage together, so a cut isn't a
    shortage, and "short" is always measured after the cut. Only the part of a shortage that the
    party had the water for is put down to the outlets, and that water includes the overflow that it
@@ -43,9 +57,11 @@ There are none.
   party that's listed first, with the reserve last. Nothing is carried forward, so choose a unit
   that's small beside the flows. With shares of 96 to 4 and an inflow of 10 a month, the second
   party never gets any.
-- Evaporation is rounded to the nearest unit, with a half going to the even one, and is never more
-  than the reservoir holds. The area between two points of the curve isn't rounded first. A depth
-  can't be negative, so count rain on the lake as inflow.
+- Evaporation is rounded to the nearest unit, with a half going to the even one. The area between
+  two points of the curve isn't rounded first. A loss is never more than the reservoir holds. A gain
+  may be, but with the month's inflow it's at most 10^18, and the rest of it isn't counted.
+- A gain is its holder's own water from then on, so it can be released, overflow or spill that
+  month. In a wet month nobody's evaporation is positive.
 - All the water can be released. To allow for dead storage, measure volumes from the lowest outlet,
   and start the curve with the area at that level.
 - Neither a shortage nor a cut is owed later. Each month's requests stand alone.
