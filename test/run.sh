@@ -23,6 +23,13 @@ grep -q '^Cut by drought plan  *980  *20800  *0  *0  *21780$' summary
 grep -q '^Lowest storage  *10370  *1060  *0$' summary
 grep -q '^- spills  *17507  *4629 ' summary
 
+# Its three reports are as they were before a depth could be negative.
+"$PROGRAM" "$demo/drought_plans.json" "$demo/months.csv" --report reservoir > reservoir
+"$PROGRAM" "$demo/drought_plans.json" "$demo/months.csv" --report parties > parties
+test "$(cksum < summary)" = '1059803786 1283'
+test "$(cksum < reservoir)" = '2831472739 1276'
+test "$(cksum < parties)" = '481457146 4534'
+
 code=0
 "$PROGRAM" "$demo/months.csv" "$demo/agreement.json" > out 2> err || code=$?
 test "$code" = 1
