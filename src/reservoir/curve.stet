@@ -1,6 +1,6 @@
 // The curve that relates volume to surface area, and the evaporation that follows from it.
 import ./fraction { Fraction, is_rounded }
-import ./units { Area, AreaDepthPerVolume, Depth, Measure, Volume }
+import ./units { Area, AreaDepthPerVolume, Measure, Volume, max_volume }
 
 pub data Point { volume: Volume, area: Area }
 
@@ -63,6 +63,10 @@ pub fn Curve.area_at(self, volume: Volume) -> Fraction {
   proved require volume <= @capacity
 
   claim result.is_in_range()
+  claim if volume == 0 {
+    result.denominator == 1 and result.numerator == @points[0].area.units
+  }
+
   claim every i in 1..@points.size {
     if @points[i - 1].volume < volume <= @points[i].volume {
       result.denominator == @points[i].volume - @points[i - 1].volume
@@ -84,45 +88,61 @@ pub fn Curve.area_at(self, volume: Volume) -> Fraction {
   }
 }
 
-// Returns the volume that's lost when `depth` evaporates from the surface at `contents`.
+// Returns the volume that's lost when `depth` evaporates from the surface at `contents`. A negative
+// depth is a gain, which is returned as a negative loss.
 pub fn Curve.evaporation(
   self,
   contents: Volume,
-  depth: Depth,
+  depth: Measure,
   area_depth_per_volume: AreaDepthPerVolume,
+  inflow: Volume = 0,
 ) -> Int {
   proved require contents <= @capacity
 
   claim never panics
-  claim 0 <= result <= contents
-  claim is_evaporation(result, @points, contents, depth, area_depth_per_volume)
+  claim inflow - max_volume <= result <= contents
+  claim is_evaporation(result, @points, contents, depth, area_depth_per_volume, inflow)
 
-  // A shallow reservoir can dry up, so the contents are the limit.
+  // A shallow reservoir can dry up, so the contents limit a loss. A gain is limited only so that a
+  // month's water adds up in an Int.
+  limit = if depth < 0 { max_volume - inflow } else { contents }
   one = Measure(1).units
-  @area_at(contents).scale_and_round(depth.units, i128(area_depth_per_volume) * one * one, contents)
+  divisor = i128(area_depth_per_volume) * one * one
+  size = @area_at(contents).scale_and_round(i128(depth.units).abs(), divisor, limit)
+  if depth < 0 { -size } else { size }
 }
 
 // The loss is the depth times the area on the line between the two points around `contents`. It's
-// rounded only once, and is no more than there is. Areas and depths count in thousandths.
+// rounded only once, and is no more than there is. A gain is rounded the same way, and is at most
+// `max_volume` with the inflow. Areas and depths count in thousandths.
 pub spec fn is_evaporation(
   loss: Int,
   points: [Point],
   contents: Int,
-  depth: Depth,
+  depth: Measure,
   area_depth_per_volume: AreaDepthPerVolume,
+  inflow: Int,
 ) -> Bool {
-  0 <= loss <= contents and every i in 1..points.size {
-    below = points[i - 1]
-    above = points[i]
-    if below.volume < contents <= above.volume {
-      is_rounded(
-        loss,
-        area_times_span(below, above, contents) * depth.units,
-        (above.volume - below.volume) * area_depth_per_volume * 1000 * 1000,
-        contents,
-      )
+  size = if depth < 0 { -loss } else { loss }
+  depth_size = if depth < 0 { -depth.units } else { depth.units }
+  limit = if depth < 0 { max_volume - inflow } else { contents }
+  unit = area_depth_per_volume * 1000 * 1000
+
+  0 <= size <= limit
+    and points.size > 0
+    and (contents > 0 or is_rounded(size, points[0].area.units * depth_size, unit, limit))
+    and every i in 1..points.size {
+      below = points[i - 1]
+      above = points[i]
+      if below.volume < contents <= above.volume {
+        is_rounded(
+          size,
+          area_times_span(below, above, contents) * depth_size,
+          (above.volume - below.volume) * unit,
+          limit,
+        )
+      }
     }
-  }
 }
 
 // The area on the straight line between two points, times the volume between them.

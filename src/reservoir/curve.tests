@@ -1,4 +1,4 @@
-import ./units { max_volume }
+import ./units { Depth }
 
 fn point(volume: Volume, area: Area) -> Point { Point { volume, area } }
 
@@ -81,6 +81,26 @@ test "no more evaporates than there is" (area: Area, depth: Depth) {
 
   huge = Curve([point(0, 0), point(max_volume, area)], max_volume)
   expect huge.evaporation(max_volume - 1, depth, 1) < max_volume
+}
+
+test "a negative depth is a gain, rounded as a loss is, and may be more than there is" {
+  flat = Curve([point(0, 1), point(10, 1)], 10)
+  depths: List<Measure> = [-0.4, -0.5, -0.501, -1.5, -2.5, -2.501, -3.5, -700]
+  contents = each(0, 1, 10)
+  expect depths.map(depth => flat.evaporation(contents, depth, 1))
+    == [0, 0, -1, -2, -2, -3, -4, -700]
+  expect valley().evaporation(3000, -200, 100) == -180
+  expect valley().evaporation(0, -200, 100) == 0
+}
+
+test "a gain and the inflow together are at most the largest volume" {
+  sea = Curve([point(0, 0), point(max_volume, Measure.units(Int.max_value()))], max_volume)
+  deepest = Measure.units(Int.min_value())
+  expect sea.evaporation(max_volume / 4, deepest, Int.max_value()) == -2_305_843_009_214
+
+  inflow = each(0, 1, max_volume - 1, max_volume)
+  expect sea.evaporation(max_volume, deepest, 1, inflow) == inflow - max_volume
+  expect valley().evaporation(3000, 200, 100, inflow) == 180
 }
 
 data Rise { volume: Int where 1 <= it <= 9, area: u8 }

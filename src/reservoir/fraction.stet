@@ -2,6 +2,9 @@
 
 pub data Fraction { numerator: i128, denominator: Int }
 
+// An Int without its sign. The most negative Int's is too large for an Int.
+pub type Magnitude = i128 where 0 <= it <= 1 << 63
+
 // It's from 0 to the largest Int.
 pub spec fn Fraction.is_in_range(self) -> Bool {
   @denominator > 0 and 0 <= @numerator <= @denominator * Int.max_value()
@@ -17,8 +20,8 @@ pub spec fn is_rounded(whole: Int, numerator: Int, denominator: Int, limit: Int)
 }
 
 // Rounds `self * factor / divisor` to the nearest whole number, but to no more than `limit`.
-pub fn Fraction.scale_and_round(self, factor: Int, divisor: i128, limit: Int) -> Int {
-  proved require @is_in_range() and factor >= 0 and limit >= 0
+pub fn Fraction.scale_and_round(self, factor: Magnitude, divisor: i128, limit: Int) -> Int {
+  proved require @is_in_range() and limit >= 0
   proved require 0 < 2 * divisor <= i128.max_value() and divisor % 2 == 0
 
   claim is_rounded(result, @numerator * factor, @denominator * divisor, limit)
@@ -32,8 +35,8 @@ pub fn Fraction.scale_and_round(self, factor: Int, divisor: i128, limit: Int) ->
 
 // Multiplies by `factor`, and counts the product in halves. Anything beyond a whole number counts
 // as one half, which rounds the same once it's divided by an even number.
-fn Fraction.halves_times(self, factor: Int) -> i128 {
-  proved require @is_in_range() and factor >= 0
+fn Fraction.halves_times(self, factor: Magnitude) -> i128 {
+  proved require @is_in_range()
 
   claim is_in_halves(result, @numerator * factor, @denominator)
 

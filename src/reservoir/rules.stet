@@ -89,6 +89,7 @@ spec fn balances(account: Account) -> Bool {
 pub spec fn evaporates_by_the_curve(month: Statement, agreement: Agreement, depth: Depth) -> Bool {
   is_evaporation(
     month.evaporated, agreement.curve, month.opening, depth, agreement.area_depth_per_volume,
+    month.inflow,
   )
 }
 
