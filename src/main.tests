@@ -153,6 +153,7 @@ table Mistake   | right: Str                  | wrong: Str                   | m
   too_small     | `"capacity": 60`            | `"capacity": 50`             | "the portions and the reserve add up to 90, but the capacity is 100"
   short_curve   | `"volume": 100`             | `"volume": 99`               | "the curve has to reach the reservoir's capacity"
   negative_area | `"area": 20`                | `"area": -20`                | `"curve[1].area": must be at least 0`
+  negative_bed  | `"area": 0`                 | `"area": -1`                 | `"curve[0].area": must be at least 0`
   fine_area     | `"area": 20`                | `"area": 20.0004`            | `"curve[1].area": must have at most 3 digits after the point`
   high_curve    | `"volume": 0`               | `"volume": 1`                | "the curve has to start at a volume of 0"
   flat_curve    | `"volume": 100`             | `"volume": 0`                | "each point of the curve has to have a larger volume than the one before"
@@ -188,7 +189,8 @@ table MonthsMistake | right: Str | wrong: Str    | message: Str {
   extra_column      | "Farms"    | "Farms,notes" | `the column "notes" isn't known`
   bad_date          | "2027-02"  | "Feb-27"      | "line 3: month has to be a year and a month, such as 2027-01"
   bad_volume        | ",46,"     | ",4.6,"       | "line 2: inflow has to be a whole number from 0 to 1000000000000000000"
-  bad_depth         | ",50,"     | ",-50,"       | "line 2: evaporation_depth has to be a number that's 0 or more, with at most 3 decimal places"
+  negative_inflow   | ",46,"     | ",-1,"        | "line 2: inflow has to be a whole number from 0 to 1000000000000000000"
+  bad_depth         | ",50,"     | ",-1.2345,"   | "line 2: evaporation_depth has to be a number with at most 3 decimal places"
 }
 
 test "a mistake in the months is explained" with scenarios {

@@ -1,6 +1,6 @@
 // Reads the months of a study from CSV: a row for each month, and a request column for each party.
 import csv
-import reservoir { Depth, Measure, Month, Party, Volume, max_volume }
+import reservoir { Depth, Month, Party, Volume, max_volume }
 import time { YearMonth }
 import unicode
 
@@ -96,8 +96,8 @@ fn read_volume(reader: csv.Reader, column: Int) -> Volume {
 }
 
 fn read_depth(reader: csv.Reader, column: Int) -> Depth {
-  if Measure.read(reader.row[column].trim()) is some(depth) and depth >= 0 { return depth }
-  fail bad_cell(reader, column, "a number that's 0 or more, with at most 3 decimal places")
+  Depth.read(reader.row[column].trim())
+    else fail bad_cell(reader, column, "a number with at most 3 decimal places")
 }
 
 fn bad_cell(reader: csv.Reader, column: Int, take expected: Text) -> Problem {

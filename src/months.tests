@@ -69,8 +69,9 @@ test "a volume is a whole number in range" {
   expect parse_rows("2027-01,0,0,0,0,{cell},0") fails Problem.bad_cell(2, "request:Town", _)
 }
 
-test "a depth is never negative or rounded" {
-  cell = each("", "-0.5", "0.0001", "99999999999999999999")
+test "a depth may be negative, but is never rounded" {
+  expect parse_rows("2027-01,0,-0.5,0,0,0,0")[0].month.evaporation_depth == -0.5
+  cell = each("", "-", "0.0001", "-1.2345", "99999999999999999999", "-99999999999999999999")
   expect parse_rows("2027-01,0,{cell},0,0,0,0") fails Problem.bad_cell(2, "evaporation_depth", _)
 }
 

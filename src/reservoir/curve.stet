@@ -1,6 +1,6 @@
 // The curve that relates volume to surface area, and the evaporation that follows from it.
 import ./fraction { Fraction, is_rounded }
-import ./units { Area, AreaDepthPerVolume, Measure, Volume, max_volume }
+import ./units { Area, AreaDepthPerVolume, Depth, Measure, Volume, max_volume }
 
 pub data Point { volume: Volume, area: Area }
 
@@ -93,7 +93,7 @@ pub fn Curve.area_at(self, volume: Volume) -> Fraction {
 pub fn Curve.evaporation(
   self,
   contents: Volume,
-  depth: Measure,
+  depth: Depth,
   area_depth_per_volume: AreaDepthPerVolume,
   inflow: Volume = 0,
 ) -> Int {
@@ -119,7 +119,7 @@ pub spec fn is_evaporation(
   loss: Int,
   points: [Point],
   contents: Int,
-  depth: Measure,
+  depth: Depth,
   area_depth_per_volume: AreaDepthPerVolume,
   inflow: Int,
 ) -> Bool {

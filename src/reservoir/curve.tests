@@ -1,5 +1,3 @@
-import ./units { Depth }
-
 fn point(volume: Volume, area: Area) -> Point { Point { volume, area } }
 
 fn valley() -> Curve {
@@ -85,7 +83,7 @@ test "no more evaporates than there is" (area: Area, depth: Depth) {
 
 test "a negative depth is a gain, rounded as a loss is, and may be more than there is" {
   flat = Curve([point(0, 1), point(10, 1)], 10)
-  depths: List<Measure> = [-0.4, -0.5, -0.501, -1.5, -2.5, -2.501, -3.5, -700]
+  depths: List<Depth> = [-0.4, -0.5, -0.501, -1.5, -2.5, -2.501, -3.5, -700]
   contents = each(0, 1, 10)
   expect depths.map(depth => flat.evaporation(contents, depth, 1))
     == [0, 0, -1, -2, -2, -3, -4, -700]

@@ -33,22 +33,42 @@ internal fn Division.minus(self, losses: Division) -> Division {
   Division { reserve: @reserve - losses.reserve, parties: shares.minus(@parties, losses.parties) }
 }
 
-// Evaporation is borne by those who store water, in proportion to what they store.
-pub fn of_evaporation(loss: Int, stored: Division) -> Division {
-  proved require stored.has_none_negative() and 0 <= loss <= stored.total()
+// Gains, as the negative evaporation that they're reported as.
+internal fn Division.negated(self) -> Division {
+  proved require @has_none_negative()
+
+  Division { reserve: -@reserve, parties: @parties.map(amount => -amount) }
+}
+
+// What's left after each holder's evaporation, which may be negative.
+internal fn Division.after(self, evaporated: Division) -> Division {
+  proved require evaporated.parties.size == @parties.size
+
+  Division {
+    reserve: @reserve - evaporated.reserve,
+    parties: List.filled_by(@parties.size, i => @parties[i] - evaporated.parties[i]),
+  }
+}
+
+// Evaporation, or a gain, goes to those who store water, in proportion to what they store.
+pub fn by_storage(amount: Int, stored: Division) -> Division {
+  proved require stored.has_none_negative() and amount >= 0
+  proved require amount == 0 or stored.total() > 0
 
   claim never panics
-  claim result.total() == loss and result.is_within(stored)
+  claim result.total() == amount and result.has_none_negative()
+  claim result.parties.size == stored.parties.size
+  claim if amount <= stored.total() { result.is_within(stored) }
   claim if stored.total() > 0 {
-    is_proportional(result.reserve, loss, stored.reserve, stored.total())
+    is_proportional(result.reserve, amount, stored.reserve, stored.total())
       and every i, held in stored.parties {
-        is_proportional(result.parties[i], loss, held, stored.total())
+        is_proportional(result.parties[i], amount, held, stored.total())
       }
   }
 
-  var losses = shares.by_weight(loss, stored.parties + [stored.reserve])
-  reserve = losses.pop() else panic("the reserve has a share")
-  Division { reserve, parties: losses }
+  var parts = shares.by_weight(amount, stored.parties + [stored.reserve])
+  reserve = parts.pop() else panic("the reserve has a share")
+  Division { reserve, parties: parts }
 }
 
 // The reserve takes what it needs from the inflow, and the parties divide the rest by their shares.

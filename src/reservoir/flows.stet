@@ -34,7 +34,7 @@ pub fn of_month(
 
   opening = lake.contents
   loss = evaporated.reserve + evaporated.parties.sum()
-  carried = holdings.minus(evaporated)
+  carried = holdings.after(evaporated)
 
   environmental_release = for_environment(lake, month, loss)
   inflow =

@@ -4,6 +4,7 @@ import ./curve { Curve, covers, never_narrows }
 import ./division { Division }
 import ./drought { MonthOfYear }
 import ./flows
+import ./rain
 import ./restrictions
 import ./rules
 import ./statement { Statement }
@@ -11,7 +12,7 @@ import ./units { Depth, Volume }
 
 pub data Month {
   inflow: Volume,
-  evaporation_depth: Depth = 0,
+  evaporation_depth: Depth = 0,  // A negative depth is a gain.
   outlet_limit: Volume,  // The most that the dam can release in the month, for everyone together.
   environmental_request: Volume = 0,
   requests: List<Volume>,              // One for each party, in the agreement's order.
@@ -182,8 +183,16 @@ pub fn Reservoir.advance(edit self, month: Month) -> Statement fails RefusedMont
     ),
   )
 
-  loss = @curve.evaporation(@contents, month.evaporation_depth, @agreement.area_depth_per_volume)
-  evaporated = division.of_evaporation(loss, @holdings)
+  loss = @curve.evaporation(
+    @contents, month.evaporation_depth, @agreement.area_depth_per_volume, month.inflow,
+  )
+
+  evaporated = if loss >= 0 {
+    division.by_storage(loss, @holdings)
+  } else {
+    rain.divide(-loss, self, month).negated()
+  }
+
   statement = flows.of_month(self, month, restricted, evaporated)
 
   @contents = statement.closing

@@ -1,4 +1,5 @@
 // What happened to the water in one month. Each record's fields are in the order that they happen.
+// `evaporated` is negative in a month that gains more from rain on the lake than it loses.
 
 pub data Statement {
   opening: Int,

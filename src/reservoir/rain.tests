@@ -1,0 +1,124 @@
+// Months with a negative depth. In a tank, a depth of -8 is a gain of 8.
+import ./agreement { Agreement, Party, Reserve }
+import ./curve { Point }
+import ./drought { DroughtPlan, Stage }
+import ./samples { tank }
+import ./statement { Statement }
+import ./totals { Totals }
+import ./units { Depth, Measure, Volume, max_volume }
+
+fn a(initial_storage: Volume) -> Party {
+  Party { name: "A", capacity: 100, inflow_share: 1, initial_storage }
+}
+
+fn b(initial_storage: Volume) -> Party {
+  Party { name: "B", capacity: 100, inflow_share: 3, initial_storage }
+}
+
+fn reserve(initial_storage: Volume) -> Reserve { Reserve { capacity: 50, initial_storage } }
+
+fn wet(evaporation_depth: Depth, take requests: List<Volume> = [0, 0]) -> Month {
+  Month { inflow: 0, evaporation_depth, outlet_limit: 1000, requests }
+}
+
+fn run(take lake: Reservoir, month: Month) -> Statement { lake.advance(month) }
+
+// These two list the parties, and then the reserve.
+fn evaporated(month: Statement) -> List<Int> {
+  month.parties.map(account => account.evaporated) + [month.reserve.evaporated]
+}
+
+fn closing(month: Statement) -> List<Int> {
+  month.parties.map(account => account.closing) + [month.reserve.closing]
+}
+
+test "a gain goes by what's stored, and is negative evaporation and not inflow" {
+  month = run(tank(Reserve {}, [a(60), b(20)]), wet(-8))
+  expect evaporated(month) == [-6, -2, 0] and closing(month) == [66, 22, 0]
+  expect (month.evaporated, month.inflow, month.closing) == (-8, 0, 88)
+}
+
+test "the reserve has its part of a gain, and then needs less of the inflow" {
+  month = run(tank(reserve(20), [a(60), b(20)]), Month { ..wet(-10), inflow: 40 })
+  expect evaporated(month) == [-6, -2, -2] and closing(month) == [69, 31, 50]
+  expect month.reserve.inflow == 28 and month.parties.map(account => account.inflow) == [3, 9]
+}
+
+test "a gain is rounded, and its odd units go, as for a loss" {
+  lake = tank(Reserve {}, [a(10), b(10)])
+  depths: List<Depth> = [-2.5, -3.5, -0.4, -3]
+  expect depths.map(depth => evaporated(run(lake, wet(depth))))
+    == [[-1, -1, 0], [-2, -2, 0], [0, 0, 0], [-2, -1, 0]]
+  expect evaporated(run(tank(reserve(10), [a(10), b(10)]), wet(-2))) == [-1, -1, 0]
+}
+
+test "a gain goes by the area at the start of the month" {
+  lake = Reservoir(Agreement {
+    capacity: 200,
+    parties: [Party { ..a(50), capacity: 200 }],
+    curve: [Point { volume: 0, area: 0 }, Point { volume: 200, area: 100 }],
+    area_depth_per_volume: 100,
+  })
+
+  month = run(lake, Month { ..wet(-20, [0]), inflow: 100 })
+  expect evaporated(month) == [-5, 0] and closing(month) == [155, 0]
+}
+
+test "a gain can be released that month, but doesn't lift that month's stage" {
+  drought_plan = DroughtPlan { stages: [Stage { below: :all_year(60), cut_percent: 50 }] }
+  account = run(tank(Reserve {}, [Party { ..a(50), drought_plan }]), wet(-20, [130])).parties[0]
+  expect (account.stage, account.cut, account.released, account.shortage(), account.closing)
+    == (1, 65, 65, 0, 5)
+}
+
+test "a gain may be more than is held, and the totals have the net" {
+  var lake = tank(Reserve {}, [a(3)]), totals = Totals(lake)
+  totals.add(lake.advance(wet(-10, [0])))
+  expect lake.contents == 13
+  totals.add(lake.advance(wet(4, [0])))
+  tally = totals.parties[0]
+  expect (tally.closing, tally.evaporated, tally.lowest_storage()) == (9, -6, 3)
+}
+
+test "a full party's gain overflows, and spills once the reservoir is full" {
+  lake = tank(Reserve {}, [a(100), b(25)])
+  expect closing(run(lake, wet(-50))) == [100, 75, 0]
+  flood = run(lake, wet(-100))
+  expect evaporated(flood) == [-80, -20, 0] and closing(flood) == [100, 100, 0]
+  expect (flood.parties[0].overflow_given, flood.parties[0].spilled) == (55, 25)
+}
+
+test "what's beyond the largest volume, with the inflow, isn't counted" {
+  lake = Reservoir(Agreement {
+    capacity: max_volume,
+    parties: [Party { ..a(max_volume), capacity: max_volume }],
+    curve: [Point { volume: 0, area: 1000 }, Point { volume: max_volume, area: 1000 }],
+    area_depth_per_volume: 1,
+  })
+
+  inflow = each(0, 7, max_volume)
+  month = run(lake, Month { ..wet(Measure.units(Int.min_value()), [0]), inflow })
+  expect (month.evaporated, month.inflow, month.spilled)
+    == (inflow - max_volume, inflow, max_volume)
+}
+
+// The rest are the open questions in NOTES.md.
+test "the parties gain what the reserve can neither hold nor pass to the environment" {
+  full = tank(Reserve { capacity: 20, initial_storage: 20 }, [a(60), b(20)])
+  expect evaporated(run(full, wet(-10))) == [-8, -2, 0]
+  expect evaporated(run(full, Month { ..wet(-10), environmental_request: 1 })) == [-7, -2, -1]
+  expect evaporated(run(full, Month { ..wet(-10), environmental_request: 9 })) == [-6, -2, -2]
+
+  month = run(tank(reserve(48), [a(12), b(4)]), Month { ..wet(-10), inflow: 4 })
+  expect evaporated(month) == [-6, -2, -2] and closing(month) == [19, 9, 50]
+  expect month.reserve.inflow == 0
+}
+
+test "when no party has anything stored, a gain is divided as inflow is" {
+  expect evaporated(run(tank(Reserve {}, [a(0), b(0)]), wet(-8))) == [-2, -6, 0]
+  expect evaporated(run(tank(reserve(0), [a(0), b(0)]), wet(-8))) == [0, 0, -8]
+
+  month = run(tank(reserve(46), [a(0), b(0)]), wet(-12))
+  expect evaporated(month) == [-2, -6, -4] and closing(month) == [2, 6, 50]
+  expect month.inflow == 0
+}
