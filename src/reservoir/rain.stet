@@ -2,10 +2,12 @@
 import ./division { Division }
 import ./flows
 import ./reservoir { Month, Reservoir }
+import ./restrictions { Restriction }
 import ./shares
 
-// Each holder gains in proportion to what it has stored, as far as the reserve's space allows.
-pub fn divide(gain: Int, lake: Reservoir, month: Month) -> Division {
+// Each holder gains in proportion to what it has stored. But the reserve gains no more than it can
+// hold, and no less than it takes to keep water from spilling while it has room.
+pub fn divide(gain: Int, lake: Reservoir, month: Month, restricted: [Restriction]) -> Division {
   stored = lake.holdings
   reserve_need = flows.reserve_need(lake, month, -gain)
   if stored.parties.sum() == 0 {
@@ -14,7 +16,28 @@ pub fn divide(gain: Int, lake: Reservoir, month: Month) -> Division {
 
   by_storage = division.by_storage(gain, stored)
   if by_storage.reserve > reserve_need { return with_reserves_part(reserve_need, gain, stored) }
-  by_storage
+
+  // With this much, the reserve either ends the month full or leaves the parties nothing new.
+  var enough = min(gain, reserve_need - month.inflow)
+  var too_little = by_storage.reserve
+  if too_little >= enough or not spills(by_storage, lake, month, restricted) { return by_storage }
+
+  // The amount that spilled may not be enough to move, since a party that gains less may also
+  // release less. So this searches by halves.
+  while enough - too_little > 1 {
+    middle = too_little + (enough - too_little) / 2
+    if spills(with_reserves_part(middle, gain, stored), lake, month, restricted) {
+      too_little = middle
+    } else {
+      enough = middle
+    }
+  }
+
+  with_reserves_part(enough, gain, stored)
+}
+
+fn spills(gains: Division, lake: Reservoir, month: Month, restricted: [Restriction]) -> Bool {
+  flows.of_month(lake, month, restricted, gains.negated()).spilled > 0
 }
 
 // The parties divide what the reserve doesn't gain by what they have stored.

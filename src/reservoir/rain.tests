@@ -114,6 +114,41 @@ test "the parties gain what the reserve can neither hold nor pass to the environ
   expect month.reserve.inflow == 0
 }
 
+test "the reserve gains what would spill while it has room, and no more" {
+  lake = tank(reserve(20), [a(100)])
+  requests: List<Volume> = [0, 3, 9, 10, 30]
+  months = requests.map(request => run(lake, wet(-12, [request])))
+  expect months.map(evaporated) == [[0, -12], [-3, -9], [-9, -3], [-10, -2], [-10, -2]]
+  expect months.map(closing) == [[100, 32], [100, 29], [100, 23], [100, 22], [80, 22]]
+  expect months.all(month => month.spilled == 0)
+}
+
+test "the reserve gains no more than its part if the inflow fills it" {
+  lake = tank(reserve(20), [a(100)])
+  filled = run(lake, Month { ..wet(-12, [0]), inflow: 28 })
+  expect evaporated(filled) == [-10, -2] and (filled.closing, filled.spilled) == (150, 10)
+  nearly = run(lake, Month { ..wet(-12, [0]), inflow: 25 })
+  expect evaporated(nearly) == [-7, -5] and (nearly.closing, nearly.spilled) == (150, 7)
+}
+
+test "a gain doesn't push out borrowed water while the reserve has room" {
+  month = run(tank(reserve(0), [Party { ..a(150), borrow_limit: 50 }, b(50)]), wet(-20))
+  expect evaporated(month) == [0, 0, -20] and closing(month) == [150, 50, 20]
+}
+
+test "overflow that another party can release isn't moved to the reserve" {
+  month = run(tank(reserve(0), [a(100), b(0)]), wet(-150, [0, 200]))
+  expect evaporated(month) == [-150, 0, 0] and month.parties[1].released == 150
+}
+
+test "the reserve gains more than would have spilled, if a party then releases less" {
+  // By storage each party gains 110, B releases all that it has, and 10 of A's spills.
+  month =
+    run(tank(reserve(0), [Party { ..a(100), borrow_limit: 200 }, b(100)]), wet(-220, [0, 300]))
+  expect evaporated(month) == [-100, -100, -20] and closing(month) == [200, 0, 20]
+  expect month.spilled == 0
+}
+
 test "when no party has anything stored, a gain is divided as inflow is" {
   expect evaporated(run(tank(Reserve {}, [a(0), b(0)]), wet(-8))) == [-2, -6, 0]
   expect evaporated(run(tank(reserve(0), [a(0), b(0)]), wet(-8))) == [0, 0, -8]

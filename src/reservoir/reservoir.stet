@@ -190,7 +190,7 @@ pub fn Reservoir.advance(edit self, month: Month) -> Statement fails RefusedMont
   evaporated = if loss >= 0 {
     division.by_storage(loss, @holdings)
   } else {
-    rain.divide(-loss, self, month).negated()
+    rain.divide(-loss, self, month, restricted).negated()
   }
 
   statement = flows.of_month(self, month, restricted, evaporated)
