@@ -6,7 +6,7 @@ import ./reservoir { Month, Reservoir }
 import ./samples { tank }
 import ./statement { Account, ReserveAccount, Statement }
 import ./totals { Tally, Totals }
-import ./units { Measure, Volume }
+import ./units { Measure, Volume, max_volume }
 
 // Rounds each share down, and then hands out what's left a unit at a time.
 fn split(total: Int, weights: [Int]) -> List<Int> {
@@ -36,22 +36,40 @@ fn split_up_to(total: Int, weights: [Int], limits: [Int]) -> List<Int> {
   split(total, weights)
 }
 
-// Takes a unit at a time, for as long as that comes nearer to area times depth.
-fn model_loss(agreement: Agreement, contents: Int, depth: Measure) -> Int {
-  if contents == 0 { return 0 }
-  low = agreement.curve.last_where(point => point.volume < contents) else panic("none below")
-  high = agreement.curve.first_where(point => point.volume >= contents) else panic("none above")
-  span = high.volume - low.volume
+// Takes a unit at a time, for as long as that comes nearer to area times depth. A gain is negative.
+fn model_loss(agreement: Agreement, contents: Int, month: Month) -> Int {
+  low = agreement.curve.last_where(point => point.volume <= contents) else panic("none below")
+  high = agreement.curve.first_where(point => point.volume > contents) else low
+  span = max(high.volume - low.volume, 1)
   area = low.area.units * span + (high.area.units - low.area.units) * (contents - low.volume)
   unit = span * agreement.area_depth_per_volume * 1_000_000
+  depth = month.evaporation_depth.units
+  limit = if depth < 0 { max_volume - month.inflow } else { contents }
 
-  var loss = 0, left = area * depth.units
-  while loss < contents and (2 * left > unit or (2 * left == unit and loss % 2 == 1)) {
-    loss += 1
+  var size = 0, left = area * depth.abs()
+  while size < limit and (2 * left > unit or (2 * left == unit and size % 2 == 1)) {
+    size += 1
     left -= unit
   }
 
-  loss
+  size * depth.sign()
+}
+
+// The reserve's part is `extra` more than its proportion, but no more than its `need`.
+fn model_gains(parties: [Party], gain: Int, held: [Int], need: Int, extra: Int) -> List<Int> {
+  last = parties.size
+  if held[..last].all(amount => amount == 0) {
+    kept = min(gain, need)
+    return split(gain - kept, parties.map(party => Int(party.inflow_share))) + [kept]
+  }
+
+  in_proportion = split(gain, held)
+  part = min(in_proportion[last] + extra, min(gain, need))
+  if part == in_proportion[last] {
+    in_proportion
+  } else {
+    split(gain - part, held[..last]) + [part]
+  }
 }
 
 // Lists every stage that applies, and takes the deepest.
@@ -85,12 +103,14 @@ fn model_cut(plan: DroughtPlan, stage: Size, request: Int) -> Int {
 data Unmet { no_water: Int, no_outlet: Int }
 data Outcome { statement: Statement, unmet: List<Unmet>, river_unmet: Int }
 
-// `held` has each party's water, and then the reserve's. `stages` has each party's latest.
+// `held` has each party's water, and then the reserve's. `stages` has each party's latest. The
+// reserve is offered `extra` units of a gain beyond its proportion.
 fn model_month(
   agreement: Agreement,
   edit held: List<Int>,
   edit stages: List<Size>,
   month: Month,
+  extra: Int = 0,
 ) -> Outcome {
   parties = agreement.parties
   last = parties.size
@@ -103,11 +123,18 @@ fn model_month(
     asked[i] -= model_cut(plan, stages[i], asked[i])
   }
 
-  loss = model_loss(agreement, held.sum(), month.evaporation_depth)
-  evaporated = split(loss, held)
+  loss = model_loss(agreement, held.sum(), month)
+  river =
+    min(min(month.environmental_request, month.outlet_limit), held.sum() - loss + month.inflow)
+  evaporated = if loss >= 0 {
+    split(loss, held)
+  } else {
+    need = agreement.reserve.capacity + river - held[last]
+    model_gains(parties, -loss, held, need, extra).map(gain => -gain)
+  }
+
   for i in 0..=last { held[i] -= evaporated[i] }
 
-  river = min(min(month.environmental_request, month.outlet_limit), held.sum() + month.inflow)
   refill = min(month.inflow, agreement.reserve.capacity + river - held[last])
   inflow = split(month.inflow - refill, parties.map(party => Int(party.inflow_share))) + [refill]
   for i in 0..=last { held[i] += inflow[i] }
@@ -163,8 +190,8 @@ fn model_month(
     Unmet { no_water, no_outlet: asked[i] - no_water - released[i] }
   })
 
-  // What's above the crest goes over it: the borrowed water, and then the overflow that's left.
-  spill = max(held.sum() - agreement.capacity, 0)
+  // What the portions can't hold spills: the borrowed water, and then the overflow that's left.
+  spill = max(held[..last].sum() - capacities.sum(), 0)
   borrowed = List.filled_by(last, i => (held[i] - capacities[i]).clamp(0, parties[i].borrow_limit))
   first = split(min(spill, borrowed.sum()), borrowed)
   second = split(spill - first.sum(), List.filled_by(last, i => overflow[i] - given[i]))
@@ -204,6 +231,22 @@ fn model_month(
   }
 
   Outcome { statement, unmet, river_unmet: month.environmental_request - river }
+}
+
+// Offers the reserve one more unit of the gain at a time, and lists each offer that's just enough
+// to stop a spill from a reservoir that isn't full. Rounding can, rarely, leave more than one.
+fn model_extras(agreement: Agreement, held: [Int], stages: [Size], month: Month) -> List<Int> {
+  var extras = List<Int>(), was_wasteful = true
+  for extra in 0..=agreement.reserve.capacity + month.environmental_request {
+    var trial_held = copy held, trial_stages = copy stages
+    trial = model_month(agreement, edit trial_held, edit trial_stages, month, extra).statement
+    is_wasteful = trial.spilled > 0 and trial.closing < agreement.capacity
+    if was_wasteful and not is_wasteful { extras.push(extra) }
+    if extras == [0] { break }
+    was_wasteful = is_wasteful
+  }
+
+  extras
 }
 
 // Adds up a party's figures over the whole run at once.
@@ -374,29 +417,35 @@ fn Basin.agreement(self) -> Agreement {
 // With quarters, a loss is sometimes halfway between two units.
 fn quarters(count: Int) -> Measure { Measure.units(250 * count) }
 
-test "every statement, shortage and total matches the model's" (
-  basin: Basin,
-  record: List<Weather>,
-  first_month: MonthOfYear,
-) {
-  agreement = basin.agreement()
+fn Weather.month(self, party_count: Size, month_of_year: MonthOfYear) -> Month {
+  Month {
+    inflow: @inflow,
+    evaporation_depth: quarters(@depth_in_quarters),
+    outlet_limit: @outlet_limit,
+    environmental_request: @river,
+    requests: List.filled_by(party_count, i => @requests[i]),
+    month_of_year,
+  }
+}
+
+fn expect_same_run(agreement: Agreement, months: [Month]) {
   var lake = Reservoir(agreement), totals = Totals(lake), run = List<Outcome>()
   var held = agreement.parties.map(party => Int(party.initial_storage))
   held.push(agreement.reserve.initial_storage)
   var stages = List.filled(agreement.parties.size, Size(0))
 
-  for elapsed, weather in record {
-    month = Month {
-      inflow: weather.inflow,
-      evaporation_depth: quarters(weather.depth_in_quarters),
-      outlet_limit: weather.outlet_limit,
-      environmental_request: weather.river,
-      requests: List.filled_by(agreement.parties.size, i => weather.requests[i]),
-      month_of_year: (first_month - 1 + elapsed) % 12 + 1,
-    }
-
+  for month in months {
     statement = lake.advance(month)
-    expected = model_month(agreement, edit held, edit stages, month)
+
+    // If the rule allows more than one offer, the model follows the one that the library took.
+    extras = model_extras(agreement, held, stages, month)
+    extra = extras.first_where(offer => {
+      var trial_held = copy held, trial_stages = copy stages
+      model_month(agreement, edit trial_held, edit trial_stages, month, offer).statement
+        == statement
+    }) else extras[0]
+
+    expected = model_month(agreement, edit held, edit stages, month, extra)
     expect statement == expected.statement
     expect statement.environmental_shortage() == expected.river_unmet
     expect statement.parties.map(account => (account.shortage(), account.outlet_shortage()))
@@ -407,6 +456,38 @@ test "every statement, shortage and total matches the model's" (
   }
 
   expect totals == model_totals(agreement, run)
+}
+
+test "every statement, shortage and total matches the model's" (
+  basin: Basin,
+  record: List<Weather>,
+  first_month: MonthOfYear,
+) {
+  expect_same_run(
+    basin.agreement(),
+    List.filled_by(record.size, elapsed => {
+      record[elapsed].month(basin.terms.size, (first_month - 1 + elapsed) % 12 + 1)
+    }),
+  )
+}
+
+// Most inflows would fill the reserve, so a wet month may have only a trickle.
+data Season { weather: Weather, is_wet: Bool, trickle: Small? }
+
+test "a record with wet months matches the model" (basin: Basin, record: List<Season>) {
+  expect_same_run(
+    basin.agreement(),
+    List.filled_by(record.size, elapsed => {
+      season = record[elapsed]
+      month = season.weather.month(basin.terms.size, elapsed % 12 + 1)
+      if not season.is_wet { return month }
+      Month {
+        ..month,
+        evaporation_depth: -month.evaporation_depth,
+        inflow: season.trickle else month.inflow,
+      }
+    }),
+  )
 }
 
 // A party that starts empty. One that asks at all asks for more than its portion.
@@ -430,5 +511,37 @@ test "a flood through a narrow outlet matches the model" (takers: [Taker; 5], in
     month = Month { inflow, outlet_limit, requests }
     expect lake.advance(month)
       == model_month(lake.agreement, edit held, edit stages, month).statement
+  }
+}
+
+// A party that starts full, and may borrow and ask for much more than its portion.
+data Saver { capacity: Positive, borrow_limit: u8, request: u8 }
+
+// Nor is a gain often moved to the reserve. So here gains of many sizes fall on full parties beside
+// an empty reserve.
+test "a gain on full portions matches the model" (
+  savers: [Saver; 3],
+  room: Positive,
+  river: Small,
+) {
+  parties = List.filled_by(savers.size, i => Party {
+    name: "saver {i}",
+    capacity: savers[i].capacity,
+    inflow_share: i + 1,
+    initial_storage: savers[i].capacity,
+    borrow_limit: savers[i].borrow_limit,
+  })
+
+  agreement = tank(Reserve { capacity: room }, parties).agreement
+  for gain in 1..=300 by 13 {
+    month = Month {
+      inflow: 0,
+      evaporation_depth: Measure(-gain),
+      outlet_limit: 1000,
+      environmental_request: river,
+      requests: savers.map(saver => Volume(saver.request)),
+    }
+
+    expect_same_run(agreement, [month])
   }
 }

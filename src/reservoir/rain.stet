@@ -20,13 +20,13 @@ pub fn divide(gain: Int, lake: Reservoir, month: Month, restricted: [Restriction
   // With this much, the reserve either ends the month full or leaves the parties nothing new.
   var enough = min(gain, reserve_need - month.inflow)
   var too_little = by_storage.reserve
-  if too_little >= enough or not spills(by_storage, lake, month, restricted) { return by_storage }
+  if too_little >= enough or not wastes(by_storage, lake, month, restricted) { return by_storage }
 
   // The amount that spilled may not be enough to move, since a party that gains less may also
   // release less. So this searches by halves.
   while enough - too_little > 1 {
     middle = too_little + (enough - too_little) / 2
-    if spills(with_reserves_part(middle, gain, stored), lake, month, restricted) {
+    if wastes(with_reserves_part(middle, gain, stored), lake, month, restricted) {
       too_little = middle
     } else {
       enough = middle
@@ -36,8 +36,10 @@ pub fn divide(gain: Int, lake: Reservoir, month: Month, restricted: [Restriction
   with_reserves_part(enough, gain, stored)
 }
 
-fn spills(gains: Division, lake: Reservoir, month: Month, restricted: [Restriction]) -> Bool {
-  flows.of_month(lake, month, restricted, gains.negated()).spilled > 0
+// Whether the month would spill water and yet leave the reservoir less than full.
+fn wastes(gains: Division, lake: Reservoir, month: Month, restricted: [Restriction]) -> Bool {
+  statement = flows.of_month(lake, month, restricted, gains.negated())
+  statement.spilled > 0 and statement.closing < lake.agreement.capacity
 }
 
 // The parties divide what the reserve doesn't gain by what they have stored.

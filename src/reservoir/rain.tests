@@ -131,6 +131,11 @@ test "the reserve gains no more than its part if the inflow fills it" {
   expect evaporated(nearly) == [-7, -5] and (nearly.closing, nearly.spilled) == (150, 7)
 }
 
+test "a spill moves no gain to a reserve with no capacity" {
+  month = run(tank(Reserve {}, [a(100)]), Month { ..wet(-2, [0]), environmental_request: 1 })
+  expect evaporated(month) == [-2, 0] and (month.parties[0].to_environment, month.spilled) == (1, 1)
+}
+
 test "a gain doesn't push out borrowed water while the reserve has room" {
   month = run(tank(reserve(0), [Party { ..a(150), borrow_limit: 50 }, b(50)]), wet(-20))
   expect evaporated(month) == [0, 0, -20] and closing(month) == [150, 50, 20]
