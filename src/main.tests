@@ -120,6 +120,61 @@ test "a drought's reports show who paid for the river, and what's still borrowed
   })
 }
 
+// A has 3 in a lake whose area is always 100, so each month's depth is the volume that evaporates.
+fn write_wet_study(name: Str) {
+  write_file(
+    "terms",
+    """
+      \{"capacity": 100,
+       "parties": [\{"name": "{name}", "capacity": 100, "inflow_share": 1, "initial_storage": 3}],
+       "curve": [\{"volume": 0, "area": 100}, \{"volume": 100, "area": 100}],
+       "area_depth_per_volume": 100}
+      """,
+  )
+
+  write_file(
+    "record",
+    """
+      month,inflow,evaporation_depth,outlet_limit,environmental_request,request:{name}
+      2027-01,0,-10,1000,0,0
+      2027-02,0,4,1000,0,0
+      2027-03,0,-0.4,1000,0,0
+      """,
+  )
+}
+
+test "a gain is negative evaporation in each report, and the summary has the net" with scenarios {
+  with_tool(() => {
+    write_wet_study("A")
+    expect run_command("terms record --report parties").stdout.lines()[1..] == [
+      "2027-01,A,3,-10,0,0,0,0,0,0,13,0,0,0,0,0,0",
+      "2027-02,A,13,4,0,0,0,0,0,0,9,0,0,0,0,0,0",
+      "2027-03,A,9,0,0,0,0,0,0,0,9,0,0,0,0,0,0",
+    ]
+    expect run_command("terms record --report reservoir").stdout.lines()[1..] == [
+      "2027-01,3,-10,0,0,0,0,13,0,0",
+      "2027-02,13,4,0,0,0,0,9,0,0",
+      "2027-03,9,0,0,0,0,0,9,0,0",
+    ]
+    expect run_command("terms record").stdout.lines()[2..8] == [
+      "                          A  Reserve  Total",
+      "Opening storage           3        0      3",
+      "+ inflow                  0        0      0",
+      "+ overflow received       0        0      0",
+      "- overflow given          0        0      0",
+      "- evaporation            -6        0     -6",
+    ]
+  })
+}
+
+test "a gain is still a number beside a name that's marked as text" with scenarios {
+  with_tool(() => {
+    write_wet_study("-A")
+    sheet = csv.rows(run_command("terms record --report parties").stdout, ',')
+    expect sheet[1][..4] == ["2027-01", "'-A", "3", "-10"]
+  })
+}
+
 test "a name that a spreadsheet would run is marked as text" with scenarios {
   name = each("=1+1", "+1+1", "-1+1", "@SUM(1)")
   with_tool(() => {

@@ -7,7 +7,8 @@ import ./months { DatedMonth }
 
 // Prints a row for each party in each month.
 pub fn of_parties(take lake: Reservoir, months: [DatedMonth], print: fn([u8]) fails io.Error) {
-  var sheet = new_sheet(["month", "party"], PartyColumn.all.map(column => column.name))
+  var sheet = writer_for(lake.agreement.parties.map(party => party.name))
+  write_headings(edit sheet, ["month", "party"], PartyColumn.all.map(column => column.name))
   print(sheet.take_text())
   for dated in months {
     for i, account in lake.advance(dated.month).parties {
@@ -23,7 +24,8 @@ pub fn of_parties(take lake: Reservoir, months: [DatedMonth], print: fn([u8]) fa
 
 // Prints a row for each month, on the whole reservoir and its common reserve.
 pub fn of_reservoir(take lake: Reservoir, months: [DatedMonth], print: fn([u8]) fails io.Error) {
-  var sheet = new_sheet(["month"], ReservoirColumn.all.map(column => column.name))
+  var sheet = writer_for([])
+  write_headings(edit sheet, ["month"], ReservoirColumn.all.map(column => column.name))
   print(sheet.take_text())
   for dated in months {
     statement = lake.advance(dated.month)
@@ -34,11 +36,29 @@ pub fn of_reservoir(take lake: Reservoir, months: [DatedMonth], print: fn([u8]) 
   }
 }
 
-fn new_sheet(labels: [Str], figures: [Str]) -> csv.Writer {
-  var sheet = csv.Writer.for_people(',', line_ending: :lf)
+// A writer for people keeps a spreadsheet from running a name as a formula, but also quotes a
+// negative figure and the rest of its row. So it's used only if it would change some name's row.
+fn writer_for(names: [Text]) -> csv.Writer {
+  guarded = csv.Writer.for_people(',', line_ending: :lf)
+  plain = csv.Writer.for_programs(',', line_ending: :lf)
+  is_harmless = sample_rows(copy guarded, names) == sample_rows(copy plain, names)
+  if is_harmless { plain } else { guarded }
+}
+
+fn sample_rows(take sheet: csv.Writer, names: [Text]) -> Text {
+  for name in names {
+    sheet.write_cell("2027-01")
+    sheet.write_cell(name)
+    sheet.write_cell("0")
+    sheet.end_row()
+  }
+
+  sheet.take_text()
+}
+
+fn write_headings(edit sheet: csv.Writer, labels: [Str], figures: [Str]) {
   for name in labels + figures { sheet.write_cell(name) }
   sheet.end_row()
-  sheet
 }
 
 type PartyColumn =
