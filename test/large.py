@@ -1,6 +1,7 @@
 #!/usr/bin/env python3
 """Runs the longest record and the largest volumes through the built program, $PROGRAM, and checks
-in exact arithmetic that the three reports balance and agree, and follow any drought plans."""
+in exact arithmetic that the three reports balance and agree, and follow the curve and any drought
+plans."""
 import csv
 import json
 import os
@@ -8,9 +9,12 @@ import random
 import re
 import subprocess
 from collections import Counter
+from fractions import Fraction
 from itertools import groupby
 
 MAX_VOLUME = 10**18
+FULL_AREA = 9 * 10**15
+AREA_DEPTH_PER_VOLUME = 12
 GAINS = ["inflow", "overflow_received"]
 LOSSES = ["evaporated", "to_environment", "released", "overflow_given", "spilled"]
 
@@ -41,7 +45,13 @@ def draw_plan(rng, capacity, stage_count):
     return {"essential_use": rng.randint(0, capacity // 8), "lift_margin": margin, "stages": stages}
 
 
-def write_study(party_count, month_count, stage_count):
+def draw_depth(rng, has_rain):
+    if has_rain and rng.random() < 0.5:
+        return rng.choice(["-9223372036854775.808"] + [f"-{rng.uniform(0, 2000):.3f}"] * 10)
+    return rng.choice([9 * 10**15] + [rng.randint(0, 200)] * 20)
+
+
+def write_study(party_count, month_count, stage_count, has_rain):
     """Every other party gets a plan with `stage_count` stages, unless that's 0. Returns the plans."""
     rng = random.Random(1)
     portion = MAX_VOLUME // (party_count + 1)
@@ -62,8 +72,8 @@ def write_study(party_count, month_count, stage_count):
         "capacity": MAX_VOLUME,
         "reserve": {"capacity": MAX_VOLUME - sum(party["capacity"] for party in parties)},
         "parties": parties,
-        "curve": [{"volume": 0, "area": 0}, {"volume": MAX_VOLUME, "area": 9 * 10**15}],
-        "area_depth_per_volume": 12,
+        "curve": [{"volume": 0, "area": 0}, {"volume": MAX_VOLUME, "area": FULL_AREA}],
+        "area_depth_per_volume": AREA_DEPTH_PER_VOLUME,
     }
     with open("agreement.json", "w") as file:
         json.dump(agreement, file)
@@ -75,7 +85,7 @@ def write_study(party_count, month_count, stage_count):
             row = [
                 f"{month // 12:04}-{month % 12 + 1:02}",
                 rng.choice([0, MAX_VOLUME, rng.randint(0, MAX_VOLUME // 3)]),
-                rng.choice([9 * 10**15] + [rng.randint(0, 200)] * 20),
+                draw_depth(rng, has_rain),
                 rng.choice([MAX_VOLUME, rng.randint(0, MAX_VOLUME // 3)]),
                 rng.randint(0, MAX_VOLUME // 5),
             ] + [rng.choice([0, MAX_VOLUME, rng.randint(0, portion // 4)]) for _ in parties]
@@ -101,6 +111,18 @@ def check_account(account):
     lacked = max(account["requested"] - account["cut"] - water - account["overflow_received"], 0)
     assert account["requested"] == account["released"] + account["cut"] + account["shortage"], account
     assert account["shortage"] == lacked + account["outlet_shortage"], account
+
+
+def check_evaporation(depth, month, accounts):
+    area = Fraction(FULL_AREA * month["opening"], MAX_VOLUME)
+    exact = round(area * depth / AREA_DEPTH_PER_VOLUME)  # A half goes to the even one.
+    assert month["evaporated"] == max(min(exact, month["opening"]), month["inflow"] - MAX_VOLUME), month
+
+    # What the parties don't bear is the reserve's, and all of it has the reservoir's sign.
+    parts = [account["evaporated"] for account in accounts]
+    parts.append(month["evaporated"] - sum(parts))
+    assert sum(map(abs, parts)) == abs(month["evaporated"]), month
+    assert month["spilled"] == 0 or month["closing"] == MAX_VOLUME, month
 
 
 def check_plan(plan, account, previous, month_index):
@@ -129,14 +151,15 @@ def drought_rows(tallies, histories, stage_count):
     }
 
 
-def check_summary(tallies, whole, last_accounts, last_month, last_rows):
+def check_summary(tallies, whole, last_accounts, last_month, last_rows, has_rain):
     _, _, _, *table, _, environment = report("summary")
     cells = (re.split(" {2,}", line.strip()) for line in table)
     rows = {label: [int(amount) for amount in amounts] for label, *amounts in cells}
     for label, column in SUMMED_ROWS.items():
         parties = [tally[column] for tally in tallies]
         total = whole.get(column, sum(parties))  # The reservoir's sheet includes the reserve's part.
-        assert total > 0 and rows[label] == parties + [total - sum(parties), total], label
+        assert (total < 0 if has_rain and column == "evaporated" else total > 0), label
+        assert rows[label] == parties + [total - sum(parties), total], label
 
     closing = [account["closing"] for account in last_accounts]
     assert rows["Closing storage"] == closing + [last_month["reserve"], last_month["closing"]]
@@ -148,8 +171,11 @@ def check_summary(tallies, whole, last_accounts, last_month, last_rows):
     )
 
 
-def check(party_count, month_count, stage_count=0):
-    plans = write_study(party_count, month_count, stage_count)
+def check(party_count, month_count, stage_count=0, has_rain=False):
+    plans = write_study(party_count, month_count, stage_count, has_rain)
+    with open("months.csv") as file:
+        depths = [Fraction(row["evaporation_depth"]) for row in csv.DictReader(file)]
+
     rows = figures("parties")
     tallies = [Counter() for _ in range(party_count)]
     histories = [[0] for _ in range(party_count)]  # Each party's stages, from before the first month.
@@ -161,6 +187,7 @@ def check(party_count, month_count, stage_count=0):
         contents += month["inflow"] - month["evaporated"] - outflow
         held = sum(account["closing"] for account in accounts)
         assert held + month["reserve"] == month["closing"] == contents, month
+        check_evaporation(depths[month_index], month, accounts)
         whole.update(month, months=1, months_short=int(month["environmental_shortage"] > 0))
         for plan, tally, stages, account in zip(plans, tallies, histories, accounts):
             check_account(account)
@@ -170,10 +197,12 @@ def check(party_count, month_count, stage_count=0):
 
     assert whole["months"] == month_count and next(rows, None) is None
     last_rows = drought_rows(tallies, histories, stage_count) if stage_count > 0 else {}
-    check_summary(tallies, whole, accounts, month, last_rows)
+    check_summary(tallies, whole, accounts, month, last_rows, has_rain)
 
 
 check(party_count=3, month_count=120_000)  # This is every month from 0000-01 to 9999-12.
 check(party_count=5000, month_count=60)
 check(party_count=3, month_count=120_000, stage_count=100)  # No plan can have more stages.
 check(party_count=5000, month_count=60, stage_count=5)
+check(party_count=3, month_count=120_000, stage_count=2, has_rain=True)
+check(party_count=5000, month_count=60, has_rain=True)
