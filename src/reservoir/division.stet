@@ -15,6 +15,13 @@ internal spec fn Division.is_within(self, limits: Division) -> Bool {
   0 <= @reserve <= limits.reserve and are_within(@parties, limits.parties)
 }
 
+// Nobody is left with less than nothing, or with more than an Int can count.
+internal spec fn Division.can_bear(self, evaporated: Division) -> Bool {
+  0 <= @reserve - evaporated.reserve <= Int.max_value()
+    and evaporated.parties.size == @parties.size
+    and every i, held in @parties { 0 <= held - evaporated.parties[i] <= Int.max_value() }
+}
+
 internal fn Division.plus(self, gains: Division) -> Division {
   proved require gains.parties.size == @parties.size
   proved require @has_none_negative() and gains.has_none_negative()
@@ -37,12 +44,23 @@ internal fn Division.minus(self, losses: Division) -> Division {
 internal fn Division.negated(self) -> Division {
   proved require @has_none_negative()
 
+  claim never panics
+  claim result.reserve == -@reserve and result.parties.sum() == -@parties.sum()
+  claim result.parties.size == @parties.size
+  claim every i, amount in @parties { result.parties[i] == -amount }
+
   Division { reserve: -@reserve, parties: @parties.map(amount => -amount) }
 }
 
 // What's left after each holder's evaporation, which may be negative.
 internal fn Division.after(self, evaporated: Division) -> Division {
-  proved require evaporated.parties.size == @parties.size
+  proved require @can_bear(evaporated)
+
+  claim never panics
+  claim result.reserve == @reserve - evaporated.reserve and result.has_none_negative()
+  claim result.parties.size == @parties.size
+  claim result.parties.sum() == @parties.sum() - evaporated.parties.sum()
+  claim every i, held in @parties { result.parties[i] == held - evaporated.parties[i] }
 
   Division {
     reserve: @reserve - evaporated.reserve,

@@ -4,10 +4,10 @@ import ./releases
 import ./reservoir { Month, Reservoir }
 import ./restrictions { Restriction }
 import ./rules
-import ./shares { can_add_up, none_negative }
+import ./shares { add_up, none_negative }
 import ./space
 import ./statement { Account, ReserveAccount, Statement }
-import ./units { Volume }
+import ./units { Volume, max_volume }
 
 // The environmental release, in a month when `loss` evaporates.
 fn for_environment(lake: Reservoir, month: Month, loss: Int) -> Int {
@@ -20,6 +20,27 @@ pub fn reserve_need(lake: Reservoir, month: Month, loss: Int) -> Int {
   lake.agreement.reserve.capacity - lake.holdings.reserve + for_environment(lake, month, loss)
 }
 
+// There's a request and a restriction for each party, and no cut is more than its request.
+pub spec fn can_run(lake: Reservoir, month: Month, restricted: [Restriction]) -> Bool {
+  month.requests.size == lake.agreement.parties.size
+    and restricted.size == month.requests.size
+    and every i, restriction in restricted { restriction.cut <= month.requests[i] }
+}
+
+// It's all losses that their holders can bear, or all gains, of which the reserve can hold its own.
+pub spec fn can_evaporate(lake: Reservoir, month: Month, evaporated: Division) -> Bool {
+  loss = evaporated.total()
+
+  month.inflow - max_volume <= loss <= lake.contents
+    and evaporated.parties.size == lake.holdings.parties.size
+    and if loss >= 0 {
+      evaporated.is_within(lake.holdings)
+    } else {
+      -reserve_need(lake, month, loss) <= evaporated.reserve <= 0
+        and every amount in evaporated.parties { amount <= 0 }
+    }
+}
+
 // The month's statement, given each party's restriction and each holder's evaporation.
 pub fn of_month(
   lake: Reservoir,
@@ -27,6 +48,57 @@ pub fn of_month(
   restricted: [Restriction],
   evaporated: Division,
 ) -> Statement {
+  proved require can_run(lake, month, restricted) and can_evaporate(lake, month, evaporated)
+
+  spec terms = lake.agreement
+  spec portions = terms.capacity - terms.reserve.capacity
+
+  claim never panics
+  claim terminates
+
+  // It's about this month, and starts with what's held.
+  claim result.opening == lake.contents and result.reserve.opening == lake.holdings.reserve
+  claim result.evaporated == evaporated.total() and result.reserve.evaporated == evaporated.reserve
+  claim result.inflow == month.inflow
+  claim result.environmental_request == month.environmental_request
+  claim result.parties.size == terms.parties.size and every i, account in result.parties {
+    account.opening == lake.holdings.parties[i]
+      and account.evaporated == evaporated.parties[i]
+      and account.requested == month.requests[i]
+      and account.stage == restricted[i].stage
+      and account.cut == restricted[i].cut
+  }
+
+  // It ends with what the reservoir can hold.
+  claim result.closing == result.reserve.closing + result.parties.map(a => a.closing).sum()
+  claim 0 <= result.reserve.closing <= terms.reserve.capacity
+  claim 0 <= result.closing - result.reserve.closing <= portions
+  claim every i, account in result.parties {
+    0 <= account.closing <= terms.parties[i].capacity + terms.parties[i].borrow_limit
+  }
+
+  // Inflow fills the reserve first, so only a gain can make the parties spill while it has room.
+  claim rules.spills_only_when_full(result, terms)
+    or (lake.holdings.parties.sum() - evaporated.parties.sum() > portions
+      and month.inflow < reserve_need(lake, month, evaporated.total()) + evaporated.reserve)
+
+  claim rules.accounts_for_every_unit(result)
+  claim rules.divides_inflow_as_agreed(result, terms)
+  claim rules.serves_the_environment_first(result, month.outlet_limit)
+  claim rules.shares_the_environmental_release(result)
+  claim rules.releases_only_what_each_has(result)
+  claim rules.releases_own_water_first(result, terms)
+  claim rules.shares_the_outlet_by_capacity(result, terms)
+  claim rules.shares_the_outlet_for_overflow(result, terms, month.outlet_limit)
+  claim rules.releases_all_that_outlets_allow(result, terms, month.outlet_limit)
+  claim rules.leaves_nobody_short_beside_water(result, terms, month.outlet_limit)
+  claim rules.reports_shortages(result, terms, month.outlet_limit)
+  claim rules.spills_borrowed_water_first(result, terms)
+  claim rules.shares_spills_in_proportion(result, terms)
+  claim rules.passes_overflow_only_into_room(result, terms)
+  claim rules.shares_overflow_by_inflow_share(result, terms, month.outlet_limit)
+  claim rules.leaves_savings_with_their_owner(result, terms)
+
   agreement = lake.agreement
   parties = agreement.parties
   holdings = lake.holdings
@@ -45,25 +117,18 @@ pub fn of_month(
 
   outlet_room = month.outlet_limit - environmental_release
   granted = releases.grant(parties, available.parties, requests, outlet_room)
-  prove none_negative(granted) and can_add_up(granted)
-  outlet_left = outlet_room - granted.sum()
+  outlet_left = outlet_room - add_up(granted)
 
   needs = releases.needs(parties, requests, granted, outlet_left)
   remaining = shares.minus(available.parties, granted)
   settled = space.settle(parties, remaining, needs, outlet_left)
   prove none_negative(settled.released) and settled.released.sum() >= 0
-  prove none_negative(settled.spilled) and can_add_up(settled.spilled)
   both_rounds = shares.plus(granted, settled.released)
-  prove none_negative(both_rounds) and can_add_up(both_rounds)
-  released = both_rounds.sum()
-  spilled = settled.spilled.sum()
+  released = add_up(both_rounds)
+  spilled = add_up(settled.spilled)
 
-  // The parties' water fitted in their space, so a spill means that some inflow got past the
-  // reserve.
-  prove available.parties.sum() <= holdings.parties.sum() + inflow.parties.sum()
+  prove available.parties.sum() <= carried.parties.sum() + inflow.parties.sum()
   prove released >= 0
-  prove spilled <= inflow.parties.sum()
-  prove if spilled > 0 { available.reserve == agreement.reserve.capacity }
 
   prove holdings.parties.size == parties.size and evaporated.parties.size == parties.size
   prove inflow.parties.size == parties.size and to_environment.parties.size == parties.size
@@ -123,7 +188,8 @@ pub fn of_month(
   }
 
   prove every i, party in parties {
-    remaining[i] <= party.capacity + party.borrow_limit + inflow.parties[i]
+    remaining[i]
+      <= party.capacity + party.borrow_limit + inflow.parties[i] + max(-evaporated.parties[i], 0)
   }
 
   prove rules.leaves_savings_with_their_owner(statement, agreement)

@@ -131,7 +131,9 @@ pub fn Reservoir.advance(edit self, month: Month) -> Statement fails RefusedMont
     rules.evaporates_by_the_curve(result, @agreement, month.evaporation_depth)
   }
 
-  claim if succeeds { rules.divides_as_agreed(result, @agreement) }
+  claim if succeeds { rules.divides_a_loss_by_storage(result) }
+  claim if succeeds { rules.divides_a_gain_by_storage(result, @agreement) }
+  claim if succeeds { rules.divides_inflow_as_agreed(result, @agreement) }
   claim if succeeds {
     rules.serves_the_environment_first(result, month.outlet_limit)
   }
@@ -187,13 +189,14 @@ pub fn Reservoir.advance(edit self, month: Month) -> Statement fails RefusedMont
     @contents, month.evaporation_depth, @agreement.area_depth_per_volume, month.inflow,
   )
 
-  evaporated = if loss >= 0 {
-    division.by_storage(loss, @holdings)
+  statement = if loss >= 0 {
+    flows.of_month(self, month, restricted, division.by_storage(loss, @holdings))
   } else {
-    rain.divide(-loss, self, month, restricted).negated()
+    gains = rain.divide(-loss, self, month, restricted)
+    wet = flows.of_month(self, month, restricted, gains.negated())
+    proof rain.is_reported_fairly(wet, gains, self, month)
+    wet
   }
-
-  statement = flows.of_month(self, month, restricted, evaporated)
 
   @contents = statement.closing
   @holdings = Division {

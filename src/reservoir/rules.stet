@@ -59,7 +59,9 @@ pub spec fn accounts_for_every_unit(month: Statement) -> Bool {
   month.closing == month.opening - month.evaporated + month.inflow - outflow
     and reserve.closing
       == reserve.opening - reserve.evaporated + reserve.inflow - reserve.to_environment
-    and [reserve.evaporated, reserve.inflow, reserve.to_environment].all(amount => amount >= 0)
+    and [reserve.inflow, reserve.to_environment].all(amount => amount >= 0)
+    and has_sign_of(reserve.evaporated, month.evaporated)
+    and parties.all(account => has_sign_of(account.evaporated, month.evaporated))
     and parties.all(account => balances(account))
     and month.evaporated == reserve.evaporated + parties.sum(account => account.evaporated)
     and month.inflow == reserve.inflow + parties.sum(account => account.inflow)
@@ -71,18 +73,17 @@ pub spec fn accounts_for_every_unit(month: Statement) -> Bool {
       == parties.sum(account => account.overflow_received)
 }
 
+// Nobody gains while the reservoir loses, or loses while it gains.
+pub spec fn has_sign_of(part: Int, whole: Int) -> Bool {
+  if whole >= 0 { part >= 0 } else { part <= 0 }
+}
+
 spec fn balances(account: Account) -> Bool {
   gains = [account.inflow, account.overflow_received]
-  losses = [
-    account.evaporated,
-    account.to_environment,
-    account.released,
-    account.overflow_given,
-    account.spilled,
-  ]
+  losses = [account.to_environment, account.released, account.overflow_given, account.spilled]
 
   (gains + losses).all(amount => amount >= 0)
-    and account.closing == account.opening + gains.sum() - losses.sum()
+    and account.closing == account.opening - account.evaporated + gains.sum() - losses.sum()
 }
 
 // What evaporates is the month's depth times the area at the start, to the nearest unit.
@@ -93,22 +94,67 @@ pub spec fn evaporates_by_the_curve(month: Statement, agreement: Agreement, dept
   )
 }
 
-// The reserve takes only the inflow that it needs. The rest goes by the agreed shares, and
-// evaporation by what each party and the reserve had stored, both to within a unit.
-pub spec fn divides_as_agreed(month: Statement, agreement: Agreement) -> Bool {
+// The reserve takes only the inflow that it needs. The rest goes by the agreed shares, to within a
+// unit.
+pub spec fn divides_inflow_as_agreed(month: Statement, agreement: Agreement) -> Bool {
   reserve = month.reserve
   reserve_room = agreement.reserve.capacity - (reserve.opening - reserve.evaporated)
   for_parties = month.inflow - reserve.inflow
   all_shares = agreement.parties.sum(party => party.inflow_share)
 
   reserve.inflow == min(month.inflow, reserve_room + month.to_environment)
-    and (month.opening == 0
-      or is_proportional(reserve.evaporated, month.evaporated, reserve.opening, month.opening))
     and month.parties.size == agreement.parties.size
     and every i, account in month.parties {
       is_proportional(account.inflow, for_parties, agreement.parties[i].inflow_share, all_shares)
-        and (month.opening == 0
-          or is_proportional(account.evaporated, month.evaporated, account.opening, month.opening))
+    }
+}
+
+// A loss goes by what each party and the reserve had stored, to within a unit.
+pub spec fn divides_a_loss_by_storage(month: Statement) -> Bool {
+  month.evaporated < 0 or month.opening == 0 or goes_by_storage(month)
+}
+
+spec fn goes_by_storage(month: Statement) -> Bool {
+  is_proportional(month.reserve.evaporated, month.evaporated, month.reserve.opening, month.opening)
+    and every account in month.parties {
+      is_proportional(account.evaporated, month.evaporated, account.opening, month.opening)
+    }
+}
+
+// So does a gain, with three exceptions. If no party had any water, it's divided as inflow is. The
+// reserve gets less than its proportion only if that's all that it can hold. It gets more only if
+// it takes all the inflow too, and the parties still gain enough to fill all their space.
+pub spec fn divides_a_gain_by_storage(month: Statement, agreement: Agreement) -> Bool {
+  gain = -month.evaporated
+  to_reserve = -month.reserve.evaporated
+  to_parties = gain - to_reserve
+  can_hold = agreement.reserve.capacity - month.reserve.opening + month.to_environment
+  stored = month.opening - month.reserve.opening
+  all_shares = agreement.parties.sum(party => party.inflow_share)
+
+  is_less = to_reserve * month.opening < gain * month.reserve.opening
+  is_more = to_reserve * month.opening > gain * month.reserve.opening
+  are_parties_full = stored + to_parties >= agreement.capacity - agreement.reserve.capacity
+  has_reason = (is_less and to_reserve == can_hold)
+    or (is_more and month.reserve.inflow == month.inflow and are_parties_full)
+
+  month.parties.size == agreement.parties.size
+    and if gain > 0 {
+      if stored == 0 {
+        to_reserve == min(gain, can_hold) and every i, account in month.parties {
+          is_proportional(
+            -account.evaporated,
+            to_parties,
+            agreement.parties[i].inflow_share,
+            all_shares,
+          )
+        }
+      } else {
+        goes_by_storage(month)
+          or (has_reason and every account in month.parties {
+            is_proportional(-account.evaporated, to_parties, account.opening, stored)
+          })
+      }
     }
 }
 
@@ -349,12 +395,12 @@ pub spec fn shares_overflow_by_inflow_share(
   }
 }
 
-// What goes to other parties is no more than the month's inflow, and its owner may not keep it. It
-// may still take the place of the owner's borrowed water, which then spills.
+// What goes to other parties is no more than the month's inflow and gain, and its owner may not
+// keep it. It may still take the place of the owner's borrowed water, which then spills.
 pub spec fn leaves_savings_with_their_owner(month: Statement, agreement: Agreement) -> Bool {
   month.parties.size == agreement.parties.size and every i, party in agreement.parties {
     account = month.parties[i]
-    account.overflow_given <= account.inflow
+    account.overflow_given <= account.inflow + max(-account.evaporated, 0)
       and (account.overflow_given == 0
         or account.closing + account.spilled >= party.capacity + party.borrow_limit)
   }
