@@ -104,6 +104,7 @@ internal fn Agreement.check(self) fails Problem {
   if @parties.is_empty() { fail :no_parties }
   var names = Set<Text>()
   for i, party in @parties {
+    // The set has exactly the names so far.
     invariant every j in 0..i { names.has(unicode.trim(@parties[j].name)) }
     invariant every seen in names {
       any j in 0..i { unicode.trim(@parties[j].name) == seen }
