@@ -18,7 +18,8 @@ write its output. A closed pipe, as after `| head`, ends it quietly with 141.
 A party's [drought plan](#drought-plans) may first cut its request. The steps run on what's left.
 
 1. **Evaporation** is the month's depth times the surface area at the start of the month. The
-   parties and the common reserve bear it in proportion to what they have stored.
+   parties and the common reserve bear it in proportion to what they have stored. A negative depth
+   is [a gain](#wet-months).
 2. **Inflow** first covers the environmental release and refills the reserve. The parties divide the
    rest by their shares.
 3. **The environmental release** comes from the reserve. If that runs out, the parties make up the
@@ -39,7 +40,8 @@ released, and not what it handed back.
 
 ## The input
 Volumes are whole numbers from 0 to 10^18, in any one unit. Areas and depths may have three decimal
-places. The agreement is JSON, as in [demo/agreement.json](demo/agreement.json):
+places, and only a depth may be negative. The agreement is JSON, as in
+[demo/agreement.json](demo/agreement.json):
 
 | Field | Meaning |
 |-|-|
@@ -52,6 +54,24 @@ places. The agreement is JSON, as in [demo/agreement.json](demo/agreement.json):
 The months are CSV, as in [demo/months.csv](demo/months.csv), with a row for each month in order.
 The columns are `month` (as in 2027-01), `inflow`, `evaporation_depth`, `outlet_limit` (the dam's),
 `environmental_request`, and `request:NAME` for each party.
+
+## Wet months
+A depth is net of the rain on the lake, so a wet month's is negative. That's a gain of the depth
+times the area at the start of the month, rounded as a loss is. It comes at step 1, so it can be
+released that month, though a drought stage still goes by the opening storage. It's reported as
+negative evaporation, as in `-6`, and never as inflow. The summary and the library's totals give the
+net of the whole run, which may be negative.
+
+A gain may be more than the reservoir holds. But with the month's inflow it's at most 10^18, and
+**anything beyond that isn't counted.**
+
+The parties and the reserve gain in proportion to what they have stored, except in three cases,
+which [NOTES.md](NOTES.md) has examples of:
+- The reserve gains no more than it has room for or passes to the environment that month. The
+  parties divide the rest by what they have stored.
+- If water would spill while the reserve has room, the reserve gains just enough more to stop the
+  spill or to end the month full. Again the parties divide the rest.
+- If no party has anything stored, the gain is divided as inflow is.
 
 ## Drought plans
 A plan cuts a party's requests in stages as its storage falls:
@@ -126,6 +146,8 @@ fails with a `RefusedMonth`, whose `reason()` says why. That type's older name, 
 still works. An `Account` has the month's `stage` and `cut`, and a `Tally` has `cut`,
 `months_in_stage(n)`, `times_restricted`, `longest_restriction` and `lowest_storage()`.
 
+A `Depth` may be negative, and after such a month so may any `evaporated`.
+
 ## What's proved
 The claims are on `Reservoir`, `Reservoir.new`, `Reservoir.advance` and the methods of `Totals`, and
 src/reservoir/rules.stet spells out the monthly ones.
@@ -146,12 +168,15 @@ src/reservoir/rules.stet spells out the monthly ones.
 - The parties' holdings and the common reserve equal the reservoir's contents. Each account in a
   month's statement balances, and the accounts' flows add up to the reservoir's.
 - Evaporation is the depth times the exact area on the agreement's curve, rounded once to the
-  nearest unit, with a half going to the even one. It's never more than the reservoir holds.
+  nearest unit, with a half going to the even one. A loss stops at what the reservoir holds, and a
+  gain at 10^18 less the inflow. The parties' and the reserve's parts add up to it whatever its
+  sign, and none of them has the opposite sign.
 - A party's release comes out of its own water and the overflow that it received that month, and is
   no more than it asked for. No overflow is released until each party has had as much of its own
   water as it asked for and its own outlet can pass.
-- Overflow that goes to another party is never more than its giver's inflow that month. It can still
-  push out what the giver had saved in borrowed space, and so leave the giver with less than it had.
+- Overflow that goes to another party is never more than its giver's inflow and gain that month. It
+  can still push out what the giver had saved in borrowed space, and so leave the giver with less
+  than it had.
 - A party receives only overflow that it releases or has room for in its own portion.
 - The environment gets all that it asks for, unless that's more than the outlet can pass or the
   reservoir holds, and then no party gets a release. The parties pay for none of it while the
@@ -166,8 +191,13 @@ src/reservoir/rules.stet spells out the monthly ones.
   outlet shortage is just the part that it had the water for, counting the overflow that it
   received, and is 0 unless an outlet is at its limit.
 - Each of these is within a unit of its exact proportion: a party's part of the inflow that the
-  reserve doesn't need, by the shares; its part and the reserve's of the evaporation, by what they
-  stored; and its part of what the reserve lacks for the environment, by what it holds.
+  reserve doesn't need, by the shares; its part and the reserve's of a loss to evaporation, by what
+  they stored; and its part of what the reserve lacks for the environment, by what it holds.
+- A gain also goes by what each stored, to within a unit, with three exceptions. If no party had any
+  water, the reserve takes what it can hold and the rest goes by the shares. The reserve gets less
+  than its proportion only if that's all that it can hold. It gets more only if it takes all the
+  inflow too, and the parties still gain enough to fill all their space before any release. In those
+  two cases the parties divide the rest by what they stored, to within a unit.
 - Between any two parties, these are in proportion but for a unit of rounding each: each round's
   releases through a busy outlet, by their capacities; overflow received, by their inflow shares;
   overflow passed on, by their overflow; and borrowed water spilled, by what they would have
@@ -196,12 +226,14 @@ The proofs stop at the library's edge, and don't say who gets the odd units of a
   checks every statement, shortage and total, for small reservoirs with up to four parties, with and
   without drought plans. It also checks single floods among six parties, through outlets so narrow
   that overflow is handed back.
+- That the reserve takes no more of a gain than it has to, to stop a spill, is checked by examples
+  and by the model, which runs wet months too.
 - Reading the two files, taking the month of the year from a row's date, the reason that's given for
   a refusal, and the exit codes are tested by examples, and by reading generated months back.
 - Examples also check that the command runs and adds up each month once, and prints each figure
   under the right heading. A script checks that the three reports agree, up to 120,000 months, 5,000
-  parties and the largest volumes. It works out each stage and cut afresh, for plans of up to 100
-  stages.
+  parties and the largest volumes. It works out each month's evaporation or gain afresh, and each
+  stage and cut, for plans of up to 100 stages.
 - Another script adds the library to a new project, and runs the example above there, and a
   caller that was written before drought plans.
 
