@@ -144,7 +144,8 @@ test "the town saves in space that the farms aren't using" {
 If some trigger is a list, give each `Month` its `month_of_year`, from 1 to 12. Otherwise `advance`
 fails with a `RefusedMonth`, whose `reason()` says why. That type's older name, `WrongRequestCount`,
 still works. An `Account` has the month's `stage` and `cut`, and a `Tally` has `cut`,
-`months_in_stage(n)`, `times_restricted`, `longest_restriction` and `lowest_storage()`.
+`months_in_stage(n)`, `times_restricted`, `longest_restriction` and `lowest_storage()`. Months at
+stage 0 aren't counted, and `months_in_stage(0)` panics.
 
 A `Depth` may be negative, and after such a month so may any `evaporated`.
 
@@ -153,10 +154,12 @@ The claims are on `Reservoir`, `Reservoir.new`, `Reservoir.advance` and the meth
 src/reservoir/rules.stet spells out the monthly ones.
 
 **At the start**
-- An agreement is accepted exactly when it has at least one party, each with a name of its own, the
-  portions and the reserve add up to the capacity, the shares add up to at most 10^18, the initial
-  water fits, the curve's volumes rise from empty to at least full, its areas never fall, and every
-  drought plan keeps the rules above for its stages, percentages and triggers.
+- An agreement is accepted exactly when all of these hold:
+  - It has at least one party, and each has a name of its own.
+  - The portions and the reserve add up to the capacity, and the initial water fits.
+  - The inflow shares add up to at most 10^18.
+  - The curve's volumes rise from empty to at least full, and its areas never fall.
+  - Every drought plan keeps the rules above for its stages, percentages and triggers.
 - Each party and the reserve start with the agreement's initial storage, and each party at stage 0.
 
 **In every month**
@@ -175,8 +178,7 @@ src/reservoir/rules.stet spells out the monthly ones.
   no more than it asked for. No overflow is released until each party has had as much of its own
   water as it asked for and its own outlet can pass.
 - Overflow that goes to another party is never more than its giver's inflow and gain that month. It
-  can still push out what the giver had saved in borrowed space, and so leave the giver with less
-  than it had.
+  can still push out what anyone had saved in borrowed space, the giver included.
 - A party receives only overflow that it releases or has room for in its own portion.
 - The environment gets all that it asks for, unless that's more than the outlet can pass or the
   reservoir holds, and then no party gets a release. The parties pay for none of it while the
@@ -190,29 +192,38 @@ src/reservoir/rules.stet spells out the monthly ones.
 - A shortage, a party's or the environment's, is what was asked for and not released. A party's
   outlet shortage is just the part that it had the water for, counting the overflow that it
   received, and is 0 unless an outlet is at its limit.
-- Each of these is within a unit of its exact proportion: a party's part of the inflow that the
-  reserve doesn't need, by the shares; its part and the reserve's of a loss to evaporation, by what
-  they stored; and its part of what the reserve lacks for the environment, by what it holds.
-- A gain also goes by what each stored, to within a unit, with three exceptions. If no party had any
-  water, the reserve takes what it can hold and the rest goes by the shares. The reserve gets less
-  than its proportion only if that's all that it can hold. It gets more only if it takes all the
-  inflow too, and the parties still gain enough to fill all their space before any release. In those
-  two cases the parties divide the rest by what they stored, to within a unit.
-- Between any two parties, these are in proportion but for a unit of rounding each: each round's
-  releases through a busy outlet, by their capacities; overflow received, by their inflow shares;
-  overflow passed on, by their overflow; and borrowed water spilled, by what they would have
-  borrowed. A party gets less than that of the first two only if it can take no more.
-- Less is proved of a month in which overflow may have been handed back. That's one in which the
-  second round fills the dam's outlet, and a party ends both short and full. There, overflow
-  received is in proportion but for two units each, and how the second round shares the outlet is
-  only tested.
+
+**How a month's water is divided**
+
+Each party's part of these is within a unit of its exact proportion:
+- The inflow that the reserve doesn't need goes by the inflow shares.
+- A loss to evaporation goes by what the parties and the reserve had stored.
+- What the reserve lacks for the environment comes from the parties by what they hold.
+- A gain goes by what the parties and the reserve had stored, with three exceptions:
+  - If no party had any water, it's divided as inflow is.
+  - The reserve may get less than its proportion, but only if it can hold no more.
+  - It may get more, but only if the parties' stored water and gains would still fill all their
+    portions. How much more it gets isn't proved.
+
+  In the last two, the parties divide the rest by what they had stored.
+
+Any two parties' parts of these are in proportion, but for a unit of rounding each:
+- In each round of releases, a busy outlet is shared by capacities. A party gets less only if it can
+  release no more.
+- Overflow is received by inflow shares. A party gets less only if it can take no more.
+- Each party has the same fraction of its overflow passed on.
+- Each borrower spills the same fraction of what it would have borrowed.
+
+Less is proved if the second round fills the dam's outlet and some party ends both short and full,
+since overflow may then have been handed back (step 6). In such a month, overflow received is in
+proportion but for two units each, and how the second round shares the outlet is only tested.
 
 **Over a run**
-- The totals start from what's held. Each statement that's added raises every flow and shortage by
-  that month's, counts the month for those that went short, and sets the closing storages.
-- It also adds each party's cut, counts the month under that party's stage alone, and keeps the
-  lowest storage. A month at stage 1 or deeper starts a restriction or lengthens the current one,
-  and the longest keeps up with it. A month at stage 0 ends it.
+- The totals start from what's held. Adding a statement adds that month's flows, cuts and shortages,
+  counts the month for those that went short, and updates the closing and lowest storages.
+- A party's month at stage 1 or deeper is counted under that stage alone, and starts or lengthens a
+  restriction. A month at stage 0 ends the restriction. The totals keep the number of restrictions
+  and the length of the longest.
 - A statement is added exactly when it opens with the storages that the totals close with, and if
   it's refused then nothing changes. So whichever of the library's statements are offered, in
   whatever order, each holder's totals balance.
@@ -226,8 +237,8 @@ The proofs stop at the library's edge, and don't say who gets the odd units of a
   checks every statement, shortage and total, for small reservoirs with up to four parties, with and
   without drought plans. It also checks single floods among six parties, through outlets so narrow
   that overflow is handed back.
-- That the reserve takes no more of a gain than it has to, to stop a spill, is checked by examples
-  and by the model, which runs wet months too.
+- The reserve should take no more of a gain than it has to, to stop a spill. Examples and the model
+  check that, but in rare months it takes a few units too many. [REVIEWS.md](REVIEWS.md) has a case.
 - Reading the two files, taking the month of the year from a row's date, the reason that's given for
   a refusal, and the exit codes are tested by examples, and by reading generated months back.
 - Examples also check that the command runs and adds up each month once, and prints each figure
@@ -242,5 +253,6 @@ That the totals fit in 128 bits, and the command's own sums and indexes. A bug t
 program instead of giving a wrong figure.
 
 `Totals` knows the next month only by its opening storages. So it can't tell if a caller skips or
-repeats months over which no storage changed, as when the reservoir stays empty. Nor does `advance`
-check that a caller's months of the year follow one another.
+repeats months that end with the storages that they began with, as when the reservoir stays full, or
+empties and fills again. Nor does `advance` check that a caller's months of the year follow one
+another.
