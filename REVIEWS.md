@@ -61,3 +61,60 @@ The program does each of these as its documents or contracts say, but each could
 
 I also tried the 10^18 limit on a gain, and a small share that never gets an odd unit. Both work as
 described, and the owner has already chosen them.
+
+## 2027-01-09, at 453c2ea
+No new bug, but the one above can be larger than README.md says. The code hasn't changed since that
+review, and cases are given as they are there.
+
+### What I tried
+- 6,000 drawn runs of 24 months, each run again with one thing changed: the order of the parties or
+  the columns, a request, the inflow, the depth, the dam's outlet, a borrow limit, or the record
+  split in two. I read samples of each odd kind of difference, and the rules explain them. The
+  summary's counts, lowest storages and line on the environment always agreed with the sheets.
+- About 70 odd values in the agreement, mostly in drought plans and areas. Each ran as it should, or
+  was refused with a clear reason.
+- Links, slow pipes, a closed output, a report piped back in, and CSV as spreadsheets mangle it.
+- The slowest kind of month, in which the reserve has to stop a spill, in every month of a run.
+  That's 15 to 40 times slower, but 2,000 parties for a century took under 6 s.
+- From another project: `stet prove deps`, an agreement through JSON and back, and older callers.
+  The command's code from before wet months, and from before drought plans, still compiles.
+
+### The bug above grows with the number of parties
+**Input.** Its four parties a hundred times each, with the As listed first, then the Bs, the Cs and
+the Ds. The empty reserve has a capacity of 5,000, and the depth is -1200.
+
+**The right answer.** The reserve gains 200, which is "just enough". With no reserve and a depth of
+-1000, the program itself spills nothing and leaves nobody short.
+
+**What it did.** The reserve gained 301, and the parties were short by 101. With a thousand of each,
+they were short by 1,001. README.md says that it takes only "a few units too many".
+
+### For the owner to decide
+The program does each of these as its documents or contracts say, but each could hurt a user.
+1. **A party can still go short in a flood, if the water that spills counts as borrowed.** A is
+   (100, 99, 100), B is (100, 1, 0) and asks for 50, and the inflow is 1,000. B gets its 50, as the
+   ticket on floods asked. But if A has a borrow limit of 1,000, then B gets 10 and ends empty while
+   890 spills, with no outlet at its limit. Smaller limits do it too. Two parties of (100, 10, 100)
+   may each borrow 100, C (100, 1, 0) asks for 50, and the inflow is 210. C is short by 40 while 100
+   spills. Should borrowed water that's about to spill first be offered to a party that's short?
+2. **Dead storage catches rain, but never evaporates.** NOTES.md says to allow for it by starting
+   the curve with the area at the lowest outlet. A (1000, 1, 0) asks for 10 a month, and a year's
+   depths alternate between 10 and -10, so they add up to nothing. A releases 60. With an inflow and
+   a request of 50 and a depth of 20 in every month, nothing evaporates and A is never short, though
+   such a lake would lose 240. Both make a drought look milder than it is, with no warning.
+3. **The environment can be reported short while the dam spills.** A (100, 1, 100) asks for 20, the
+   environment asks for 80, the dam's outlet limit is 50, and the inflow is 1,000. The environment
+   is short by 30 and A releases nothing, though 950 spills. Should a spill count for the river?
+4. **A trigger of 0 doesn't end a restriction.** A (100, 1, 5) asks for 5 a month. It has a lift
+   margin of 10 and one stage, which cuts 100 percent, below 50 in January and 0 in the other
+   months. From January it's cut all year, releases nothing, and is never counted as short.
+5. **A run can't be continued from its closing storages,** since there's no way to give a party's
+   stage. A (100, 1, 25) has README.md's plan and an inflow of 10, and in the next month asks for
+   30. It's then at stage 2, and is cut by 5. Started afresh with its 35, it's at stage 1, and is
+   cut by 2. Splitting the record changed 638 of the 6,000 runs, all with a lift margin.
+6. **A library caller that doesn't move `month_of_year` on gets no warning,** as README.md says.
+   A (100, 1, 50) asks for 4 a month, with a lift margin of 10 and a cut of 50 percent below 80 in
+   December, 40 in January and 0 otherwise. A year from December cuts 4. Twelve Decembers cut 24.
+7. **Drought plans broke one kind of older caller,** though their ticket says that callers keep
+   working. A `match` that names each of `AgreementProblem`'s eight cases compiles against c403c26,
+   and now fails with `match-gap`. The new refusal may be worth that, but README.md doesn't say so.
