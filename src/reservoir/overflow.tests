@@ -102,3 +102,63 @@ test "the parties' needs may add up to more than an Int holds" {
   expect month.parties[1..].all(account => account.released == max_volume / 20)
   expect (month.spilled, month.closing) == (0, 100)
 }
+
+// In the rest, it's borrowed water that would spill.
+const saver = Party { ..full, borrow_limit: 1000 }
+
+// What a party gave, spilled and closed with.
+fn losses(month: Statement, position: Int) -> (Int, Int, Int) {
+  account = month.parties[position]
+  (account.overflow_given, account.spilled, account.closing)
+}
+
+test "borrowed water that would spill goes to a party that's short, and none is stored" {
+  month = run([saver, empty], flood)
+  expect outcome(month, 1) == Outcome { received: 40, released: 50, closing: 0 }
+  expect losses(month, 0) == (40, 850, 200)
+}
+
+test "a party is offered no more borrowed water than its own outlet has left" {
+  month = run([saver, Party { ..empty, outlet_limit: 30 }], flood)
+  expect outcome(month, 1) == Outcome { received: 20, released: 30, closing: 0, short: 20 }
+  expect losses(month, 0) == (20, 870, 200)
+}
+
+test "each borrower has the same fraction of its spill passed on" {
+  borrower = Party { ..full, inflow_share: 10, borrow_limit: 100 }
+  parties = [borrower, Party { ..borrower, name: "B" }, Party { ..empty, name: "C" }]
+  month = run(parties, Month { ..flood, inflow: 210, requests: [0, 0, 50] })
+  expect outcome(month, 2) == Outcome { received: 40, released: 50, closing: 0 }
+  expect losses(month, 0) == (20, 30, 150) and losses(month, 1) == (20, 30, 150)
+}
+
+test "borrowed water is offered by inflow shares, and a busy outlet is shared by capacities" {
+  parties = [
+    Party { ..saver, inflow_share: 36 },
+    Party { ..empty, inflow_share: 3 },
+    Party { ..empty, name: "C", capacity: 200 },
+  ]
+
+  wide = run(parties, Month { ..flood, inflow: 400, requests: [0, 100, 100] })
+  expect outcome(wide, 1) == Outcome { received: 45, released: 75, closing: 0, short: 25 }
+  expect outcome(wide, 2) == Outcome { received: 15, released: 25, closing: 0, short: 75 }
+  expect losses(wide, 0) == (60, 0, 400)
+
+  narrow = run(parties, Month { inflow: 400, outlet_limit: 70, requests: [0, 100, 100] })
+  expect outcome(narrow, 1) == Outcome { received: 10, released: 40, closing: 0, short: 60 }
+  expect outcome(narrow, 2) == Outcome { received: 20, released: 30, closing: 0, short: 70 }
+  expect losses(narrow, 0) == (30, 30, 400)
+}
+
+test "a borrower may give more than its inflow, but nothing to a party that only has room" {
+  parties = [
+    Party { ..full, inflow_share: 1, initial_storage: 300, borrow_limit: 300 },
+    Party { ..empty, inflow_share: 8 },
+    Party { ..empty, name: "C" },
+  ]
+
+  month = run(parties, Month { ..flood, inflow: 100, requests: [0, 0, 50] })
+  expect month.parties[0].inflow == 10 and losses(month, 0) == (40, 50, 220)
+  expect outcome(month, 1) == Outcome { closing: 80 }
+  expect outcome(month, 2) == Outcome { received: 40, released: 50, closing: 0 }
+}
