@@ -92,6 +92,7 @@ pub fn of_month(
   claim rules.shares_the_outlet_for_overflow(result, terms, month.outlet_limit)
   claim rules.releases_all_that_outlets_allow(result, terms, month.outlet_limit)
   claim rules.leaves_nobody_short_beside_water(result, terms, month.outlet_limit)
+  claim rules.leaves_nobody_short_in_a_spill(result, terms, month.outlet_limit)
   claim rules.reports_shortages(result, terms, month.outlet_limit)
   claim rules.spills_borrowed_water_first(result, terms)
   claim rules.shares_spills_in_proportion(result, terms)

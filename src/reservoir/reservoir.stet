@@ -155,6 +155,10 @@ pub fn Reservoir.advance(edit self, month: Month) -> Statement fails RefusedMont
   }
 
   claim if succeeds {
+    rules.leaves_nobody_short_in_a_spill(result, @agreement, month.outlet_limit)
+  }
+
+  claim if succeeds {
     rules.reports_shortages(result, @agreement, month.outlet_limit)
   }
 

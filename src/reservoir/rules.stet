@@ -239,6 +239,24 @@ pub spec fn leaves_nobody_short_beside_water(
   }
 }
 
+// Nobody goes short while water that the outlets could have passed spills, whoever's it was.
+pub spec fn leaves_nobody_short_in_a_spill(
+  month: Statement,
+  agreement: Agreement,
+  outlet_limit: Int,
+) -> Bool {
+  month.spilled == 0 or can_release_no_more(month, agreement, outlet_limit)
+}
+
+// More water would be of no use to anyone this month.
+pub spec fn can_release_no_more(month: Statement, agreement: Agreement, outlet_limit: Int) -> Bool {
+  month.parties.size == agreement.parties.size and every i, account in month.parties {
+    account.released == after_cut(account)
+      or month.to_environment + month.released == outlet_limit
+      or agreement.parties[i].outlet_limit is some(limit) and account.released == limit
+  }
+}
+
 // A party whose own water the dam's outlet holds back gets no less for its capacity than any other
 // party.
 pub spec fn shares_the_outlet_by_capacity(month: Statement, agreement: Agreement) -> Bool {
