@@ -146,12 +146,38 @@ test "overflow that another party can release isn't moved to the reserve" {
   expect evaporated(month) == [-150, 0, 0] and month.parties[1].released == 150
 }
 
-test "the reserve gains more than would have spilled, if a party then releases less" {
-  // By storage each party gains 110, B releases all that it has, and 10 of A's spills.
+test "nor is borrowed water that another party can release" {
+  // By storage each party gains 110, B releases all that it has, and 10 of A's would spill.
   month =
     run(tank(reserve(0), [Party { ..a(100), borrow_limit: 200 }, b(100)]), wet(-220, [0, 300]))
-  expect evaporated(month) == [-100, -100, -20] and closing(month) == [200, 0, 20]
-  expect month.spilled == 0
+  expect evaporated(month) == [-110, -110, 0] and closing(month) == [200, 0, 0]
+  expect (month.parties[0].overflow_given, month.spilled) == (10, 0)
+  expect (month.parties[1].released, month.parties[1].shortage()) == (220, 80)
+}
+
+// There are `copies` of each of four parties, and the last two kinds ask for 5.
+fn crowded_month(copies: Size) -> Statement {
+  kinds = [
+    Party { name: "A", capacity: 5, inflow_share: 1, initial_storage: 11, borrow_limit: 20 },
+    Party { name: "B", capacity: 5, inflow_share: 1, initial_storage: 1 },
+    Party { name: "C", capacity: 4, inflow_share: 1, initial_storage: 3 },
+    Party { name: "D", capacity: 4, inflow_share: 1, initial_storage: 3 },
+  ]
+
+  parties = List.filled_by(4 * copies, i => Party { ..kinds[i / copies], name: "party {i}" })
+  requests = List.filled(2 * copies, Volume(0)) + List.filled(2 * copies, Volume(5))
+  run(tank(Reserve { capacity: 50 * copies }, parties), wet(Depth(-12 * copies), requests))
+}
+
+test "the reserve gains the least that stops a spill, however the parties' gains are rounded" {
+  expect evaporated(crowded_month(1)) == [-6, 0, -2, -2, -2]
+}
+
+test "the reserve's gain leaves nobody short, however many parties there are" {
+  copies = each(1, 100)
+  month = crowded_month(copies)
+  expect (month.reserve.evaporated, month.spilled) == (-2 * copies, 0)
+  expect month.parties.all(account => account.shortage() == 0)
 }
 
 test "when no party has anything stored, a gain is divided as inflow is" {
