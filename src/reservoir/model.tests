@@ -233,20 +233,16 @@ fn model_month(
   Outcome { statement, unmet, river_unmet: month.environmental_request - river }
 }
 
-// Offers the reserve one more unit of the gain at a time, and lists each offer that's just enough
-// to stop a spill from a reservoir that isn't full. Rounding can, rarely, leave more than one.
-fn model_extras(agreement: Agreement, held: [Int], stages: [Size], month: Month) -> List<Int> {
-  var extras = List<Int>(), was_wasteful = true
+// Offers the reserve one more unit of the gain at a time, until nothing spills from a reservoir
+// that isn't full.
+fn model_extra(agreement: Agreement, held: [Int], stages: [Size], month: Month) -> Int {
   for extra in 0..=agreement.reserve.capacity + month.environmental_request {
     var trial_held = copy held, trial_stages = copy stages
     trial = model_month(agreement, edit trial_held, edit trial_stages, month, extra).statement
-    is_wasteful = trial.spilled > 0 and trial.closing < agreement.capacity
-    if was_wasteful and not is_wasteful { extras.push(extra) }
-    if extras == [0] { break }
-    was_wasteful = is_wasteful
+    if trial.spilled == 0 or trial.closing == agreement.capacity { return extra }
   }
 
-  extras
+  panic("the last offer fills the reserve")
 }
 
 // Adds up a party's figures over the whole run at once.
@@ -436,15 +432,7 @@ fn expect_same_run(agreement: Agreement, months: [Month]) {
 
   for month in months {
     statement = lake.advance(month)
-
-    // If the rule allows more than one offer, the model follows the one that the library took.
-    extras = model_extras(agreement, held, stages, month)
-    extra = extras.first_where(offer => {
-      var trial_held = copy held, trial_stages = copy stages
-      model_month(agreement, edit trial_held, edit trial_stages, month, offer).statement
-        == statement
-    }) else extras[0]
-
+    extra = model_extra(agreement, held, stages, month)
     expected = model_month(agreement, edit held, edit stages, month, extra)
     expect statement == expected.statement
     expect statement.environmental_shortage() == expected.river_unmet

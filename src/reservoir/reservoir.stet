@@ -133,6 +133,10 @@ pub fn Reservoir.advance(edit self, month: Month) -> Statement fails RefusedMont
 
   claim if succeeds { rules.divides_a_loss_by_storage(result) }
   claim if succeeds { rules.divides_a_gain_by_storage(result, @agreement) }
+  claim if succeeds {
+    rules.moves_only_spare_gain_to_the_reserve(result, @agreement, month.outlet_limit)
+  }
+
   claim if succeeds { rules.divides_inflow_as_agreed(result, @agreement) }
   claim if succeeds {
     rules.serves_the_environment_first(result, month.outlet_limit)

@@ -158,6 +158,29 @@ pub spec fn divides_a_gain_by_storage(month: Statement, agreement: Agreement) ->
     }
 }
 
+// Whatever the reserve gains beyond its proportion was of no use to the parties. It's still in the
+// reserve at the end of the month, when they can neither hold nor release another unit.
+pub spec fn moves_only_spare_gain_to_the_reserve(
+  month: Statement,
+  agreement: Agreement,
+  outlet_limit: Int,
+) -> Bool {
+  gain = -month.evaporated
+  to_reserve = -month.reserve.evaporated
+  is_a_unit_more = (to_reserve - 1) * month.opening >= gain * month.reserve.opening
+
+  if gain > 0 and month.opening > 0 and is_a_unit_more {
+    month.reserve.closing > 0
+      and are_portions_full(month, agreement)
+      and can_release_no_more(month, agreement, outlet_limit)
+  }
+}
+
+// The parties' space has no room left, whoever's water is in it.
+pub spec fn are_portions_full(month: Statement, agreement: Agreement) -> Bool {
+  month.closing - month.reserve.closing == agreement.capacity - agreement.reserve.capacity
+}
+
 // The environment gets all that it asks for, unless that's more than the outlet can pass or the
 // reservoir has, and then no party gets anything. The parties pay for none of it while the reserve
 // has water.
