@@ -19,14 +19,15 @@ each the whole gain is still counted, and reported as negative evaporation.
 1. The parties' holdings and the common reserve always equal the reservoir's contents, in whole
    units. No water appears or vanishes, in the reservoir or in anyone's account.
 2. A party releases only its own water and the overflow that it received that month, never another's
-   savings. Both rounds of releases together stay within its request less its cut, and the outlet
-   limits.
+   savings. Borrowed water that would spill is no longer savings. All its rounds of releases
+   together stay within its request less its cut, and the outlet limits.
 3. The environmental release is served before other requests.
 4. Water kept in borrowed space spills first, and water in a party's own portion never spills.
 5. Nobody holds more than their portion and what they may borrow, and the reservoir never holds more
    than its capacity or releases more than its outlets can pass.
 6. A party that goes short ends the month with no water, unless its own outlet or the dam's is at
-   its limit. Nothing spills while the reservoir has room that someone could use.
+   its limit. With the same exception, no party is short in a month that spills. Nothing spills
+   while the reservoir has room that someone could use.
 7. Inflow is divided by the agreed shares, and evaporation by what each has stored. So is a gain,
    but for the three cases above. Whatever its sign, the parties' and the reserve's evaporation add
    up to the reservoir's.
@@ -35,7 +36,8 @@ each the whole gain is still counted, and reported as negative evaporation.
    party had the water for is put down to the outlets, and that water includes the overflow that it
    received.
 9. Overflow goes only to a party with room in its own portion, and no more than it releases or can
-   hold there.
+   hold there. It's at most its giver's inflow and gain that month, apart from borrowed water that
+   would have spilled.
 10. Releases of overflow never cut the environmental release, or a party's release of its own water.
 11. The surface never shrinks as the reservoir fills. An agreement is refused if any point of its
     curve, even above the capacity, has a smaller area than the one before.
@@ -43,6 +45,8 @@ each the whole gain is still counted, and reported as negative evaporation.
 13. A party's stage depends only on its own plan, its opening storage, its previous stage and the
     month of the year. One that opens with a full portion is never cut.
 14. A month that's refused changes nothing, neither a storage nor a stage.
+15. Offering borrowed water changes only what would have spilled. Given the same gains, no closing
+    storage changes and no release falls.
 
 ## Other rules that a user would notice
 - The reserve has the first call on inflow, and not a share of it.
@@ -80,6 +84,8 @@ each the whole gain is still counted, and reported as negative evaporation.
   percentage of 12.5, is refused by its place in the file, as in `parties[0].drought_plan`.
 - Overflow that's handed back and divided again is only stored, since the dam's outlet is full by
   then. The outlet isn't shared out afresh, even if that overflow goes to a party that's short.
+- A busy outlet only ever lowers what a party took of borrowed water by its inflow share. If B and C
+  take 45 and 15, and the dam can pass 45, they release 30 and 15 even if C has twice B's capacity.
 - Spills don't use the outlet, and don't count toward the environmental release.
 - Parties borrow from each other's empty space as a pool, free and without consent, and never from
   the reserve's. Borrowers who are pushed out spill in proportion to what each would have borrowed.

@@ -33,10 +33,15 @@ A party's [drought plan](#drought-plans) may first cut its request. The steps ru
    what's left of the dam's outlet as in step 4. What a party can then neither release nor hold is
    handed back, and is divided once more, by inflow shares, among the parties with room.
 7. **Borrowed water** stays its owner's while there's still empty space for it. When there isn't,
-   it spills, and after it any overflow that nobody could take.
+   it has to spill, and after it any overflow that nobody could take.
+8. **Borrowed water that would spill** is first offered to the parties that are still short. Each
+   one's need is worked out again, and the water is divided by inflow shares, up to those needs.
+   They share what's left of the dam's outlet as in step 4. What isn't released spills, and none of
+   it is stored. Each borrower has the same fraction of its would-be spill passed on.
 
-In the reports, a party's release is the sum of both rounds. Its overflow received includes what it
-released, and not what it handed back.
+In the reports, a party's release is the sum of steps 4, 6 and 8. Its overflow received includes
+what it released, and not what it handed back. What's passed on at step 8 counts as overflow given
+and received, so a party may give more than its inflow and gain.
 
 ## The input
 Volumes are whole numbers from 0 to 10^18, in any one unit. Areas and depths may have three decimal

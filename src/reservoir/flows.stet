@@ -6,6 +6,7 @@ import ./restrictions { Restriction }
 import ./rules
 import ./shares { add_up, none_negative }
 import ./space
+import ./spills
 import ./statement { Account, ReserveAccount, Statement }
 import ./units { Volume, max_volume }
 
@@ -122,10 +123,14 @@ pub fn of_month(
 
   needs = releases.needs(parties, requests, granted, outlet_left)
   remaining = shares.minus(available.parties, granted)
-  settled = space.settle(parties, remaining, needs, outlet_left)
-  prove none_negative(settled.released) and settled.released.sum() >= 0
-  both_rounds = shares.plus(granted, settled.released)
-  released = add_up(both_rounds)
+  fitted = space.settle(parties, remaining, needs, outlet_left)
+  prove none_negative(fitted.released) and fitted.released.sum() >= 0
+
+  outlet_unused = outlet_left - add_up(fitted.released)
+  unmet = releases.needs(parties, requests, shares.plus(granted, fitted.released), outlet_unused)
+  settled = spills.offer(fitted, parties, unmet, outlet_unused)
+  all_rounds = shares.plus(granted, settled.released)
+  released = add_up(all_rounds)
   spilled = add_up(settled.spilled)
 
   prove available.parties.sum() <= carried.parties.sum() + inflow.parties.sum()
@@ -161,7 +166,7 @@ pub fn of_month(
       requested: month.requests[i],
       stage: restricted[i].stage,
       cut: restricted[i].cut,
-      released: both_rounds[i],
+      released: all_rounds[i],
       overflow_given: settled.given[i],
       overflow_received: settled.received[i],
       spilled: settled.spilled[i],
@@ -172,7 +177,7 @@ pub fn of_month(
 
   // The rules speak of the statement, so these tie it to the amounts above.
   proof rules.flows_add_up(
-    statement.parties, evaporated.parties, inflow.parties, to_environment.parties, both_rounds,
+    statement.parties, evaporated.parties, inflow.parties, to_environment.parties, all_rounds,
     settled.given, settled.received, settled.spilled,
   )
 

@@ -99,6 +99,15 @@ fn model_cut(plan: DroughtPlan, stage: Size, request: Int) -> Int {
   cut
 }
 
+fn model_needs(parties: [Party], asked: [Int], released: [Int], dam_left: Int) -> List<Int> {
+  var needs = List.filled_by(parties.size, i => min(asked[i] - released[i], dam_left))
+  for i, party in parties {
+    if party.outlet_limit is some(limit) { needs[i] = min(needs[i], limit - released[i]) }
+  }
+
+  needs
+}
+
 // How much of a request wasn't met, by its cause.
 data Unmet { no_water: Int, no_outlet: Int }
 data Outcome { statement: Statement, unmet: List<Unmet>, river_unmet: Int }
@@ -154,10 +163,7 @@ fn model_month(
   for i in 0..last { held[i] -= released[i] }
 
   dam_left = month.outlet_limit - river - released.sum()
-  var needs = List.filled_by(last, i => min(asked[i] - released[i], dam_left))
-  for i, party in parties {
-    if party.outlet_limit is some(limit) { needs[i] = min(needs[i], limit - released[i]) }
-  }
+  needs = model_needs(parties, asked, released, dam_left)
 
   inflow_shares = parties.map(party => Int(party.inflow_share))
   overflow = List.filled_by(last, i => max(held[i] - capacities[i] - parties[i].borrow_limit, 0))
@@ -185,17 +191,28 @@ fn model_month(
   given = split(received.sum(), overflow)
   for i in 0..last { held[i] -= given[i] }
 
-  unmet = List.filled_by(last, i => {
-    no_water = max(asked[i] - own_water[i] - received[i], 0)
-    Unmet { no_water, no_outlet: asked[i] - no_water - released[i] }
-  })
-
   // What the portions can't hold spills: the borrowed water, and then the overflow that's left.
   spill = max(held[..last].sum() - capacities.sum(), 0)
   borrowed = List.filled_by(last, i => (held[i] - capacities[i]).clamp(0, parties[i].borrow_limit))
   first = split(min(spill, borrowed.sum()), borrowed)
   second = split(spill - first.sum(), List.filled_by(last, i => overflow[i] - given[i]))
   for i in 0..last { held[i] -= first[i] + second[i] }
+
+  // But the borrowed water is first offered to those that are still short.
+  dam_unused = month.outlet_limit - river - released.sum()
+  still_needed = model_needs(parties, asked, released, dam_unused)
+  taken = split_up_to(first.sum(), inflow_shares, still_needed)
+  rescued = split_up_to(dam_unused, capacities, taken)
+  passed_on = split(rescued.sum(), first)
+  for i in 0..last {
+    received[i] += rescued[i]
+    released[i] += rescued[i]
+  }
+
+  unmet = List.filled_by(last, i => {
+    no_water = max(asked[i] - own_water[i] - received[i], 0)
+    Unmet { no_water, no_outlet: asked[i] - no_water - released[i] }
+  })
 
   statement = Statement {
     opening: opening.sum(),
@@ -204,7 +221,7 @@ fn model_month(
     environmental_request: month.environmental_request,
     to_environment: river,
     released: released.sum(),
-    spilled: spill,
+    spilled: spill - rescued.sum(),
     closing: held.sum(),
     reserve: ReserveAccount {
       opening: opening[last],
@@ -222,9 +239,9 @@ fn model_month(
       stage: stages[i],
       cut: month.requests[i] - asked[i],
       released: released[i],
-      overflow_given: given[i],
+      overflow_given: given[i] + passed_on[i],
       overflow_received: received[i],
-      spilled: first[i] + second[i],
+      spilled: first[i] - passed_on[i] + second[i],
       closing: held[i],
       borrowed: max(held[i] - capacities[i], 0),
     }),
@@ -499,6 +516,38 @@ test "a flood through a narrow outlet matches the model" (takers: [Taker; 5], in
     month = Month { inflow, outlet_limit, requests }
     expect lake.advance(month)
       == model_month(lake.agreement, edit held, edit stages, month).statement
+  }
+}
+
+// Nor is borrowed water often offered to several parties at once. So here two borrowers that fill
+// the space of five empty parties are flooded, again through every outlet limit.
+test "a flood of borrowed water matches the model" (
+  takers: [Taker; 5],
+  borrow_limits: [u8; 2],
+  inflow: u8,
+) {
+  var empty = takers.sum(taker => taker.capacity)
+  var parties = List<Party>(), requests: List<Volume> = [0, 0]
+  for i, borrow_limit in borrow_limits {
+    borrowed = min(Int(borrow_limit), empty)
+    empty -= borrowed
+    parties.push(Party {
+      name: "borrower {i}",
+      capacity: 1,
+      inflow_share: 20 + 30 * i,
+      initial_storage: 1 + borrowed,
+      borrow_limit,
+    })
+  }
+
+  for i, taker in takers {
+    parties.push(Party { name: "taker {i}", capacity: taker.capacity, inflow_share: taker.share })
+    requests.push(taker.extra_request else 0)
+  }
+
+  agreement = tank(Reserve {}, parties).agreement
+  for outlet_limit in 0..=requests.sum() {
+    expect_same_run(agreement, [Month { inflow, outlet_limit, requests }])
   }
 }
 

@@ -150,6 +150,19 @@ test "borrowed water is offered by inflow shares, and a busy outlet is shared by
   expect losses(narrow, 0) == (30, 30, 400)
 }
 
+test "a busy outlet gives no party more borrowed water than its inflow share did" {
+  parties = [
+    Party { ..saver, inflow_share: 36 },
+    Party { ..empty, inflow_share: 3 },
+    Party { ..empty, name: "C", capacity: 200 },
+  ]
+
+  // Of the 60 that would spill, B takes 45 and C 15. By capacities alone, C would release 30.
+  month = run(parties, Month { inflow: 400, outlet_limit: 85, requests: [0, 100, 100] })
+  expect month.parties.map(account => account.overflow_received) == [0, 30, 15]
+  expect losses(month, 0) == (45, 15, 400)
+}
+
 test "a borrower may give more than its inflow, but nothing to a party that only has room" {
   parties = [
     Party { ..full, inflow_share: 1, initial_storage: 300, borrow_limit: 300 },

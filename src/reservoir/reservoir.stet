@@ -96,7 +96,8 @@ pub fn Reservoir.new(take agreement: Agreement) -> Reservoir
 }
 
 // Runs one month: the drought plans' cuts, evaporation, inflow, the environmental release, the
-// parties' releases of their own water, overflow and the releases from it, and then spills.
+// parties' releases of their own water, overflow and the releases from it, and then spills, which
+// are first offered to the parties that are still short.
 pub fn Reservoir.advance(edit self, month: Month) -> Statement fails RefusedMonth {
   spec before = old self
 

@@ -30,8 +30,8 @@ pub data Account {
   requested: Int,   // This is the whole request, before any cut.
   stage: Size = 0,  // The stage of its drought plan, or 0 if none applies.
   cut: Int = 0,
-  released: Int,  // This is from its own water and from overflow together.
-  overflow_given: Int,
+  released: Int,           // This is from its own water and from overflow together.
+  overflow_given: Int,     // This includes borrowed water that was passed on instead of spilling.
   overflow_received: Int,  // This includes the overflow that it released.
   spilled: Int,
   closing: Int,
