@@ -1,19 +1,12 @@
 # Notes
 
 ## Open questions about the spec
-A negative depth is a gain, which goes by what each has stored. That leaves three cases open. In
-each the whole gain is still counted, and reported as negative evaporation.
-1. **What if the reserve can't hold its part?** A full reserve would break rule 5, so this will be
-   common. For now it gains only what it has room for or passes to the environment that month, and
-   the parties divide the rest by what they have stored. If A holds 60, B 20 and a full reserve 20,
-   a gain of 10 goes 8, 2 and 0.
-2. **What if the parties' part would spill while the reserve has room?** That would break rule 6.
-   For now the reserve gains just enough more to stop the spill or to end the month full, and the
-   parties divide the rest by what they have stored. If A is full with 100 and releases 3, and the
-   reserve holds 20 of 50, a gain of 12 goes 3 and 9, and not 10 and 2.
-3. **Who gains when no party has anything stored?** There's then no proportion to go by, though a
-   curve may give even an empty reservoir a surface. For now the gain is divided as inflow is: the
-   reserve takes what it needs, and the rest goes by the inflow shares.
+1. **May the reserve gain more beyond its proportion than would have spilled, in a month when the
+   parties would have paid for the environment?** The ticket on faults says never, but that can
+   clash with rule 6. A is full with 100, an empty reserve has a capacity of 50, the environment
+   asks for 10, and the gain is 30. By storage A gains 30, pays 10 and spills 20. If the reserve
+   gained only 20, it would pay the 10 itself, and A would still spill 10 beside its empty space.
+   For now rule 6 comes first, so the reserve gains 30, pays 10 and keeps the 20. Rule 16 says so.
 
 ## Rules that must always hold
 1. The parties' holdings and the common reserve always equal the reservoir's contents, in whole
@@ -29,8 +22,19 @@ each the whole gain is still counted, and reported as negative evaporation.
    its limit. With the same exception, no party is short in a month that spills. Nothing spills
    while the reservoir has room that someone could use.
 7. Inflow is divided by the agreed shares, and evaporation by what each has stored. So is a gain,
-   but for the three cases above. Whatever its sign, the parties' and the reserve's evaporation add
+   but for the three cases below. Whatever its sign, the parties' and the reserve's evaporation add
    up to the reservoir's.
+   - The reserve gains only what it has room for or passes to the environment that month, and the
+     parties divide the rest by what they have stored. If A holds 60, B 20 and a full reserve 20, a
+     gain of 10 goes 8, 2 and 0.
+   - If water would spill while the reserve has room, the reserve gains the least that stops the
+     spill or leaves it full, and the parties divide the rest by what they have stored. Water that a
+     short party can release isn't a spill. If A is full with 100 and releases 3, and the reserve
+     holds 20 of 50, a gain of 12 goes 3 and 9, and not 10 and 2. So a lender may give up gain so
+     that a borrower's water doesn't spill. If A holds 150 and B 50 in portions of 100, an empty
+     reserve of 50 takes all of a gain of 20.
+   - If no party has anything stored, the gain is divided as inflow is: the reserve takes what it
+     needs, and the rest goes by the inflow shares.
 8. Every request is exactly its release, its cut and its shortage together, so a cut isn't a
    shortage, and "short" is always measured after the cut. Only the part of a shortage that the
    party had the water for is put down to the outlets, and that water includes the overflow that it
@@ -47,6 +51,8 @@ each the whole gain is still counted, and reported as negative evaporation.
 14. A month that's refused changes nothing, neither a storage nor a stage.
 15. Offering borrowed water changes only what would have spilled. Given the same gains, no closing
     storage changes and no release falls.
+16. The reserve never gains more beyond its proportion than would have spilled, apart from what it
+    then pays for the environment in the parties' place (question 1).
 
 ## Other rules that a user would notice
 - The reserve has the first call on inflow, and not a share of it.

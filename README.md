@@ -75,7 +75,9 @@ which [NOTES.md](NOTES.md) has examples of:
 - The reserve gains no more than it has room for or passes to the environment that month. The
   parties divide the rest by what they have stored.
 - If water would spill while the reserve has room, the reserve gains just enough more to stop the
-  spill or to end the month full. Again the parties divide the rest.
+  spill or to end the month full. Water that a short party can release at step 8 isn't a spill.
+  Again the parties divide the rest, so a lender may give up gain so that a borrower's water doesn't
+  spill.
 - If no party has anything stored, the gain is divided as inflow is.
 
 ## Drought plans
@@ -242,8 +244,6 @@ The proofs stop at the library's edge, and don't say who gets the odd units of a
   checks every statement, shortage and total, for small reservoirs with up to four parties, with and
   without drought plans. It also checks single floods among six parties, through outlets so narrow
   that overflow is handed back.
-- The reserve should take no more of a gain than it has to, to stop a spill. Examples and the model
-  check that, but in rare months it takes a few units too many. [REVIEWS.md](REVIEWS.md) has a case.
 - Reading the two files, taking the month of the year from a row's date, the reason that's given for
   a refusal, and the exit codes are tested by examples, and by reading generated months back.
 - Examples also check that the command runs and adds up each month once, and prints each figure

@@ -11,12 +11,11 @@ import ./statement { Statement }
 import ./units { max_volume }
 
 // Each holder gains in proportion to what it has stored. But the reserve gains no more than it can
-// hold, and no less than it takes to keep water from spilling while it has room.
+// hold, and just enough more than its proportion to keep water from spilling while it has room.
 pub fn divide(gain: Int, lake: Reservoir, month: Month, restricted: [Restriction]) -> Division {
   proved require 0 < gain <= max_volume - month.inflow and flows.can_run(lake, month, restricted)
 
   spec held = lake.holdings
-  spec portions = lake.agreement.capacity - lake.agreement.reserve.capacity
 
   claim never panics
   claim terminates
@@ -24,9 +23,9 @@ pub fn divide(gain: Int, lake: Reservoir, month: Month, restricted: [Restriction
   claim wastes_nothing(result, lake, month, restricted)
   claim is_fair(result, lake, month)
 
-  // The reserve gains more than its proportion only to stop a waste.
+  // The reserve gains more than its proportion only to keep what would have spilled.
   claim if held.parties.sum() > 0 and result.reserve > division.by_storage(gain, held).reserve {
-    wastes(division.by_storage(gain, held), lake, month, restricted)
+    would_spill(result.reserve, division.by_storage(gain, held), lake, month, restricted)
   }
 
   stored = lake.holdings
@@ -39,28 +38,17 @@ pub fn divide(gain: Int, lake: Reservoir, month: Month, restricted: [Restriction
   if by_storage.reserve > reserve_need { return with_reserves_part(reserve_need, gain, stored) }
 
   // With this much, the reserve either ends the month full or leaves the parties nothing new.
-  var enough = min(gain, reserve_need - month.inflow)
-  var too_little = by_storage.reserve
-  if too_little >= enough or not wastes(by_storage, lake, month, restricted) { return by_storage }
+  if by_storage.reserve >= min(gain, reserve_need - month.inflow) { return by_storage }
 
-  // The amount that spilled may not be enough to move, since a party that gains less may also
-  // release less. So this searches by halves.
-  while enough - too_little > 1 {
-    invariant by_storage.reserve <= too_little < enough <= min(gain, reserve_need - month.inflow)
-    invariant stored.parties.sum() + gain - too_little > portions
-    invariant wastes_nothing(with_reserves_part(enough, gain, stored), lake, month, restricted)
-    decreases enough - too_little
+  // Water spills only once the parties have released all that they can, however a gain is divided
+  // among them. So each unit that's moved to the reserve is one less spilled.
+  trial = flows.of_month(lake, month, restricted, by_storage.negated())
+  wasted = min(trial.spilled, lake.agreement.capacity - trial.closing)
+  if wasted == 0 { return by_storage }
 
-    middle = too_little + (enough - too_little) / 2
-    if wastes(with_reserves_part(middle, gain, stored), lake, month, restricted) {
-      too_little = middle
-    } else {
-      enough = middle
-    }
-  }
-
-  prove enough * lake.contents >= (by_storage.reserve + 1) * lake.contents
-  with_reserves_part(enough, gain, stored)
+  // The reserve keeps nothing until it has made the whole environmental release.
+  paid_by_parties = trial.to_environment - trial.reserve.to_environment
+  with_reserves_part(by_storage.reserve + paid_by_parties + wasted, gain, stored)
 }
 
 spec fn wastes_nothing(
@@ -74,6 +62,30 @@ spec fn wastes_nothing(
     and if gains.negated() returns evaporated {
       if flows.of_month(lake, month, restricted, evaporated) returns statement {
         rules.spills_only_when_full(statement, lake.agreement)
+          and rules.moves_only_spare_gain_to_the_reserve(
+            statement, lake.agreement, month.outlet_limit,
+          )
+      }
+    }
+}
+
+// With `gains`, water spills from a reservoir that isn't full. What `reserve` adds to the reserve's
+// part is no more than that spill and what the parties pay for the environment.
+spec fn would_spill(
+  reserve: Int,
+  gains: Division,
+  lake: Reservoir,
+  month: Month,
+  restricted: [Restriction],
+) -> Bool {
+  fits(gains, lake, month)
+    and flows.can_run(lake, month, restricted)
+    and if gains.negated() returns evaporated {
+      if flows.of_month(lake, month, restricted, evaporated) returns statement {
+        paid_by_parties = statement.to_environment - statement.reserve.to_environment
+        statement.spilled > 0
+          and statement.closing < lake.agreement.capacity
+          and reserve - gains.reserve <= statement.spilled + paid_by_parties
       }
     }
 }
@@ -84,25 +96,6 @@ spec fn fits(gains: Division, lake: Reservoir, month: Month) -> Bool {
     and gains.parties.size == lake.holdings.parties.size
     and 0 < gains.total() <= max_volume - month.inflow
     and gains.reserve <= flows.reserve_need(lake, month, -gains.total())
-}
-
-// Whether the month would spill water and yet leave the reservoir less than full.
-fn wastes(gains: Division, lake: Reservoir, month: Month, restricted: [Restriction]) -> Bool {
-  proved require fits(gains, lake, month) and flows.can_run(lake, month, restricted)
-
-  claim never panics
-  claim terminates
-  claim result or wastes_nothing(gains, lake, month, restricted)
-
-  // Only a gain that the portions can't hold is wasted, and only if the reserve isn't filled.
-  claim if result {
-    lake.holdings.parties.sum() + gains.parties.sum()
-        > lake.agreement.capacity - lake.agreement.reserve.capacity
-      and month.inflow + gains.reserve < flows.reserve_need(lake, month, -gains.total())
-  }
-
-  statement = flows.of_month(lake, month, restricted, gains.negated())
-  statement.spilled > 0 and statement.closing < lake.agreement.capacity
 }
 
 // The parties divide what the reserve doesn't gain by what they have stored.

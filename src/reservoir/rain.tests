@@ -102,7 +102,7 @@ test "what's beyond the largest volume, with the inflow, isn't counted" {
     == (inflow - max_volume, inflow, max_volume)
 }
 
-// The rest are the open questions in NOTES.md.
+// The rest are the cases in which a gain doesn't go by what's stored.
 test "the parties gain what the reserve can neither hold nor pass to the environment" {
   full = tank(Reserve { capacity: 20, initial_storage: 20 }, [a(60), b(20)])
   expect evaporated(run(full, wet(-10))) == [-8, -2, 0]
@@ -134,6 +134,13 @@ test "the reserve gains no more than its part if the inflow fills it" {
 test "a spill moves no gain to a reserve with no capacity" {
   month = run(tank(Reserve {}, [a(100)]), Month { ..wet(-2, [0]), environmental_request: 1 })
   expect evaporated(month) == [-2, 0] and (month.parties[0].to_environment, month.spilled) == (1, 1)
+}
+
+test "to keep what would spill, the reserve also gains what the parties paid for the environment" {
+  // By storage A gains 30, pays 10 and spills 20.
+  month = run(tank(reserve(0), [a(100)]), Month { ..wet(-30, [0]), environmental_request: 10 })
+  expect evaporated(month) == [0, -30] and closing(month) == [100, 20]
+  expect (month.reserve.to_environment, month.spilled) == (10, 0)
 }
 
 test "a gain doesn't push out borrowed water while the reserve has room" {
