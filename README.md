@@ -158,7 +158,8 @@ A `Depth` may be negative, and after such a month so may any `evaporated`.
 
 ## What's proved
 The claims are on `Reservoir`, `Reservoir.new`, `Reservoir.advance` and the methods of `Totals`, and
-src/reservoir/rules.stet spells out the monthly ones.
+src/reservoir/rules.stet spells out the monthly ones. Those that compare a month with what would
+have happened are on the step itself, in spills.stet and rain.stet.
 
 **At the start**
 - An agreement is accepted exactly when all of these hold:
@@ -184,8 +185,12 @@ src/reservoir/rules.stet spells out the monthly ones.
 - A party's release comes out of its own water and the overflow that it received that month, and is
   no more than it asked for. No overflow is released until each party has had as much of its own
   water as it asked for and its own outlet can pass.
-- Overflow that goes to another party is never more than its giver's inflow and gain that month. It
-  can still push out what anyone had saved in borrowed space, the giver included.
+- A party gives away water within its borrow limit only in a month that ends with all the parties'
+  space taken, and its own portion stays full. Whatever else it gives is never more than its inflow
+  and gain that month. That can still push out what anyone had saved in borrowed space, the giver
+  included.
+- Offering borrowed water (step 8) changes no closing storage and lowers no release. What a party
+  gives in that step comes out of what it would have spilled.
 - A party receives only overflow that it releases or has room for in its own portion.
 - The environment gets all that it asks for, unless that's more than the outlet can pass or the
   reservoir holds, and then no party gets a release. The parties pay for none of it while the
@@ -196,6 +201,7 @@ src/reservoir/rules.stet spells out the monthly ones.
   capacity, and no outlet passes more than its limit.
 - A party that goes short ends the month with no water, and has given away and spilled none, unless
   its own outlet or the dam's is at its limit.
+- In a month that spills, no party is short, unless its own outlet or the dam's is at its limit.
 - A shortage, a party's or the environment's, is what was asked for and not released. A party's
   outlet shortage is just the part that it had the water for, counting the overflow that it
   received, and is 0 unless an outlet is at its limit.
@@ -209,21 +215,30 @@ Each party's part of these is within a unit of its exact proportion:
 - A gain goes by what the parties and the reserve had stored, with three exceptions:
   - If no party had any water, it's divided as inflow is.
   - The reserve may get less than its proportion, but only if it can hold no more.
-  - It may get more, but only if the parties' stored water and gains would still fill all their
-    portions. How much more it gets isn't proved.
+  - It may get more, but only the least that stops a spill or leaves it full. The parties still end
+    with all their space full, and none is short unless an outlet is at its limit. The extra is no
+    more than would have spilled, plus what the parties would have paid for the environment.
 
   In the last two, the parties divide the rest by what they had stored.
 
 Any two parties' parts of these are in proportion, but for a unit of rounding each:
-- In each round of releases, a busy outlet is shared by capacities. A party gets less only if it can
-  release no more.
-- Overflow is received by inflow shares. A party gets less only if it can take no more.
+- At steps 4 and 6, a busy outlet is shared by capacities. A party gets less only if it can release
+  no more.
+- Overflow is received by inflow shares. A party gets less only if it can take no more, or if
+  borrowed water was passed on and the other party ends the month empty.
+- At step 8, borrowed water goes by inflow shares, or else the dam's outlet is full and it goes by
+  capacities. A party gets less only if its need is met. Which of the two applies at a full outlet
+  is only tested.
 - Each party has the same fraction of its overflow passed on.
-- Each borrower spills the same fraction of what it would have borrowed.
+- Each borrower loses the same fraction of what it would have borrowed, and has the same fraction of
+  that loss passed on.
 
-Less is proved if the second round fills the dam's outlet and some party ends both short and full,
-since overflow may then have been handed back (step 6). In such a month, overflow received is in
-proportion but for two units each, and how the second round shares the outlet is only tested.
+A party that's still short with no outlet at its limit has had its inflow share of overflow and
+borrowed water together, but for two units each.
+
+Less is proved if releases of overflow fill the dam's outlet and some party ends both short and
+full, since overflow may then have been handed back (step 6). In such a month, overflow received is
+in proportion but for two units each, and how the second round shares the outlet is only tested.
 
 **Over a run**
 - The totals start from what's held. Adding a statement adds that month's flows, cuts and shortages,
@@ -242,8 +257,8 @@ proportion but for two units each, and how the second round shares the outlet is
 The proofs stop at the library's edge, and don't say who gets the odd units of a division.
 - Who gets those units is checked by examples, and against a plain model of whole runs. The model
   checks every statement, shortage and total, for small reservoirs with up to four parties, with and
-  without drought plans. It also checks single floods among six parties, through outlets so narrow
-  that overflow is handed back.
+  without drought plans. It also checks single floods among six or seven parties, through outlets so
+  narrow that overflow is handed back, or that not all the borrowed water can be released.
 - Reading the two files, taking the month of the year from a row's date, the reason that's given for
   a refusal, and the exit codes are tested by examples, and by reading generated months back.
 - Examples also check that the command runs and adds up each month once, and prints each figure

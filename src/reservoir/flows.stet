@@ -78,6 +78,10 @@ pub fn of_month(
     0 <= account.closing <= terms.parties[i].capacity + terms.parties[i].borrow_limit
   }
 
+  claim result.released >= 0 and result.spilled >= 0
+  claim result.reserve.to_environment <= result.to_environment
+  claim result.spilled == 0 or rules.are_portions_full(result, terms)
+
   // Inflow fills the reserve first, so only a gain can make the parties spill while it has room.
   claim rules.spills_only_when_full(result, terms)
     or (lake.holdings.parties.sum() - evaporated.parties.sum() > portions
@@ -99,6 +103,7 @@ pub fn of_month(
   claim rules.shares_spills_in_proportion(result, terms)
   claim rules.passes_overflow_only_into_room(result, terms)
   claim rules.shares_overflow_by_inflow_share(result, terms, month.outlet_limit)
+  claim rules.shares_borrowed_water_by_inflow_share(result, terms, month.outlet_limit)
   claim rules.leaves_savings_with_their_owner(result, terms)
 
   agreement = lake.agreement
@@ -128,6 +133,7 @@ pub fn of_month(
 
   outlet_unused = outlet_left - add_up(fitted.released)
   unmet = releases.needs(parties, requests, shares.plus(granted, fitted.released), outlet_unused)
+  spec unoffered = fitted
   settled = spills.offer(fitted, parties, unmet, outlet_unused)
   all_rounds = shares.plus(granted, settled.released)
   released = add_up(all_rounds)
@@ -138,6 +144,8 @@ pub fn of_month(
 
   prove holdings.parties.size == parties.size and evaporated.parties.size == parties.size
   prove inflow.parties.size == parties.size and to_environment.parties.size == parties.size
+  prove month.requests.size == parties.size and restricted.size == parties.size
+  prove all_rounds.size == parties.size and settled.kept.size == parties.size
   prove none_negative(settled.kept)
   prove settled.kept.sum() >= 0 and available.reserve >= 0
   prove opening - loss + month.inflow - environmental_release - released - spilled
@@ -198,20 +206,37 @@ pub fn of_month(
       <= party.capacity + party.borrow_limit + inflow.parties[i] + max(-evaporated.parties[i], 0)
   }
 
-  prove rules.leaves_savings_with_their_owner(statement, agreement)
+  prove every i in 0..parties.size {
+    settled.given[i] >= 0
+      and settled.received[i] >= 0
+      and settled.spilled[i] >= 0
+      and settled.kept[i]
+        == remaining[i]
+          - settled.given[i]
+          + settled.received[i]
+          - settled.released[i]
+          - settled.spilled[i]
+  }
+
+  prove rules.accounts_for_every_unit(statement)
   prove rules.spills_borrowed_water_first(statement, agreement)
   prove statement.opening - statement.evaporated + statement.inflow - filled.reserve
     == filled.parties.sum()
 
-  proof rules.both_rounds_are_fair(
-    statement,
-    agreement,
-    month.outlet_limit,
-    granted,
-    settled.released,
-    settled.received,
-    space.empty_room(parties, remaining),
-    needs,
+  spec offered = shares.minus(settled.released, unoffered.released)
+  spec room = space.empty_room(parties, remaining)
+
+  prove every i, account in statement.parties { rules.unreleased(account) == remaining[i] }
+  prove if offered.sum() > 0 {
+    any i, party in parties { settled.kept[i] < party.capacity }
+  }
+
+  proof rules.spills_are_fair(statement, agreement, remaining, unoffered.given, unoffered.spilled)
+
+  prove if offered.sum() > 0 { rules.passes_on_borrowed_water(statement, agreement) }
+  proof rules.all_rounds_are_fair(
+    statement, agreement, month.outlet_limit, granted, unoffered.released, offered,
+    unoffered.received, room, needs, unmet,
   )
 
   statement

@@ -1,13 +1,14 @@
 // Divides the gain of a month in which more rain falls on the lake than evaporates from it.
 part proofs/rain
 
+import ./agreement { Agreement }
 import ./division { Division }
 import ./flows
 import ./reservoir { Month, Reservoir }
 import ./restrictions { Restriction }
 import ./rules
 import ./shares { is_proportional }
-import ./statement { Statement }
+import ./statement { Account, Statement }
 import ./units { max_volume }
 
 // Each holder gains in proportion to what it has stored. But the reserve gains no more than it can
@@ -35,7 +36,10 @@ pub fn divide(gain: Int, lake: Reservoir, month: Month, restricted: [Restriction
   }
 
   by_storage = division.by_storage(gain, stored)
-  if by_storage.reserve > reserve_need { return with_reserves_part(reserve_need, gain, stored) }
+  if by_storage.reserve > reserve_need {
+    prove (reserve_need - 1) * lake.contents < gain * stored.reserve
+    return with_reserves_part(reserve_need, gain, stored)
+  }
 
   // With this much, the reserve either ends the month full or leaves the parties nothing new.
   if by_storage.reserve >= min(gain, reserve_need - month.inflow) { return by_storage }
@@ -48,7 +52,26 @@ pub fn divide(gain: Int, lake: Reservoir, month: Month, restricted: [Restriction
 
   // The reserve keeps nothing until it has made the whole environmental release.
   paid_by_parties = trial.to_environment - trial.reserve.to_environment
-  with_reserves_part(by_storage.reserve + paid_by_parties + wasted, gain, stored)
+  prove trial.parties.sum(account => account.to_environment) == paid_by_parties
+  prove paid_by_parties >= 0 and trial.released >= 0
+  prove trial.reserve.inflow == month.inflow
+  prove stored.parties.sum()
+      + gain
+      - by_storage.reserve
+      - paid_by_parties
+      - trial.released
+      - trial.spilled
+    == lake.agreement.capacity - lake.agreement.reserve.capacity
+  gains = with_reserves_part(by_storage.reserve + paid_by_parties + wasted, gain, stored)
+  prove gains.reserve * lake.contents >= (by_storage.reserve + 1) * lake.contents
+  proof moving_it_stops_the_waste(
+    trial,
+    flows.of_month(lake, month, restricted, gains.negated()),
+    lake.agreement,
+    month.outlet_limit,
+  )
+
+  gains
 }
 
 spec fn wastes_nothing(

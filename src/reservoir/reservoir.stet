@@ -175,6 +175,10 @@ pub fn Reservoir.advance(edit self, month: Month) -> Statement fails RefusedMont
     rules.shares_overflow_by_inflow_share(result, @agreement, month.outlet_limit)
   }
 
+  claim if succeeds {
+    rules.shares_borrowed_water_by_inflow_share(result, @agreement, month.outlet_limit)
+  }
+
   claim if succeeds { rules.leaves_savings_with_their_owner(result, @agreement) }
 
   parties = @agreement.parties

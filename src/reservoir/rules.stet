@@ -1,7 +1,7 @@
 // What's true of every month's statement. `Reservoir.advance` claims each of these.
 part proofs/rules
 
-import ./agreement { Agreement }
+import ./agreement { Agreement, Party }
 import ./curve { is_evaporation }
 import ./drought { MonthOfYear }
 import ./overflow { is_passed_fairly }
@@ -381,29 +381,50 @@ pub spec fn spills_borrowed_water_first(month: Statement, agreement: Agreement) 
   }
 }
 
-// Each party has the same part of its overflow passed on, and each borrower loses the same part of
-// what it would have borrowed.
+// Each party has the same part of its overflow passed on. Each borrower loses the same part of what
+// it would have borrowed, and has the same part of that loss passed on.
 pub spec fn shares_spills_in_proportion(month: Statement, agreement: Agreement) -> Bool {
   month.parties.size == agreement.parties.size and every i, party in agreement.parties {
     every j, other in agreement.parties {
       ours = month.parties[i]
       theirs = month.parties[j]
-      held = own_water(ours) - from_own(ours)
-      other_held = own_water(theirs) - from_own(theirs)
+      held = unreleased(ours)
+      other_held = unreleased(theirs)
+      evicted = evicted_from(party, held, ours.closing)
+      other_evicted = evicted_from(other, other_held, theirs.closing)
       keeps_up(
-        ours.overflow_given,
+        ours.overflow_given - borrowed_given(ours, party),
         overflow_of(party, held),
-        theirs.overflow_given,
+        theirs.overflow_given - borrowed_given(theirs, other),
         overflow_of(other, other_held),
       )
         and keeps_up(
-          evicted_from(party, held, ours.closing),
+          evicted,
           borrowing_of(party, held),
-          evicted_from(other, other_held, theirs.closing),
+          other_evicted,
           borrowing_of(other, other_held),
+        )
+        and keeps_up(
+          borrowed_given(ours, party),
+          evicted,
+          borrowed_given(theirs, other),
+          other_evicted,
         )
     }
   }
+}
+
+// What a party has left of its own water after its release.
+pub spec fn unreleased(account: Account) -> Int { own_water(account) - from_own(account) }
+
+// The part of what a party gave that was within its borrow limit.
+pub spec fn borrowed_given(account: Account, party: Party) -> Int {
+  max(account.overflow_given - overflow_of(party, unreleased(account)), 0)
+}
+
+pub spec fn passes_on_borrowed_water(month: Statement, agreement: Agreement) -> Bool {
+  month.parties.size == agreement.parties.size
+    and any i, party in agreement.parties { borrowed_given(month.parties[i], party) > 0 }
 }
 
 // A party receives only overflow that it releases or has room for in its own portion.
@@ -418,7 +439,8 @@ pub spec fn passes_overflow_only_into_room(month: Statement, agreement: Agreemen
 }
 
 // A party that still has room has received no less for its inflow share than any other party.
-// What's handed back is divided again, which may cost one more unit of rounding.
+// What's handed back is divided again, which may cost one more unit of rounding. Borrowed water
+// goes only to those that release it and end with nothing, so they may have received more.
 pub spec fn shares_overflow_by_inflow_share(
   month: Statement,
   agreement: Agreement,
@@ -432,17 +454,45 @@ pub spec fn shares_overflow_by_inflow_share(
         or keeps_up(received, party.inflow_share, other_received, other.inflow_share)
         or (may_hand_back(month, agreement, outlet_limit)
           and nearly_keeps_up(received, party.inflow_share, other_received, other.inflow_share))
+        or (passes_on_borrowed_water(month, agreement) and month.parties[j].closing == 0)
     }
   }
 }
 
-// What goes to other parties is no more than the month's inflow and gain, and its owner may not
-// keep it. It may still take the place of the owner's borrowed water, which then spills.
+// A party that's still short, with no outlet at its limit, has received no less for its inflow
+// share than any other party. That's overflow and borrowed water together, each rounded by itself.
+pub spec fn shares_borrowed_water_by_inflow_share(
+  month: Statement,
+  agreement: Agreement,
+  outlet_limit: Int,
+) -> Bool {
+  month.parties.size == agreement.parties.size and every i, party in agreement.parties {
+    every j, other in agreement.parties {
+      account = month.parties[i]
+      account.released == after_cut(account)
+        or account.released == (party.outlet_limit else after_cut(account))
+        or month.to_environment + month.released == outlet_limit
+        or nearly_keeps_up(
+          account.overflow_received,
+          party.inflow_share,
+          month.parties[j].overflow_received,
+          other.inflow_share,
+        )
+    }
+  }
+}
+
+// A party gives away borrowed water only if there's no space left for it, and its own portion stays
+// full. Whatever else it gives is no more than the month's inflow and gain, and its owner may not
+// keep it. That may still take the place of the owner's borrowed water.
 pub spec fn leaves_savings_with_their_owner(month: Statement, agreement: Agreement) -> Bool {
   month.parties.size == agreement.parties.size and every i, party in agreement.parties {
     account = month.parties[i]
-    account.overflow_given <= account.inflow + max(-account.evaporated, 0)
-      and (account.overflow_given == 0
-        or account.closing + account.spilled >= party.capacity + party.borrow_limit)
+    borrowed = borrowed_given(account, party)
+    overflow = account.overflow_given - borrowed
+    (borrowed == 0 or (are_portions_full(month, agreement) and account.closing >= party.capacity))
+      and overflow <= account.inflow + max(-account.evaporated, 0)
+      and (overflow == 0
+        or account.closing + account.spilled + borrowed >= party.capacity + party.borrow_limit)
   }
 }

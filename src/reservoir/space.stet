@@ -85,9 +85,9 @@ pub fn settle(parties: [Party], holdings: [Int], needs: [Volume], outlet_room: I
       and result.received[i] - result.released[i] <= max(party.capacity - holdings[i], 0)
   }
 
-  // While anyone still has water in borrowed space, all overflow has been passed on, so none
-  // spilled.
-  claim if any i, party in parties { result.kept[i] > party.capacity } {
+  // While anyone still has room, or water in borrowed space, all overflow has been passed on, so
+  // none spilled.
+  claim if any i, party in parties { result.kept[i] != party.capacity } {
     every i, party in parties {
       result.given[i] == max(holdings[i] - party.capacity - party.borrow_limit, 0)
     }

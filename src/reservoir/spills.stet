@@ -4,7 +4,7 @@
 // need left.
 import ./agreement { Party }
 import ./releases { are_needs }
-import ./shares { can_add_up, minus, none_negative, plus }
+import ./shares { can_add_up, keeps_up, minus, none_negative, plus }
 import ./space { Settlement }
 import ./units { Volume }
 
@@ -16,17 +16,64 @@ pub fn offer(
   needs: [Volume],
   outlet_room: Int,
 ) -> Settlement {
-  proved require are_needs(needs, parties, outlet_room)
+  proved require can_offer(settled, needs) and are_needs(needs, parties, outlet_room)
   proved require can_add_up(parties.map(party => party.capacity))
   proved require can_add_up(parties.map(party => party.inflow_share))
 
+  spec count = parties.size
+  spec before = old settled
+  spec passed = result.released.sum() - before.released.sum()
+
   claim never panics
+  claim result.given.size == count and result.received.size == count
+  claim result.released.size == count and result.spilled.size == count
 
   // It changes only what would have spilled.
-  claim result.kept == settled.kept
-  claim every i in 0..parties.size {
-    result.released[i] >= settled.released[i]
-      and result.given[i] + result.spilled[i] == settled.given[i] + settled.spilled[i]
+  claim result.kept == before.kept
+  claim every i in 0..count {
+    0 <= result.spilled[i] <= before.spilled[i]
+      and result.given[i] - before.given[i] == before.spilled[i] - result.spilled[i]
+      and 0 <= result.released[i] - before.released[i] <= needs[i]
+      and result.received[i] - before.received[i] == result.released[i] - before.released[i]
+  }
+
+  claim 0 <= passed <= outlet_room and result.spilled.sum() == before.spilled.sum() - passed
+  claim result.given.sum() == before.given.sum() + passed
+  claim result.received.sum() == before.received.sum() + passed
+  claim if passed == 0 {
+    result == before
+  } else {
+    any need in needs { need > 0 }
+  }
+
+  claim passed == 0 or any i in 0..count { result.given[i] > before.given[i] }
+
+  // Water still spills only once every need is met, or the dam's outlet is full.
+  claim result.spilled.sum() == 0
+    or passed == outlet_room
+    or every i in 0..count { result.released[i] - before.released[i] == needs[i] }
+
+  // The water goes by inflow shares and a busy outlet by capacities, and each borrower has the same
+  // part of its spill passed on.
+  claim every i, party in parties {
+    every j, other in parties {
+      ours = result.released[i] - before.released[i]
+      theirs = result.released[j] - before.released[j]
+      ours == needs[i]
+        or keeps_up(ours, party.inflow_share, theirs, other.inflow_share)
+        or (passed == outlet_room and keeps_up(ours, party.capacity, theirs, other.capacity))
+    }
+  }
+
+  claim every i in 0..count {
+    every j in 0..count {
+      keeps_up(
+        result.given[i] - before.given[i],
+        before.spilled[i],
+        result.given[j] - before.given[j],
+        before.spilled[j],
+      )
+    }
   }
 
   would_spill = settled.spilled.sum()
@@ -36,7 +83,19 @@ pub fn offer(
   limits: List<Int> = needs.map(need => need)
   taken = shares.by_weight_up_to(would_spill, weights, limits)
   released = releases.grant(parties, taken, needs, outlet_room)
+  prove released.sum() <= taken.sum() <= would_spill
+  prove released == taken or released.sum() == outlet_room
+  prove taken == limits or taken.sum() == would_spill
+  prove every i, party in parties {
+    every j, other in parties {
+      released[i] < taken[i]
+        or released[i] == needs[i]
+        or keeps_up(released[i], party.inflow_share, released[j], other.inflow_share)
+    }
+  }
+
   given = shares.by_weight(released.sum(), settled.spilled)
+  prove released.sum() == 0 or any i in 0..parties.size { given[i] > 0 }
   Settlement {
     given: plus(settled.given, given),
     received: plus(settled.received, released),
@@ -44,4 +103,20 @@ pub fn offer(
     spilled: minus(settled.spilled, given),
     kept: settled.kept,
   }
+}
+
+// Each list has an amount for each need, and no sum that the offer makes is too large for an Int.
+spec fn can_offer(settled: Settlement, needs: [Volume]) -> Bool {
+  count = needs.size
+
+  settled.given.size == count
+    and settled.received.size == count
+    and settled.released.size == count
+    and settled.spilled.size == count
+    and none_negative(settled.spilled)
+    and can_add_up(settled.spilled)
+    and every i in 0..count {
+      0 <= settled.given[i] <= Int.max_value() - settled.spilled[i]
+        and 0 <= settled.released[i] <= settled.received[i] <= Int.max_value() - needs[i]
+    }
 }

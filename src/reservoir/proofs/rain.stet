@@ -57,3 +57,79 @@ pub proof fn is_reported_fairly(
 
   claim rules.divides_a_gain_by_storage(statement, lake.agreement)
 }
+
+// `moved` is the same month as `trial`, but the reserve has kept what `trial` wasted.
+proof fn moving_it_stops_the_waste(
+  trial: Statement,
+  moved: Statement,
+  agreement: Agreement,
+  outlet_limit: Int,
+) {
+  spec wasted = min(trial.spilled, agreement.capacity - trial.closing)
+
+  require wasted > 0, moved.reserve.closing == trial.reserve.closing + wasted
+  require moved.closing + moved.released + moved.spilled
+    == trial.closing + trial.released + trial.spilled
+  require moved.to_environment == trial.to_environment, moved.spilled >= 0
+  require moved.closing - moved.reserve.closing <= agreement.capacity - agreement.reserve.capacity
+  require rules.are_portions_full(trial, agreement)
+  require moved.spilled == 0 or rules.are_portions_full(moved, agreement)
+  require are_within_limits(trial, agreement, outlet_limit)
+  require are_within_limits(moved, agreement, outlet_limit)
+  require every i, account in moved.parties {
+    rules.after_cut(account) == rules.after_cut(trial.parties[i])
+  }
+
+  require rules.leaves_nobody_short_in_a_spill(trial, agreement, outlet_limit)
+  require rules.leaves_nobody_short_in_a_spill(moved, agreement, outlet_limit)
+
+  claim rules.spills_only_when_full(moved, agreement) and rules.are_portions_full(moved, agreement)
+  claim rules.can_release_no_more(moved, agreement, outlet_limit)
+
+  releases_the_most(trial, moved, agreement, outlet_limit)
+  releases_the_most(moved, trial, agreement, outlet_limit)
+}
+
+// If nobody can release more in `one`, no other division of the water releases more.
+proof fn releases_the_most(
+  one: Statement,
+  other: Statement,
+  agreement: Agreement,
+  outlet_limit: Int,
+) {
+  require are_within_limits(one, agreement, outlet_limit)
+  require are_within_limits(other, agreement, outlet_limit)
+  require other.to_environment == one.to_environment
+  require every i, account in other.parties {
+    rules.after_cut(account) == rules.after_cut(one.parties[i])
+  }
+
+  claim if rules.can_release_no_more(one, agreement, outlet_limit) {
+    other.released < one.released
+      or (other.released == one.released
+        and rules.can_release_no_more(other, agreement, outlet_limit))
+  }
+
+  if rules.can_release_no_more(one, agreement, outlet_limit)
+      and one.to_environment + one.released < outlet_limit {
+    adds_up_to_less(other.parties, one.parties)
+  }
+}
+
+proof fn adds_up_to_less(lesser: [Account], greater: [Account]) {
+  require lesser.size == greater.size
+  require every i in 0..lesser.size { lesser[i].released <= greater[i].released }
+
+  claim lesser.sum(account => account.released) <= greater.sum(account => account.released)
+  claim lesser.sum(account => account.released) < greater.sum(account => account.released)
+    or every i in 0..lesser.size { lesser[i].released == greater[i].released }
+
+  if lesser.size > 0 { adds_up_to_less(lesser[1..], greater[1..]) }
+}
+
+// No release is more than its request or an outlet's limit.
+spec fn are_within_limits(month: Statement, agreement: Agreement, outlet_limit: Int) -> Bool {
+  month.released == month.parties.sum(account => account.released)
+    and rules.releases_only_what_each_has(month)
+    and rules.releases_all_that_outlets_allow(month, agreement, outlet_limit)
+}
