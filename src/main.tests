@@ -246,6 +246,7 @@ table MonthsMistake | right: Str | wrong: Str    | message: Str {
   bad_volume        | ",46,"     | ",4.6,"       | "line 2: inflow has to be a whole number from 0 to 1000000000000000000"
   negative_inflow   | ",46,"     | ",-1,"        | "line 2: inflow has to be a whole number from 0 to 1000000000000000000"
   bad_depth         | ",50,"     | ",-1.2345,"   | "line 2: evaporation_depth has to be a number with at most 3 decimal places"
+  missing_depth     | ",50,"     | ",-9999,"     | "line 2: evaporation_depth looks like a code for a missing reading"
 }
 
 test "a mistake in the months is explained" with scenarios {

@@ -50,6 +50,24 @@ for area in 105 699.999; do
   grep -q "area can't fall as its volume rises" err
 done
 
+# A code for a missing reading in 2026-06 is refused, and a depth that's only near one runs.
+with_depth() { sed "s/^2026-06,2400,32,/2026-06,2400,$1,/" "$demo/months.csv" > depth.csv; }
+
+for depth in -9999 -999 -999.9 -99999.000; do
+  with_depth "$depth"
+  code=0
+  "$PROGRAM" "$demo/agreement.json" depth.csv > out 2> err || code=$?
+  test "$code" = 1
+  test ! -s out
+  grep -q 'line 19: .* looks like a code for a missing reading' err
+done
+
+for depth in -99 -998.999 -1000 999; do
+  with_depth "$depth"
+  "$PROGRAM" "$demo/agreement.json" depth.csv > out
+  grep -q '^24 months' out
+done
+
 # A report that can't be written isn't a success.
 code=0
 "$PROGRAM" "$demo/agreement.json" "$demo/months.csv" > /dev/full 2> err || code=$?

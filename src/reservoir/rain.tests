@@ -80,6 +80,10 @@ test "a gain may be more than is held, and the totals have the net" {
   expect (tally.closing, tally.evaporated, tally.lowest_storage()) == (9, -6, 3)
 }
 
+test "the library takes a depth that the command would refuse as a code" {
+  expect evaporated(run(tank(Reserve {}, [a(3)]), wet(-9999, [0]))) == [-9999, 0]
+}
+
 test "a full party's gain overflows, and spills once the reservoir is full" {
   lake = tank(Reserve {}, [a(100), b(25)])
   expect closing(run(lake, wet(-50))) == [100, 75, 0]
