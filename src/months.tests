@@ -23,24 +23,40 @@ test "columns are found by name, in a file as a spreadsheet saves it" {
   expect parse(text, parties) == [DatedMonth { date: YearMonth { year: 2026, month: 12 }, month }]
 }
 
-test "every month that's written is read back" (
+// This goes by how a depth is printed, which is always with three decimal places.
+fn is_printed_as_code(depth: Depth) -> Bool {
+  ["-999.", "-9999.", "-99999."].any(code => "{depth}".starts_with(code))
+}
+
+// Returns the reason if the rows are refused.
+fn refusal(rows: Str) -> Text? {
+  _ = parse_rows(rows) catch e { return "{e}" }
+  none
+}
+
+test "every month that's written is read back, unless its depth is a code" (
   volumes: [Volume; 5],
   depth: Depth,
   is_padded: Bool,
 ) {
   [inflow, outlet_limit, environmental_request, first, second] = volumes
   row = "2027-01,{inflow},{depth},{outlet_limit},{environmental_request},{first},{second}"
-  expect parse_rows(if is_padded { row.replace(",", " , ") } else { row }).map(dated => dated.month)
-    == [
-      Month {
-        inflow,
-        evaporation_depth: depth,
-        outlet_limit,
-        environmental_request,
-        requests: [first, second],
-        month_of_year: 1,
-      },
-    ]
+  text = if is_padded { row.replace(",", " , ") } else { row }
+  if is_printed_as_code(depth) {
+    expect refusal(text) == "line 2: evaporation_depth looks like a code for a missing reading"
+    return
+  }
+
+  expect parse_rows(text).map(dated => dated.month) == [
+    Month {
+      inflow,
+      evaporation_depth: depth,
+      outlet_limit,
+      environmental_request,
+      requests: [first, second],
+      month_of_year: 1,
+    },
+  ]
 }
 
 test "spaces of any kind around a name don't hide its column" {
@@ -73,6 +89,27 @@ test "a depth may be negative, but is never rounded" {
   expect parse_rows("2027-01,0,-0.5,0,0,0,0")[0].month.evaporation_depth == -0.5
   cell = each("", "-", "0.0001", "-1.2345", "99999999999999999999", "-99999999999999999999")
   expect parse_rows("2027-01,0,{cell},0,0,0,0") fails Problem.bad_cell(2, "evaporation_depth", _)
+}
+
+type Thousandths = Int where -2000 <= it <= 2000
+
+// Drawn depths are seldom near a code. So these are within two of each power of ten, on either side
+// of zero, and are spelled in several ways.
+test "a depth is refused exactly when it's a code, however it's spelled" (offset: Thousandths) {
+  for digits in 1..=7 {
+    for sign in [-1, 1] {
+      depth = Depth.units(sign * (1000 * 10.pow(digits) + offset))
+      for cell in ["{depth}", " {depth}00 ", "{depth.units}e-3", "{depth}".replace("-", "-00")] {
+        rows = "2026-12,0,0,0,0,0,0\n2027-01,0,{cell},0,0,0,0"
+        if is_printed_as_code(depth) {
+          expect refusal(rows)
+            == "line 3: evaporation_depth looks like a code for a missing reading"
+        } else {
+          expect parse_rows(rows)[1].month.evaporation_depth == depth
+        }
+      }
+    }
+  }
 }
 
 test "a bad date or a short row is refused" {
