@@ -60,6 +60,10 @@ The months are CSV, as in [demo/months.csv](demo/months.csv), with a row for eac
 The columns are `month` (as in 2027-01), `inflow`, `evaporation_depth`, `outlet_limit` (the dam's),
 `environmental_request`, and `request:NAME` for each party.
 
+The command refuses a negative depth whose whole part is 999, 9999 or 99999, such as `-9999` or
+`-999.9`, since it looks like a code for a missing reading. **No other code is recognized,** so a
+depth of -99 runs as rain, and one of 9999 as evaporation. The library takes any depth.
+
 ## Wet months
 A depth is net of the rain on the lake, so a wet month's is negative. That's a gain of the depth
 times the area at the start of the month, rounded as a loss is. It comes at step 1, so it can be

@@ -10,6 +10,7 @@ pub type Problem =
   | missing_column(Text)
   | unknown_column(Text)
   | bad_cell(line: Int, column: Text, expected: Text)
+  | missing_reading(line: Int, column: Text)
   | out_of_order(line: Int, date: YearMonth, previous: YearMonth)
 
 pub Problem is Shown {
@@ -18,6 +19,8 @@ pub Problem is Shown {
       :missing_column(name) => "there's no column \"{name}\""
       :unknown_column(name) => "the column \"{name}\" isn't known"
       :bad_cell(line, column, expected) => "line {line}: {column} has to be {expected}"
+      :missing_reading(line, column) =>
+        "line {line}: {column} looks like a code for a missing reading"
       :out_of_order(line, date, previous) => "line {line}: {date} isn't the month after {previous}"
     }
   }
@@ -95,9 +98,17 @@ fn read_volume(reader: csv.Reader, column: Int) -> Volume {
   fail bad_cell(reader, column, "a whole number from 0 to {max_volume}")
 }
 
+// Records often mark a missing depth with one of these, which would run as a month of heavy rain.
+const missing_reading_codes = [-999, -9999, -99999]
+
 fn read_depth(reader: csv.Reader, column: Int) -> Depth {
-  Depth.read(reader.row[column].trim())
+  depth = Depth.read(reader.row[column].trim())
     else fail bad_cell(reader, column, "a number with at most 3 decimal places")
+  if missing_reading_codes.has(depth.to_int(:down)) {
+    fail Problem.missing_reading(reader.line, reader.names[column])
+  }
+
+  depth
 }
 
 fn bad_cell(reader: csv.Reader, column: Int, take expected: Text) -> Problem {

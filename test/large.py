@@ -47,7 +47,9 @@ def draw_plan(rng, capacity, stage_count):
 
 def draw_depth(rng, has_rain):
     if has_rain and rng.random() < 0.5:
-        return rng.choice(["-9223372036854775.808"] + [f"-{rng.uniform(0, 2000):.3f}"] * 10)
+        depth = rng.choice(["-9223372036854775.808"] + [f"-{rng.uniform(0, 2000):.3f}"] * 10)
+        is_code = depth.startswith("-999.")  # The command refuses this as a missing reading.
+        return draw_depth(rng, has_rain) if is_code else depth
     return rng.choice([9 * 10**15] + [rng.randint(0, 200)] * 20)
 
 
