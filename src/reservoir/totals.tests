@@ -137,3 +137,15 @@ test "totals that start during a restriction count it from there" {
   tally = totals_of(lake, [Month { ..drawn, inflow: 20 }, drawn]).parties[0]
   expect (tally.times_restricted, tally.longest_restriction, tally.lowest_storage()) == (1, 2, 45)
 }
+
+test "a party's months at stage 0 are counted, with or without a plan, and the reserve has none" {
+  inflows: List<Volume> = [10, 60, 0, 0, 0]
+  months = inflows.map(inflow => Month { ..still, inflow, requests: [0] })
+  planned = totals_of(planner(25), months)
+  expect [-1, 0, 1, 2, 3].map(stage => planned.parties[0].months_in_stage(stage)) == [0, 3, 0, 2, 0]
+  expect planned.reserve.months_in_stage(0) == 0
+
+  unplanned =
+    tank(Reserve {}, [Party { name: "A", capacity: 100, inflow_share: 1, initial_storage: 25 }])
+  expect totals_of(unplanned, months).parties[0].months_in_stage(0) == 5
+}
