@@ -461,6 +461,13 @@ fn expect_same_run(agreement: Agreement, months: [Month]) {
   }
 
   expect totals == model_totals(agreement, run)
+  for stage in [Int.min_value(), -1, 0, 1, 2, 3, 4, Int.max_value()] {
+    expect totals.reserve.months_in_stage(stage) == 0
+    for i, tally in totals.parties {
+      expect tally.months_in_stage(stage)
+        == run.count(month => month.statement.parties[i].stage == stage)
+    }
+  }
 }
 
 test "every statement, shortage and total matches the model's" (

@@ -63,6 +63,11 @@ pub fn Totals.new(lake: Reservoir) -> Totals {
   claim result.environmental_release == 0 and result.environmental_shortage == 0
   claim result.environmental_months_short == 0
   claim every tally in result.parties { tally.lowest() == tally.opening }
+  claim every stage: Int {
+    result.reserve.months_in_stage(stage) == 0
+      and every tally in result.parties { tally.months_in_stage(stage) == 0 }
+  }
+
   claim result.is_balanced()
 
   held = lake.holdings
@@ -214,8 +219,7 @@ spec fn Tally.adds_stage(self, before: Tally, stage: Int) -> Bool {
         before.longest_restriction
       })
     and every counted: Int {
-      counted < 1
-        or @months_in_stage(counted) - before.months_in_stage(counted) == one_if(counted == stage)
+      @months_in_stage(counted) - before.months_in_stage(counted) == one_if(counted == stage)
     }
 }
 
