@@ -155,8 +155,9 @@ test "the town saves in space that the farms aren't using" {
 If some trigger is a list, give each `Month` its `month_of_year`, from 1 to 12. Otherwise `advance`
 fails with a `RefusedMonth`, whose `reason()` says why. That type's older name, `WrongRequestCount`,
 still works. An `Account` has the month's `stage` and `cut`, and a `Tally` has `cut`,
-`months_in_stage(n)`, `times_restricted`, `longest_restriction` and `lowest_storage()`. Months at
-stage 0 aren't counted, and `months_in_stage(0)` panics.
+`months_in_stage(n)`, `times_restricted`, `longest_restriction` and `lowest_storage()`. A party's
+`months_in_stage(0)` counts its unrestricted months, with or without a plan. Any number that was
+never its stage gives 0, and so does every number for the reserve.
 
 A `Depth` may be negative, and after such a month so may any `evaporated`.
 
@@ -247,9 +248,9 @@ in proportion but for two units each, and how the second round shares the outlet
 **Over a run**
 - The totals start from what's held. Adding a statement adds that month's flows, cuts and shortages,
   counts the month for those that went short, and updates the closing and lowest storages.
-- A party's month at stage 1 or deeper is counted under that stage alone, and starts or lengthens a
-  restriction. A month at stage 0 ends the restriction. The totals keep the number of restrictions
-  and the length of the longest.
+- A party's month is counted under its own stage alone, even if that's 0, and asking for any stage
+  never panics. A month at stage 1 or deeper starts or lengthens a restriction, and one at stage 0
+  ends it. The totals keep the number of restrictions and the length of the longest.
 - A statement is added exactly when it opens with the storages that the totals close with, and if
   it's refused then nothing changes. So whichever of the library's statements are offered, in
   whatever order, each holder's totals balance.

@@ -287,6 +287,7 @@ fn model_tally(party: Party, position: Int, run: [Outcome]) -> Tally {
     outlet_shortage: unmet.sum(month => month.no_outlet),
     months_short: unmet.count(month => month.no_water > 0 or month.no_outlet > 0),
     cut: accounts.sum(account => account.cut),
+    unrestricted_months: accounts.count(account => account.stage == 0),
     stage_months: List.filled_by(deepest, i => accounts.count(account => account.stage == i + 1)),
     times_restricted: restrictions.size,
     current_restriction: if marks.ends_with("x") { restrictions[restrictions.size - 1] } else { 0 },

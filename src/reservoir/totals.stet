@@ -19,6 +19,7 @@ pub data Tally {
   outlet_shortage: i128 = 0,
   months_short: Int = 0,
   cut: i128 = 0,
+  unrestricted_months: Int = 0,  // These are the months at stage 0.
   stage_months: List<Int> = [],  // This runs from stage 1 to the deepest that has been reached.
 
   // A restriction is an unbroken run of months at stage 1 or deeper. Its length is in months.
@@ -28,11 +29,12 @@ pub data Tally {
   drawdown: Int = 0,  // The furthest below `opening` that any month has closed.
 }
 
-// A month counts only under its own stage.
+// A month counts only under its own stage. The reserve has no stages, so its count is always 0.
 pub fn Tally.months_in_stage(self, stage: Int) -> Int {
-  require stage >= 1
+  claim never panics
 
-  if stage <= @stage_months.size { @stage_months[stage - 1] } else { 0 }
+  if stage == 0 { return @unrestricted_months }
+  if 1 <= stage <= @stage_months.size { @stage_months[stage - 1] } else { 0 }
 }
 
 // The least of the opening storage and every closing storage.
@@ -143,6 +145,7 @@ fn Tally.add_party(edit self, account: Account) {
 
 fn Tally.count_stage(edit self, stage: Size) {
   if stage == 0 {
+    @unrestricted_months += 1
     @current_restriction = 0
     return
   }

@@ -30,6 +30,7 @@ test "shortages are added up, and so are the months that had one" {
     shortage: 20,
     outlet_shortage: 5,
     months_short: 2,
+    unrestricted_months: 4,
     drawdown: 50,
   }
 
@@ -86,7 +87,8 @@ test "a month that's repeated, skipped or from another reservoir is refused" {
   stray = each(first, third, other.advance(drawn))
   expect totals.add(stray) fails NotNextMonth {}
   totals.add(second)
-  expect totals.parties[0] == Tally { opening: 50, released: 20, closing: 30, drawdown: 20 }
+  expect totals.parties[0]
+    == Tally { opening: 50, released: 20, closing: 30, unrestricted_months: 2, drawdown: 20 }
 }
 
 test "a month with another reserve or other parties is refused" {
