@@ -72,8 +72,6 @@
   may be, but with the month's inflow it's at most 10^18, and the rest of it isn't counted.
 - A gain is its holder's own water from then on, so it can be released, overflow or spill that
   month. In a wet month nobody's evaporation is positive.
-- All the water can be released. To allow for dead storage, measure volumes from the lowest outlet,
-  and start the curve with the area at that level.
 - Neither a shortage nor a cut is owed later. Each month's requests stand alone.
 - A stage holds for the whole month, so a party can be cut while the reservoir spills. The water
   that a cut saves is stored like any other: it evaporates, pays for the environment and may spill.

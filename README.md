@@ -64,6 +64,14 @@ The command refuses a negative depth whose whole part is 999, 9999 or 99999, suc
 `-999.9`, since it looks like a code for a missing reading. **No other code is recognized,** so a
 depth of -99 runs as rain, and one of 9999 as evaporation. The library takes any depth.
 
+### Dead storage
+All the water can be released. To allow for dead storage, measure volumes from the lowest outlet,
+and start the curve with the area at that level.
+
+**This understates shortages when the lake is nearly empty,** since water below the lowest outlet
+never evaporates, though rain on it counts. If an empty lake's depths alternate between a loss and a
+gain of 10 units, a party that asks for 10 a month releases 60 in a year, out of no net rain.
+
 ## Wet months
 A depth is net of the rain on the lake, so a wet month's is negative. That's a gain of the depth
 times the area at the start of the month, rounded as a loss is. It comes at step 1, so it can be

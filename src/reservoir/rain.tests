@@ -199,3 +199,13 @@ test "when no party has anything stored, a gain is divided as inflow is" {
   expect evaporated(month) == [-2, -6, -4] and closing(month) == [2, 6, 50]
   expect month.inflow == 0
 }
+
+// This is README.md's warning about dead storage.
+test "an empty lake loses nothing to evaporation, but still catches rain" {
+  var lake = tank(Reserve {}, [a(0)]), released = 0
+  for month in 0..12 {
+    released += lake.advance(wet(if month % 2 == 0 { 10 } else { -10 }, [10])).released
+  }
+
+  expect released == 60
+}
