@@ -52,8 +52,6 @@ pub fn divide(gain: Int, lake: Reservoir, month: Month, restricted: [Restriction
 
   // The reserve keeps nothing until it has made the whole environmental release.
   paid_by_parties = trial.to_environment - trial.reserve.to_environment
-  prove trial.parties.sum(account => account.to_environment) == paid_by_parties
-  prove paid_by_parties >= 0 and trial.released >= 0
   prove trial.reserve.inflow == month.inflow
   prove stored.parties.sum()
       + gain

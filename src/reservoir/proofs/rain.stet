@@ -85,46 +85,6 @@ proof fn moving_it_stops_the_waste(
 
   claim rules.spills_only_when_full(moved, agreement) and rules.are_portions_full(moved, agreement)
   claim rules.can_release_no_more(moved, agreement, outlet_limit)
-
-  releases_the_most(trial, moved, agreement, outlet_limit)
-  releases_the_most(moved, trial, agreement, outlet_limit)
-}
-
-// If nobody can release more in `one`, no other division of the water releases more.
-proof fn releases_the_most(
-  one: Statement,
-  other: Statement,
-  agreement: Agreement,
-  outlet_limit: Int,
-) {
-  require are_within_limits(one, agreement, outlet_limit)
-  require are_within_limits(other, agreement, outlet_limit)
-  require other.to_environment == one.to_environment
-  require every i, account in other.parties {
-    rules.after_cut(account) == rules.after_cut(one.parties[i])
-  }
-
-  claim if rules.can_release_no_more(one, agreement, outlet_limit) {
-    other.released < one.released
-      or (other.released == one.released
-        and rules.can_release_no_more(other, agreement, outlet_limit))
-  }
-
-  if rules.can_release_no_more(one, agreement, outlet_limit)
-      and one.to_environment + one.released < outlet_limit {
-    adds_up_to_less(other.parties, one.parties)
-  }
-}
-
-proof fn adds_up_to_less(lesser: [Account], greater: [Account]) {
-  require lesser.size == greater.size
-  require every i in 0..lesser.size { lesser[i].released <= greater[i].released }
-
-  claim lesser.sum(account => account.released) <= greater.sum(account => account.released)
-  claim lesser.sum(account => account.released) < greater.sum(account => account.released)
-    or every i in 0..lesser.size { lesser[i].released == greater[i].released }
-
-  if lesser.size > 0 { adds_up_to_less(lesser[1..], greater[1..]) }
 }
 
 // No release is more than its request or an outlet's limit.

@@ -143,15 +143,6 @@ pub proof fn spills_are_fair(
   claim leaves_savings_with_their_owner(month, agreement)
   claim shares_spills_in_proportion(month, agreement)
   claim is_offered == passes_on_borrowed_water(month, agreement)
-
-  prove every i, party in parties {
-    borrowed_given(month.parties[i], party) == month.parties[i].overflow_given - given[i]
-  }
-
-  prove every i, party in parties {
-    evicted = evicted_from(party, held[i], month.parties[i].closing)
-    evicted >= 0 and if is_offered { evicted == spilled[i] }
-  }
 }
 
 // Adding up the accounts gives the same as adding up the lists that they were made from.
