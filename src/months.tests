@@ -42,10 +42,8 @@ test "every month that's written is read back, unless its depth is a code" (
   [inflow, outlet_limit, environmental_request, first, second] = volumes
   row = "2027-01,{inflow},{depth},{outlet_limit},{environmental_request},{first},{second}"
   text = if is_padded { row.replace(",", " , ") } else { row }
-  if is_printed_as_code(depth) {
-    expect refusal(text) == "line 2: evaporation_depth looks like a code for a missing reading"
-    return
-  }
+  expect (refusal(text) is not none) == is_printed_as_code(depth)
+  if is_printed_as_code(depth) { return }
 
   expect parse_rows(text).map(dated => dated.month) == [
     Month {
