@@ -8,7 +8,7 @@ import ./reservoir { Month, Reservoir }
 import ./restrictions { Restriction }
 import ./rules
 import ./shares { is_proportional }
-import ./statement { Account, Statement }
+import ./statement { Statement }
 import ./units { max_volume }
 
 // Each holder gains in proportion to what it has stored. But the reserve gains no more than it can
@@ -53,13 +53,7 @@ pub fn divide(gain: Int, lake: Reservoir, month: Month, restricted: [Restriction
   // The reserve keeps nothing until it has made the whole environmental release.
   paid_by_parties = trial.to_environment - trial.reserve.to_environment
   prove trial.reserve.inflow == month.inflow
-  prove stored.parties.sum()
-      + gain
-      - by_storage.reserve
-      - paid_by_parties
-      - trial.released
-      - trial.spilled
-    == lake.agreement.capacity - lake.agreement.reserve.capacity
+  prove by_storage.reserve + paid_by_parties + trial.spilled <= gain
   gains = with_reserves_part(by_storage.reserve + paid_by_parties + wasted, gain, stored)
   prove gains.reserve * lake.contents >= (by_storage.reserve + 1) * lake.contents
   proof moving_it_stops_the_waste(

@@ -155,6 +155,9 @@ pub fn settle(parties: [Party], holdings: [Int], needs: [Volume], outlet_room: I
       and evicted[i] == evicted_from(party, holdings[i], kept[i])
   }
 
+  // Overflow is left over only once all the room is filled.
+  prove received.sum() == overflow.sum() or stored == room
+
   Settlement { given, received, released, spilled, kept }
 }
 

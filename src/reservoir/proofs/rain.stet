@@ -58,7 +58,8 @@ pub proof fn is_reported_fairly(
   claim rules.divides_a_gain_by_storage(statement, lake.agreement)
 }
 
-// `moved` is the same month as `trial`, but the reserve has kept what `trial` wasted.
+// `moved` is the same month as `trial`, but the reserve has kept what `trial` wasted. Both
+// release the same, since a month that spills releases the most that any division could.
 proof fn moving_it_stops_the_waste(
   trial: Statement,
   moved: Statement,
