@@ -129,12 +129,9 @@ pub fn of_month(
   needs = releases.needs(parties, requests, granted, outlet_left)
   remaining = shares.minus(available.parties, granted)
   fitted = space.settle(parties, remaining, needs, outlet_left)
-  prove none_negative(fitted.released) and fitted.released.sum() >= 0
-
-  outlet_unused = outlet_left - add_up(fitted.released)
-  unmet = releases.needs(parties, requests, shares.plus(granted, fitted.released), outlet_unused)
   spec unoffered = fitted
-  settled = spills.offer(fitted, parties, unmet, outlet_unused)
+  settled = spills.offer(fitted, parties, needs, outlet_left)
+  prove none_negative(settled.released) and settled.released.sum() >= 0
   all_rounds = shares.plus(granted, settled.released)
   released = add_up(all_rounds)
   spilled = add_up(settled.spilled)
@@ -236,7 +233,7 @@ pub fn of_month(
   prove if offered.sum() > 0 { rules.passes_on_borrowed_water(statement, agreement) }
   proof rules.all_rounds_are_fair(
     statement, agreement, month.outlet_limit, granted, unoffered.released, offered,
-    unoffered.received, room, needs, unmet,
+    unoffered.received, room, needs,
   )
 
   statement

@@ -4,24 +4,25 @@
 // need left.
 import ./agreement { Party }
 import ./releases { are_needs }
-import ./shares { can_add_up, keeps_up, minus, none_negative, plus }
+import ./shares { add_up, can_add_up, keeps_up, minus, none_negative, plus }
 import ./space { Settlement }
 import ./units { Volume }
 
-// `needs` and `outlet_room` are what's left after the second round of releases. What's taken is
-// released at once, and counts as overflow given and received.
+// `needs` and `outlet_room` are those that `settled` was given. What's taken is released at once,
+// and counts as overflow given and received.
 pub fn offer(
   take settled: Settlement,
   parties: [Party],
   needs: [Volume],
   outlet_room: Int,
 ) -> Settlement {
-  proved require can_offer(settled, needs) and are_needs(needs, parties, outlet_room)
+  proved require can_offer(settled, needs, outlet_room) and are_needs(needs, parties, outlet_room)
   proved require can_add_up(parties.map(party => party.capacity))
   proved require can_add_up(parties.map(party => party.inflow_share))
 
   spec count = parties.size
   spec before = old settled
+  spec unused = outlet_room - before.released.sum()
   spec passed = result.released.sum() - before.released.sum()
 
   claim never panics
@@ -33,25 +34,21 @@ pub fn offer(
   claim every i in 0..count {
     0 <= result.spilled[i] <= before.spilled[i]
       and result.given[i] - before.given[i] == before.spilled[i] - result.spilled[i]
-      and 0 <= result.released[i] - before.released[i] <= needs[i]
+      and 0 <= result.released[i] - before.released[i] <= min(needs[i] - before.released[i], unused)
       and result.received[i] - before.received[i] == result.released[i] - before.released[i]
   }
 
-  claim 0 <= passed <= outlet_room and result.spilled.sum() == before.spilled.sum() - passed
+  claim 0 <= passed <= unused and result.spilled.sum() == before.spilled.sum() - passed
   claim result.given.sum() == before.given.sum() + passed
   claim result.received.sum() == before.received.sum() + passed
-  claim if passed == 0 {
-    result == before
-  } else {
-    any need in needs { need > 0 }
-  }
-
+  claim passed > 0 or result == before
+  claim passed == 0 or any i in 0..count { before.released[i] < needs[i] }
   claim passed == 0 or any i in 0..count { result.given[i] > before.given[i] }
 
   // Water still spills only once every need is met, or the dam's outlet is full.
   claim result.spilled.sum() == 0
-    or passed == outlet_room
-    or every i in 0..count { result.released[i] - before.released[i] == needs[i] }
+    or passed == unused
+    or every i in 0..count { result.released[i] == needs[i] }
 
   // The water goes by inflow shares and a busy outlet by capacities, and each borrower has the same
   // part of its spill passed on.
@@ -59,9 +56,9 @@ pub fn offer(
     every j, other in parties {
       ours = result.released[i] - before.released[i]
       theirs = result.released[j] - before.released[j]
-      ours == needs[i]
+      ours == min(needs[i] - before.released[i], unused)
         or keeps_up(ours, party.inflow_share, theirs, other.inflow_share)
-        or (passed == outlet_room and keeps_up(ours, party.capacity, theirs, other.capacity))
+        or (passed == unused and keeps_up(ours, party.capacity, theirs, other.capacity))
     }
   }
 
@@ -79,17 +76,17 @@ pub fn offer(
   would_spill = settled.spilled.sum()
   if would_spill == 0 { return settled }
 
-  weights: List<Int> = parties.map(party => party.inflow_share)
-  limits: List<Int> = needs.map(need => need)
-  taken = shares.by_weight_up_to(would_spill, weights, limits)
-  released = releases.grant(parties, taken, needs, outlet_room)
+  outlet_left = outlet_room - add_up(settled.released)
+  unmet = List.filled_by(parties.size, i => min(needs[i] - settled.released[i], outlet_left))
+  taken = shares.by_weight_up_to(would_spill, parties.map(party => party.inflow_share), unmet)
+  released = releases.grant(parties, taken, needs, outlet_left)
   prove released.sum() <= taken.sum() <= would_spill
-  prove released == taken or released.sum() == outlet_room
-  prove taken == limits or taken.sum() == would_spill
+  prove released == taken or released.sum() == outlet_left
+  prove taken == unmet or taken.sum() == would_spill
   prove every i, party in parties {
     every j, other in parties {
       released[i] < taken[i]
-        or released[i] == needs[i]
+        or released[i] == unmet[i]
         or keeps_up(released[i], party.inflow_share, released[j], other.inflow_share)
     }
   }
@@ -105,8 +102,9 @@ pub fn offer(
   }
 }
 
-// Each list has an amount for each need, and no sum that the offer makes is too large for an Int.
-spec fn can_offer(settled: Settlement, needs: [Volume]) -> Bool {
+// Each list has an amount for each need, the releases are within the needs and the outlet, and no
+// sum that the offer makes is too large for an Int.
+spec fn can_offer(settled: Settlement, needs: [Volume], outlet_room: Int) -> Bool {
   count = needs.size
 
   settled.given.size == count
@@ -115,8 +113,10 @@ spec fn can_offer(settled: Settlement, needs: [Volume]) -> Bool {
     and settled.spilled.size == count
     and none_negative(settled.spilled)
     and can_add_up(settled.spilled)
+    and settled.released.sum() <= outlet_room
     and every i in 0..count {
       0 <= settled.given[i] <= Int.max_value() - settled.spilled[i]
-        and 0 <= settled.released[i] <= settled.received[i] <= Int.max_value() - needs[i]
+        and 0 <= settled.released[i] <= needs[i]
+        and 0 <= settled.received[i] <= Int.max_value() - needs[i]
     }
 }

@@ -3,7 +3,7 @@ part of rules
 
 // `first` is released from the parties' own water, and `second` from the overflow that they
 // `received`. `room` and `needs` are what they had between the two. `third` is released from
-// borrowed water, to meet what was still `unmet`.
+// borrowed water.
 pub proof fn all_rounds_are_fair(
   month: Statement,
   agreement: Agreement,
@@ -14,14 +14,13 @@ pub proof fn all_rounds_are_fair(
   received: [Int],
   room: [Int],
   needs: [Volume],
-  unmet: [Volume],
 ) {
   spec parties = agreement.parties
   spec outlet_left = outlet_limit - month.to_environment - first.sum()
   spec outlet_unused = outlet_left - second.sum()
 
   require month.parties.size == parties.size, first.size == parties.size
-  require third.size == parties.size, unmet.size == parties.size
+  require third.size == parties.size
   require is_passed_fairly(received, second, parties, room, needs)
   require month.released == first.sum() + second.sum() + third.sum()
   require none_negative(second), none_negative(third), third.sum() <= outlet_unused
@@ -35,8 +34,7 @@ pub proof fn all_rounds_are_fair(
       and needs[i] == min(allowed - first[i], outlet_left)
       and second[i] <= min(received[i], needs[i])
       and (second[i] == min(received[i], needs[i]) or second.sum() == outlet_left)
-      and unmet[i] == min(allowed - first[i] - second[i], outlet_unused)
-      and third[i] <= unmet[i]
+      and second[i] + third[i] <= needs[i]
       and room[i] == max(parties[i].capacity - (own_water(account) - first[i]), 0)
       and if room[i] > 0 {
         account.closing == parties[i].capacity - room[i] + received[i] - second[i]
@@ -57,7 +55,7 @@ pub proof fn all_rounds_are_fair(
 
   require every i, party in parties {
     every j, other in parties {
-      third[i] == unmet[i]
+      third[i] == min(needs[i] - second[i], outlet_unused)
         or third.sum() == outlet_unused
         or keeps_up(third[i], party.inflow_share, third[j], other.inflow_share)
     }
@@ -65,7 +63,7 @@ pub proof fn all_rounds_are_fair(
 
   require month.spilled == 0
     or third.sum() == outlet_unused
-    or every i in 0..parties.size { third[i] == unmet[i] }
+    or every i in 0..parties.size { second[i] + third[i] == needs[i] }
 
   claim leaves_nobody_short_in_a_spill(month, agreement, outlet_limit)
   claim releases_only_what_each_has(month)
