@@ -130,6 +130,15 @@ pub fn of_month(
   remaining = shares.minus(available.parties, granted)
   fitted = space.settle(parties, remaining, needs, outlet_left)
   spec unoffered = fitted
+
+  // Nobody can lose or receive more than there is, so the offer's sums fit.
+  prove none_negative(fitted.given)
+    and none_negative(fitted.spilled)
+    and none_negative(fitted.released)
+  prove remaining.sum() <= 2 * max_volume and fitted.spilled.sum() <= 2 * max_volume
+  prove every i in 0..parties.size { fitted.given[i] <= remaining[i] <= 2 * max_volume }
+  prove every i in 0..parties.size { fitted.spilled[i] <= 2 * max_volume }
+  prove every i in 0..parties.size { 0 <= fitted.received[i] <= 2 * max_volume }
   settled = spills.offer(fitted, parties, needs, outlet_left)
   prove none_negative(settled.released) and settled.released.sum() >= 0
   all_rounds = shares.plus(granted, settled.released)
