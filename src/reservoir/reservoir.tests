@@ -104,7 +104,7 @@ test "a month has to have a request for each party" {
   expect lake.contents == 0
 }
 
-// The rest are the examples in NOTES.md.
+// The rest are outcomes that follow from the rules, but may surprise a party.
 const full_town = Party { name: "Town", capacity: 100, inflow_share: 99, initial_storage: 100 }
 const empty_farms = Party { name: "Farms", capacity: 100, inflow_share: 1 }
 
