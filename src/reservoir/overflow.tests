@@ -1,7 +1,7 @@
 // Months in which one party overflows while another is short of its own water.
 import ./agreement { Party, Reserve }
 import ./reservoir { Month }
-import ./samples { tank }
+import ./samples { plan, tank }
 import ./statement { Statement }
 import ./units { Volume, max_volume }
 
@@ -116,6 +116,24 @@ test "borrowed water that would spill goes to a party that's short, and none is 
   month = run([saver, empty], flood)
   expect outcome(month, 1) == Outcome { received: 40, released: 50, closing: 0 }
   expect losses(month, 0) == (40, 850, 200)
+}
+
+test "overflow and borrowed water can both pass in one month" {
+  parties = [Party { ..full, inflow_share: 19, borrow_limit: 170 }, empty]
+  month = run(parties, Month { ..flood, inflow: 200, requests: [0, 80] })
+
+  // B releases its own 10, then 20 of overflow, and then 50 of borrowed water.
+  expect month.parties[1].inflow == 10
+  expect outcome(month, 1) == Outcome { received: 70, released: 80, closing: 0 }
+  expect losses(month, 0) == (70, 20, 200)
+}
+
+test "a cut limits the need for borrowed water" {
+  parties = [saver, Party { ..empty, drought_plan: plan }]
+  month = run(parties, Month { ..flood, requests: [0, 100] })
+  expect (month.parties[1].stage, month.parties[1].cut) == (2, 40)
+  expect outcome(month, 1) == Outcome { received: 50, released: 60, closing: 0 }
+  expect losses(month, 0) == (50, 840, 200)
 }
 
 test "a party is offered no more borrowed water than its own outlet has left" {

@@ -200,6 +200,19 @@ test "when no party has anything stored, a gain is divided as inflow is" {
   expect month.inflow == 0
 }
 
+test "one stored unit takes all the gain that a full reserve can't hold" {
+  full = Reserve { capacity: 1000, initial_storage: 1000 }
+  thirsty = Party { ..b(0), capacity: 1000, inflow_share: 9 }
+
+  with_a_unit = run(tank(full, [Party { ..a(1), capacity: 1000 }, thirsty]), wet(-100, [0, 90]))
+  expect evaporated(with_a_unit) == [-100, 0, 0] and closing(with_a_unit) == [101, 0, 1000]
+  expect with_a_unit.parties.map(account => account.shortage()) == [0, 90]
+
+  with_none = run(tank(full, [Party { ..a(0), capacity: 1000 }, thirsty]), wet(-100, [0, 90]))
+  expect evaporated(with_none) == [-10, -90, 0]
+  expect with_none.parties.map(account => account.shortage()) == [0, 0]
+}
+
 // This is README.md's warning about dead storage.
 test "an empty lake loses nothing to evaporation, but still catches rain" {
   var lake = tank(Reserve {}, [a(0)]), released = 0

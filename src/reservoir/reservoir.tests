@@ -123,6 +123,21 @@ test "a borrower's own overflow can push out what it had saved" {
   expect month.parties.map(account => (account.inflow, account.closing)) == [(40, 110), (0, 90)]
 }
 
+test "a spill doesn't count for the environment" {
+  var lake = tank(Reserve {}, [Party { ..full_town, inflow_share: 1 }])
+  month = lake.advance(Month {
+    inflow: 1000,
+    outlet_limit: 50,
+    environmental_request: 80,
+    requests: [20],
+  })
+
+  expect (month.to_environment, month.environmental_shortage()) == (50, 30)
+  town = month.parties[0]
+  expect (town.released, town.shortage(), town.outlet_shortage()) == (0, 20, 20)
+  expect (town.spilled, town.closing) == (950, 100)
+}
+
 test "rounding can favour the same party every month" {
   var lake = tank(Reserve {}, [
     Party { name: "Town", capacity: 20_000, inflow_share: 96 },

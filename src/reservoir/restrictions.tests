@@ -139,3 +139,14 @@ test "a list of triggers needs the month of the year, and a refusal changes noth
   expect lake.holdings.parties == [48] and lake.stages == [1]
   expect lake.advance(Month { ..asking([4]), month_of_year: 1 }).parties[0].stage == 1
 }
+
+test "a list of equal triggers still needs the month of the year, but in any order" {
+  stage = Stage { below: :by_month(List.filled(12, Volume(60))), cut_percent: 50 }
+  var lake = alone(50, DroughtPlan { stages: [stage] })
+  expect refusal(edit lake, asking([10])).0 == :no_month_of_year and lake.holdings.parties == [50]
+
+  for (month_of_year, closing) in [(7, 45), (3, 40)] {
+    month = lake.advance(Month { ..asking([10]), month_of_year })
+    expect outcome(month.parties[0]) == Outcome { stage: 1, cut: 5, released: 5, closing }
+  }
+}

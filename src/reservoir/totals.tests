@@ -69,6 +69,20 @@ test "each tally balances" (record: List<[u8; 5]>) {
   }
 }
 
+test "the reserve has a lowest storage, as a party does" {
+  lake = tank(Reserve { capacity: 50, initial_storage: 30 }, [
+    Party { name: "A", capacity: 100, inflow_share: 1, initial_storage: 40 },
+  ])
+
+  totals = totals_of(lake, [
+    Month { ..still, environmental_request: 25, requests: [15] },
+    Month { ..still, inflow: 100, requests: [0] },
+  ])
+
+  expect (totals.reserve.lowest_storage(), totals.reserve.closing) == (5, 50)
+  expect (totals.parties[0].lowest_storage(), totals.parties[0].closing) == (25, 80)
+}
+
 test "the largest floods add up exactly" {
   lake = tank(Reserve {}, [Party { name: "All", capacity: max_volume, inflow_share: max_volume }])
   flood = Month { inflow: max_volume, outlet_limit: 0, requests: [max_volume] }
