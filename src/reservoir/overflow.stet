@@ -42,9 +42,12 @@ pub fn pass_on(
     return Passed { received: List.filled(parties.size, 0), released: List.filled(parties.size, 0) }
   }
 
+  // Step 5.
   weights: List<Int> = parties.map(party => party.inflow_share)
   limits = List.filled_by(parties.size, i => room[i] + needs[i])
   taken = shares.by_weight_up_to(total, weights, limits)
+
+  // Step 6.
   released = releases.grant(parties, taken, needs, outlet_room)
   unreleased = minus(taken, released)
 

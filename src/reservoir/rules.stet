@@ -6,7 +6,7 @@ import ./curve { is_evaporation }
 import ./drought { MonthOfYear }
 import ./overflow { is_passed_fairly }
 import ./shares { is_proportional, keeps_up, nearly_keeps_up, none_negative }
-import ./space { borrowing_of, evicted_from, overflow_of }
+import ./space { Settlement, borrowing_of, evicted_from, overflow_of }
 import ./statement { Account, Statement }
 import ./units { Depth, Volume }
 

@@ -126,15 +126,6 @@ spec fn is_partly_filled(filled: [Int], open_weights: [Int], limits: [Int]) -> B
     }
 }
 
-pub fn add_up(amounts: [Int]) -> Int {
-  proved require none_negative(amounts) and can_add_up(amounts)
-
-  claim never panics
-  claim result == amounts.sum() and result >= 0
-
-  amounts.sum()
-}
-
 // Adds two lists, position by position.
 pub fn plus(amounts: [Int], gains: [Int]) -> List<Int> {
   proved require gains.size == amounts.size

@@ -19,6 +19,14 @@ pub data Settlement {
   kept: List<Int>,
 }
 
+pub spec fn Settlement.has_none_negative(self) -> Bool {
+  none_negative(@given)
+    and none_negative(@received)
+    and none_negative(@released)
+    and none_negative(@spilled)
+    and none_negative(@kept)
+}
+
 pub spec fn overflow_of(party: Party, held: Int) -> Int {
   max(held - party.capacity - party.borrow_limit, 0)
 }
@@ -70,6 +78,11 @@ pub fn settle(parties: [Party], holdings: [Int], needs: [Volume], outlet_room: I
   claim result.given.sum() == result.received.sum()
   claim result.spilled.sum() == max(holdings.sum() - result.released.sum() - space, 0)
   claim result.kept.sum() == min(holdings.sum() - result.released.sum(), space)
+
+  // Nobody loses or receives more than there is, so step 8's sums fit in an Int.
+  claim result.spilled.sum() <= holdings.sum() and every i in 0..count {
+    result.given[i] + result.spilled[i] <= holdings.sum() and result.received[i] <= holdings.sum()
+  }
 
   // A party keeps all that fits in its own portion, and no more than it may borrow besides.
   claim every i, party in parties {
@@ -131,10 +144,13 @@ pub fn settle(parties: [Party], holdings: [Int], needs: [Volume], outlet_room: I
   prove excess.sum() <= holdings.sum()
   prove none_negative(borrowing) and none_negative(overflow) and none_negative(room)
   prove can_add_up(borrowing) and can_add_up(overflow)
+
+  // Steps 5 and 6.
   Passed { received, released } = pass_on(overflow.sum(), parties, room, needs, outlet_room)
   stored = minus(received, released)
   given = shares.by_weight(received.sum(), overflow)
 
+  // Step 7.
   still_empty = room.sum() - stored.sum()
   evicted = shares.by_weight(max(borrowing.sum() - still_empty, 0), borrowing)
   spilled = plus(evicted, minus(overflow, given))

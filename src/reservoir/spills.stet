@@ -4,7 +4,7 @@
 // need left.
 import ./agreement { Party }
 import ./releases { are_needs }
-import ./shares { add_up, can_add_up, keeps_up, minus, none_negative, plus }
+import ./shares { can_add_up, keeps_up, minus, none_negative, plus }
 import ./space { Settlement }
 import ./units { Volume }
 
@@ -76,7 +76,7 @@ pub fn offer(
   would_spill = settled.spilled.sum()
   if would_spill == 0 { return settled }
 
-  outlet_left = outlet_room - add_up(settled.released)
+  outlet_left = outlet_room - settled.released.sum()
   unmet = List.filled_by(parties.size, i => min(needs[i] - settled.released[i], outlet_left))
   taken = shares.by_weight_up_to(would_spill, parties.map(party => party.inflow_share), unmet)
   released = releases.grant(parties, taken, needs, outlet_left)

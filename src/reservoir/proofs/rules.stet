@@ -1,21 +1,21 @@
 // Why a statement keeps the rules, though it adds the three rounds of releases together.
 part of rules
 
-// `first` is released from the parties' own water, and `second` from the overflow that they
-// `received`. `room` and `needs` are what they had between the two. `third` is released from
-// borrowed water.
+// `first` is released from the parties' own water, and `third` from borrowed water. `before_offer`
+// has the overflow that they received and released between the two, given their `room` and `needs`.
 pub proof fn all_rounds_are_fair(
   month: Statement,
   agreement: Agreement,
   outlet_limit: Int,
   first: [Int],
-  second: [Int],
+  before_offer: Settlement,
   third: [Int],
-  received: [Int],
   room: [Int],
   needs: [Volume],
 ) {
   spec parties = agreement.parties
+  spec second = before_offer.released
+  spec received = before_offer.received
   spec outlet_left = outlet_limit - month.to_environment - first.sum()
   spec outlet_unused = outlet_left - second.sum()
 
@@ -83,16 +83,17 @@ pub proof fn all_rounds_are_fair(
   }
 }
 
-// `held` is what each party had left of its own water. `given` and `spilled` are what it would have
-// lost of that if no borrowed water had been offered.
+// `held` is what each party had left of its own water. `before_offer` has what it would have lost
+// of that if no borrowed water had been offered.
 pub proof fn spills_are_fair(
   month: Statement,
   agreement: Agreement,
   held: [Int],
-  given: [Int],
-  spilled: [Int],
+  before_offer: Settlement,
 ) {
   spec parties = agreement.parties
+  spec given = before_offer.given
+  spec spilled = before_offer.spilled
   spec is_offered = any i, account in month.parties { account.overflow_given > given[i] }
 
   require month.parties.size == parties.size, held.size == parties.size
@@ -141,32 +142,4 @@ pub proof fn spills_are_fair(
   claim leaves_savings_with_their_owner(month, agreement)
   claim shares_spills_in_proportion(month, agreement)
   claim is_offered == passes_on_borrowed_water(month, agreement)
-}
-
-// Adding up the accounts gives the same as adding up the lists that they were made from.
-pub proof fn flows_add_up(
-  accounts: [Account],
-  evaporated: [Int],
-  inflow: [Int],
-  to_environment: [Int],
-  released: [Int],
-  given: [Int],
-  received: [Int],
-  spilled: [Int],
-) {
-  require accounts.map(account => account.evaporated) == evaporated
-  require accounts.map(account => account.inflow) == inflow
-  require accounts.map(account => account.to_environment) == to_environment
-  require accounts.map(account => account.released) == released
-  require accounts.map(account => account.overflow_given) == given
-  require accounts.map(account => account.overflow_received) == received
-  require accounts.map(account => account.spilled) == spilled
-
-  claim accounts.sum(account => account.evaporated) == evaporated.sum()
-  claim accounts.sum(account => account.inflow) == inflow.sum()
-  claim accounts.sum(account => account.to_environment) == to_environment.sum()
-  claim accounts.sum(account => account.released) == released.sum()
-  claim accounts.sum(account => account.overflow_given) == given.sum()
-  claim accounts.sum(account => account.overflow_received) == received.sum()
-  claim accounts.sum(account => account.spilled) == spilled.sum()
 }
