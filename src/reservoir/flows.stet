@@ -47,24 +47,25 @@ pub fn of_month(
     or (lake.holdings.parties.sum() - evaporated.parties.sum() > portions
       and month.inflow < reserve_need(lake, month, evaporated.total()) + evaporated.reserve)
 
+  // The rules that hold however the caller restricted the parties and divided the evaporation.
   claim rules.accounts_for_every_unit(result)
+  claim rules.reports_shortages(result, terms, month.outlet_limit)
   claim rules.divides_inflow_as_agreed(result, terms)
   claim rules.serves_the_environment_first(result, month.outlet_limit)
   claim rules.shares_the_environmental_release(result)
   claim rules.releases_only_what_each_has(result)
-  claim rules.releases_own_water_first(result, terms)
-  claim rules.shares_the_outlet_by_capacity(result, terms)
-  claim rules.shares_the_outlet_for_overflow(result, terms, month.outlet_limit)
-  claim rules.releases_all_that_outlets_allow(result, terms, month.outlet_limit)
+  claim rules.stays_within_outlet_limits(result, terms, month.outlet_limit)
   claim rules.leaves_nobody_short_beside_water(result, terms, month.outlet_limit)
-  claim rules.leaves_nobody_short_in_a_spill(result, terms, month.outlet_limit)
-  claim rules.reports_shortages(result, terms, month.outlet_limit)
-  claim rules.spills_borrowed_water_first(result, terms)
-  claim rules.shares_spills_in_proportion(result, terms)
+  claim rules.shares_the_outlet_by_capacity(result, terms)
   claim rules.passes_overflow_only_into_room(result, terms)
   claim rules.shares_overflow_by_inflow_share(result, terms, month.outlet_limit)
-  claim rules.shares_borrowed_water_by_inflow_share(result, terms, month.outlet_limit)
+  claim rules.releases_own_water_first(result, terms)
+  claim rules.shares_the_outlet_for_overflow(result, terms, month.outlet_limit)
+  claim rules.spills_borrowed_water_first(result, terms)
+  claim rules.shares_spills_in_proportion(result, terms)
+  claim rules.leaves_nobody_short_in_a_spill(result, terms, month.outlet_limit)
   claim rules.leaves_savings_with_their_owner(result, terms)
+  claim rules.shares_borrowed_water_by_inflow_share(result, terms, month.outlet_limit)
 
   parties = lake.agreement.parties
   requests: List<Volume> = List.filled_by(parties.size, i => month.requests[i] - restricted[i].cut)

@@ -119,6 +119,12 @@ pub fn Reservoir.advance(edit self, month: Month) -> Statement fails RefusedMont
       and result.parties.map(a => a.stage) == @stages
   }
 
+  // The rules, in the order of rules.stet.
+  claim if succeeds { rules.accounts_for_every_unit(result) }
+  claim if succeeds {
+    rules.reports_shortages(result, @agreement, month.outlet_limit)
+  }
+
   claim if succeeds {
     rules.follows_drought_plans(result, @agreement, before.stages, month.month_of_year)
   }
@@ -127,7 +133,6 @@ pub fn Reservoir.advance(edit self, month: Month) -> Statement fails RefusedMont
     rules.spares_essential_use_and_full_portions(result, @agreement)
   }
 
-  claim if succeeds { rules.accounts_for_every_unit(result) }
   claim if succeeds {
     rules.evaporates_by_the_curve(result, @agreement, month.evaporation_depth)
   }
@@ -145,41 +150,36 @@ pub fn Reservoir.advance(edit self, month: Month) -> Statement fails RefusedMont
 
   claim if succeeds { rules.shares_the_environmental_release(result) }
   claim if succeeds { rules.releases_only_what_each_has(result) }
-  claim if succeeds { rules.releases_own_water_first(result, @agreement) }
-  claim if succeeds { rules.shares_the_outlet_by_capacity(result, @agreement) }
   claim if succeeds {
-    rules.shares_the_outlet_for_overflow(result, @agreement, month.outlet_limit)
-  }
-
-  claim if succeeds {
-    rules.releases_all_that_outlets_allow(result, @agreement, month.outlet_limit)
+    rules.stays_within_outlet_limits(result, @agreement, month.outlet_limit)
   }
 
   claim if succeeds {
     rules.leaves_nobody_short_beside_water(result, @agreement, month.outlet_limit)
   }
 
-  claim if succeeds {
-    rules.leaves_nobody_short_in_a_spill(result, @agreement, month.outlet_limit)
-  }
-
-  claim if succeeds {
-    rules.reports_shortages(result, @agreement, month.outlet_limit)
-  }
-
-  claim if succeeds { rules.spills_only_when_full(result, @agreement) }
-  claim if succeeds { rules.spills_borrowed_water_first(result, @agreement) }
-  claim if succeeds { rules.shares_spills_in_proportion(result, @agreement) }
+  claim if succeeds { rules.shares_the_outlet_by_capacity(result, @agreement) }
   claim if succeeds { rules.passes_overflow_only_into_room(result, @agreement) }
   claim if succeeds {
     rules.shares_overflow_by_inflow_share(result, @agreement, month.outlet_limit)
   }
 
+  claim if succeeds { rules.releases_own_water_first(result, @agreement) }
   claim if succeeds {
-    rules.shares_borrowed_water_by_inflow_share(result, @agreement, month.outlet_limit)
+    rules.shares_the_outlet_for_overflow(result, @agreement, month.outlet_limit)
+  }
+
+  claim if succeeds { rules.spills_only_when_full(result, @agreement) }
+  claim if succeeds { rules.spills_borrowed_water_first(result, @agreement) }
+  claim if succeeds { rules.shares_spills_in_proportion(result, @agreement) }
+  claim if succeeds {
+    rules.leaves_nobody_short_in_a_spill(result, @agreement, month.outlet_limit)
   }
 
   claim if succeeds { rules.leaves_savings_with_their_owner(result, @agreement) }
+  claim if succeeds {
+    rules.shares_borrowed_water_by_inflow_share(result, @agreement, month.outlet_limit)
+  }
 
   parties = @agreement.parties
   if month.requests.size != parties.size

@@ -1,5 +1,6 @@
-// What's true of every month's statement. `Reservoir.advance` claims each of these.
-part proofs/rules
+// What's true of every month's statement, in the order of README.md's steps. `Reservoir.advance`
+// claims each of these, and vocabulary.stet defines the words that they use.
+part vocabulary, proofs/rules
 
 import ./agreement { Agreement, Party }
 import ./curve { is_evaporation }
@@ -9,6 +10,51 @@ import ./shares { is_proportional, keeps_up, nearly_keeps_up, none_negative }
 import ./space { Settlement, borrowing_of, evicted_from, overflow_of }
 import ./statement { Account, Statement }
 import ./units { Depth, Volume }
+
+// --- The accounts ---
+
+// The reservoir and each account balance, and the accounts' flows add up to the reservoir's.
+pub spec fn accounts_for_every_unit(month: Statement) -> Bool {
+  reserve = month.reserve
+  parties = month.parties
+  outflow = month.to_environment + month.released + month.spilled
+
+  month.closing == month.opening - month.evaporated + month.inflow - outflow
+    and reserve.closing
+      == reserve.opening - reserve.evaporated + reserve.inflow - reserve.to_environment
+    and [reserve.inflow, reserve.to_environment].all(amount => amount >= 0)
+    and has_sign_of(reserve.evaporated, month.evaporated)
+    and parties.all(account => has_sign_of(account.evaporated, month.evaporated))
+    and parties.all(account => balances(account))
+    and month.evaporated == reserve.evaporated + parties.sum(account => account.evaporated)
+    and month.inflow == reserve.inflow + parties.sum(account => account.inflow)
+    and month.to_environment
+      == reserve.to_environment + parties.sum(account => account.to_environment)
+    and month.released == parties.sum(account => account.released)
+    and month.spilled == parties.sum(account => account.spilled)
+    and parties.sum(account => account.overflow_given)
+      == parties.sum(account => account.overflow_received)
+}
+
+// A shortage is what was asked for and neither cut nor released. The part of it that the party had
+// the water for is put down to the outlets, and there's none of that unless one is at its limit.
+pub spec fn reports_shortages(month: Statement, agreement: Agreement, outlet_limit: Int) -> Bool {
+  month.environmental_shortage() >= 0
+    and month.to_environment + month.environmental_shortage() == month.environmental_request
+    and month.parties.size == agreement.parties.size
+    and every i, account in month.parties {
+      lacked = max(after_cut(account) - all_water(account), 0)
+      0 <= account.outlet_shortage() <= account.shortage()
+        and account.released + account.cut + account.shortage() == account.requested
+        and account.outlet_shortage() + lacked == account.shortage()
+        and account.available() == all_water(account)
+        and (account.outlet_shortage() == 0
+          or is_dam_outlet_full(month, outlet_limit)
+          or is_own_outlet_full(account, agreement.parties[i]))
+    }
+}
+
+// --- Drought plans, which come before the steps ---
 
 // Each party's stage and cut follow from its own plan, its opening storage and its `previous`
 // stage.
@@ -41,50 +87,7 @@ pub spec fn spares_essential_use_and_full_portions(month: Statement, agreement: 
   }
 }
 
-pub spec fn has_a_list_of_triggers(agreement: Agreement) -> Bool {
-  any party in agreement.parties {
-    party.drought_plan is some(plan) and any stage in plan.stages { stage.below is :by_month(_) }
-  }
-}
-
-// The request that the rest of the month runs on, and that "short" is measured against.
-pub spec fn after_cut(account: Account) -> Int { account.requested - account.cut }
-
-// The reservoir and each account balance, and the accounts' flows add up to the reservoir's.
-pub spec fn accounts_for_every_unit(month: Statement) -> Bool {
-  reserve = month.reserve
-  parties = month.parties
-  outflow = month.to_environment + month.released + month.spilled
-
-  month.closing == month.opening - month.evaporated + month.inflow - outflow
-    and reserve.closing
-      == reserve.opening - reserve.evaporated + reserve.inflow - reserve.to_environment
-    and [reserve.inflow, reserve.to_environment].all(amount => amount >= 0)
-    and has_sign_of(reserve.evaporated, month.evaporated)
-    and parties.all(account => has_sign_of(account.evaporated, month.evaporated))
-    and parties.all(account => balances(account))
-    and month.evaporated == reserve.evaporated + parties.sum(account => account.evaporated)
-    and month.inflow == reserve.inflow + parties.sum(account => account.inflow)
-    and month.to_environment
-      == reserve.to_environment + parties.sum(account => account.to_environment)
-    and month.released == parties.sum(account => account.released)
-    and month.spilled == parties.sum(account => account.spilled)
-    and parties.sum(account => account.overflow_given)
-      == parties.sum(account => account.overflow_received)
-}
-
-// Nobody gains while the reservoir loses, or loses while it gains.
-pub spec fn has_sign_of(part: Int, whole: Int) -> Bool {
-  if whole >= 0 { part >= 0 } else { part <= 0 }
-}
-
-spec fn balances(account: Account) -> Bool {
-  gains = [account.inflow, account.overflow_received]
-  losses = [account.to_environment, account.released, account.overflow_given, account.spilled]
-
-  (gains + losses).all(amount => amount >= 0)
-    and account.closing == account.opening - account.evaporated + gains.sum() - losses.sum()
-}
+// --- Step 1: evaporation, or a gain ---
 
 // What evaporates is the month's depth times the area at the start, to the nearest unit.
 pub spec fn evaporates_by_the_curve(month: Statement, agreement: Agreement, depth: Depth) -> Bool {
@@ -94,36 +97,15 @@ pub spec fn evaporates_by_the_curve(month: Statement, agreement: Agreement, dept
   )
 }
 
-// The reserve takes only the inflow that it needs. The rest goes by the agreed shares, to within a
-// unit.
-pub spec fn divides_inflow_as_agreed(month: Statement, agreement: Agreement) -> Bool {
-  reserve = month.reserve
-  reserve_room = agreement.reserve.capacity - (reserve.opening - reserve.evaporated)
-  for_parties = month.inflow - reserve.inflow
-  all_shares = agreement.parties.sum(party => party.inflow_share)
-
-  reserve.inflow == min(month.inflow, reserve_room + month.to_environment)
-    and month.parties.size == agreement.parties.size
-    and every i, account in month.parties {
-      is_proportional(account.inflow, for_parties, agreement.parties[i].inflow_share, all_shares)
-    }
-}
-
 // A loss goes by what each party and the reserve had stored, to within a unit.
 pub spec fn divides_a_loss_by_storage(month: Statement) -> Bool {
   month.evaporated < 0 or month.opening == 0 or goes_by_storage(month)
 }
 
-spec fn goes_by_storage(month: Statement) -> Bool {
-  is_proportional(month.reserve.evaporated, month.evaporated, month.reserve.opening, month.opening)
-    and every account in month.parties {
-      is_proportional(account.evaporated, month.evaporated, account.opening, month.opening)
-    }
-}
-
-// So does a gain, with three exceptions. If no party had any water, it's divided as inflow is. The
-// reserve gets less than its proportion only if that's all that it can hold. It gets more only if
-// it takes all the inflow too, and the parties still gain enough to fill all their space.
+// A gain goes by storage too, with three exceptions. If no party had any water, it's divided as
+// inflow is. The reserve gets less than its proportion only if that's all that it can hold. It gets
+// more only if it takes all the inflow too, and the parties still gain enough to fill all their
+// space.
 pub spec fn divides_a_gain_by_storage(month: Statement, agreement: Agreement) -> Bool {
   gain = -month.evaporated
   to_reserve = -month.reserve.evaporated
@@ -176,9 +158,21 @@ pub spec fn moves_only_spare_gain_to_the_reserve(
   }
 }
 
-// The parties' space has no room left, whoever's water is in it.
-pub spec fn are_portions_full(month: Statement, agreement: Agreement) -> Bool {
-  month.closing - month.reserve.closing == agreement.capacity - agreement.reserve.capacity
+// --- Steps 2 and 3: inflow and the environmental release ---
+
+// The reserve takes only the inflow that it needs. The rest goes by the agreed shares, to within a
+// unit.
+pub spec fn divides_inflow_as_agreed(month: Statement, agreement: Agreement) -> Bool {
+  reserve = month.reserve
+  reserve_room = agreement.reserve.capacity - (reserve.opening - reserve.evaporated)
+  for_parties = month.inflow - reserve.inflow
+  all_shares = agreement.parties.sum(party => party.inflow_share)
+
+  reserve.inflow == min(month.inflow, reserve_room + month.to_environment)
+    and month.parties.size == agreement.parties.size
+    and every i, account in month.parties {
+      is_proportional(account.inflow, for_parties, agreement.parties[i].inflow_share, all_shares)
+    }
 }
 
 // The environment gets all that it asks for, unless that's more than the outlet can pass or the
@@ -207,6 +201,8 @@ pub spec fn shares_the_environmental_release(month: Statement) -> Bool {
   }
 }
 
+// --- Step 4: releases, and the limits that the later rounds keep too ---
+
 // A release comes out of its own party's water and the overflow that it received, and never
 // overdraws them.
 pub spec fn releases_only_what_each_has(month: Statement) -> Bool {
@@ -215,68 +211,30 @@ pub spec fn releases_only_what_each_has(month: Statement) -> Bool {
   }
 }
 
-// No overflow is released until each party has had all that it can of its own water.
-pub spec fn releases_own_water_first(month: Statement, agreement: Agreement) -> Bool {
-  month.parties.size == agreement.parties.size
-    and if releases_overflow(month) {
-      every i, account in month.parties {
-        own_limit = agreement.parties[i].outlet_limit else after_cut(account)
-        account.released >= min(min(after_cut(account), own_water(account)), own_limit)
-      }
-    }
-}
-
-// No outlet passes more than its limit. A party goes short only if it has run out of water, or its
-// own outlet or the dam's is at its limit.
-pub spec fn releases_all_that_outlets_allow(
+// No outlet passes more than its limit.
+pub spec fn stays_within_outlet_limits(
   month: Statement,
   agreement: Agreement,
   outlet_limit: Int,
 ) -> Bool {
-  through_dam = month.to_environment + month.released
-
-  through_dam <= outlet_limit
+  month.to_environment + month.released <= outlet_limit
     and month.parties.size == agreement.parties.size
     and every i, account in month.parties {
-      own_limit = agreement.parties[i].outlet_limit else after_cut(account)
-      account.released <= own_limit
-        and (account.released == after_cut(account)
-          or account.released == all_water(account)
-          or account.released == own_limit
-          or through_dam == outlet_limit)
+      account.released <= allowed(account, agreement.parties[i])
     }
 }
 
 // Nobody goes short and is left with water that the outlets could have passed, wherever that water
-// came from.
+// came from. Since its account balances, a party that's left with none has released all that it
+// had.
 pub spec fn leaves_nobody_short_beside_water(
   month: Statement,
   agreement: Agreement,
   outlet_limit: Int,
 ) -> Bool {
   month.parties.size == agreement.parties.size and every i, account in month.parties {
-    account.released == after_cut(account)
+    has_no_need(account, agreement.parties[i], month, outlet_limit)
       or account.closing + account.overflow_given + account.spilled == 0
-      or month.to_environment + month.released == outlet_limit
-      or agreement.parties[i].outlet_limit is some(limit) and account.released == limit
-  }
-}
-
-// Nobody goes short while water that the outlets could have passed spills, whoever's it was.
-pub spec fn leaves_nobody_short_in_a_spill(
-  month: Statement,
-  agreement: Agreement,
-  outlet_limit: Int,
-) -> Bool {
-  month.spilled == 0 or can_release_no_more(month, agreement, outlet_limit)
-}
-
-// More water would be of no use to anyone this month.
-pub spec fn can_release_no_more(month: Statement, agreement: Agreement, outlet_limit: Int) -> Bool {
-  month.parties.size == agreement.parties.size and every i, account in month.parties {
-    account.released == after_cut(account)
-      or month.to_environment + month.released == outlet_limit
-      or agreement.parties[i].outlet_limit is some(limit) and account.released == limit
   }
 }
 
@@ -287,14 +245,58 @@ pub spec fn shares_the_outlet_by_capacity(month: Statement, agreement: Agreement
     every j, other in agreement.parties {
       account = month.parties[i]
       account.released >= min(after_cut(account), own_water(account))
-        or account.released == (party.outlet_limit else after_cut(account))
+        or is_own_outlet_full(account, party)
         or keeps_up(account.released, party.capacity, month.parties[j].released, other.capacity)
     }
   }
 }
 
-// The same goes for releases of overflow. A statement doesn't show what each party had taken by
-// then, so this leaves out a month in which some may have been handed back.
+// --- Steps 5 and 6: overflow and the releases from it ---
+
+// A party receives only overflow that it releases or has room for in its own portion.
+pub spec fn passes_overflow_only_into_room(month: Statement, agreement: Agreement) -> Bool {
+  month.parties.size == agreement.parties.size and every i, party in agreement.parties {
+    account = month.parties[i]
+    account.overflow_received == 0
+      or (account.closing <= party.capacity
+        and account.overflow_given == 0
+        and account.spilled == 0)
+  }
+}
+
+// A party that still has room has received no less for its inflow share than any other party.
+// What's handed back is divided again, which may cost one more unit of rounding. Borrowed water
+// goes only to those that release it and end with nothing, so they may have received more.
+pub spec fn shares_overflow_by_inflow_share(
+  month: Statement,
+  agreement: Agreement,
+  outlet_limit: Int,
+) -> Bool {
+  month.parties.size == agreement.parties.size and every i, party in agreement.parties {
+    every j, other in agreement.parties {
+      received = month.parties[i].overflow_received
+      other_received = month.parties[j].overflow_received
+      month.parties[i].closing >= party.capacity
+        or keeps_up(received, party.inflow_share, other_received, other.inflow_share)
+        or (may_hand_back(month, agreement, outlet_limit)
+          and nearly_keeps_up(received, party.inflow_share, other_received, other.inflow_share))
+        or (passes_on_borrowed_water(month, agreement) and month.parties[j].closing == 0)
+    }
+  }
+}
+
+// No overflow is released until each party has had all that it can of its own water.
+pub spec fn releases_own_water_first(month: Statement, agreement: Agreement) -> Bool {
+  month.parties.size == agreement.parties.size
+    and if releases_overflow(month) {
+      every i, account in month.parties {
+        account.released >= min(allowed(account, agreement.parties[i]), own_water(account))
+      }
+    }
+}
+
+// A busy outlet is shared by capacities in the second round too. A statement doesn't show what each
+// party had taken by then, so this leaves out a month in which some may have been handed back.
 pub spec fn shares_the_outlet_for_overflow(
   month: Statement,
   agreement: Agreement,
@@ -306,7 +308,7 @@ pub spec fn shares_the_outlet_for_overflow(
         every j, other in agreement.parties {
           account = month.parties[i]
           account.released == min(after_cut(account), all_water(account))
-            or account.released == (party.outlet_limit else after_cut(account))
+            or is_own_outlet_full(account, party)
             or keeps_up(
               from_overflow(account),
               party.capacity,
@@ -318,52 +320,9 @@ pub spec fn shares_the_outlet_for_overflow(
     }
 }
 
-// Overflow is only handed back if releases of it fill the dam's outlet, and leave a party both
-// short and full.
-spec fn may_hand_back(month: Statement, agreement: Agreement, outlet_limit: Int) -> Bool {
-  releases_overflow(month)
-    and month.to_environment + month.released == outlet_limit
-    and month.parties.size == agreement.parties.size
-    and any i, account in month.parties {
-      account.released < after_cut(account) and account.closing == agreement.parties[i].capacity
-    }
-}
+// --- Step 7: borrowed water and spills ---
 
-spec fn releases_overflow(month: Statement) -> Bool {
-  any account in month.parties { from_overflow(account) > 0 }
-}
-
-// A shortage is what was asked for and neither cut nor released. The part of it that the party had
-// the water for is put down to the outlets, and there's none of that unless one is at its limit.
-pub spec fn reports_shortages(month: Statement, agreement: Agreement, outlet_limit: Int) -> Bool {
-  is_dam_busy = month.to_environment + month.released == outlet_limit
-
-  month.environmental_shortage() >= 0
-    and month.to_environment + month.environmental_shortage() == month.environmental_request
-    and month.parties.size == agreement.parties.size
-    and every i, account in month.parties {
-      lacked = max(after_cut(account) - all_water(account), 0)
-      0 <= account.outlet_shortage() <= account.shortage()
-        and account.released + account.cut + account.shortage() == account.requested
-        and account.outlet_shortage() + lacked == account.shortage()
-        and account.available() == all_water(account)
-        and (account.outlet_shortage() == 0
-          or is_dam_busy
-          or agreement.parties[i].outlet_limit is some(limit) and account.released == limit)
-    }
-}
-
-// What a party has for the first round of releases, before any overflow reaches it.
-spec fn own_water(account: Account) -> Int {
-  account.opening - account.evaporated + account.inflow - account.to_environment
-}
-
-pub spec fn all_water(account: Account) -> Int { own_water(account) + account.overflow_received }
-
-// The two parts of a party's release. It draws on overflow only once its own water is gone.
-spec fn from_own(account: Account) -> Int { min(account.released, own_water(account)) }
-spec fn from_overflow(account: Account) -> Int { account.released - from_own(account) }
-
+// Nothing spills while there's room, in the reserve or in any portion.
 pub spec fn spills_only_when_full(month: Statement, agreement: Agreement) -> Bool {
   month.spilled == 0 or month.closing == agreement.capacity
 }
@@ -414,72 +373,15 @@ pub spec fn shares_spills_in_proportion(month: Statement, agreement: Agreement) 
   }
 }
 
-// What a party has left of its own water after its release.
-pub spec fn unreleased(account: Account) -> Int { own_water(account) - from_own(account) }
+// --- Step 8: the offer of borrowed water ---
 
-// The part of what a party gave that was within its borrow limit.
-pub spec fn borrowed_given(account: Account, party: Party) -> Int {
-  max(account.overflow_given - overflow_of(party, unreleased(account)), 0)
-}
-
-pub spec fn passes_on_borrowed_water(month: Statement, agreement: Agreement) -> Bool {
-  month.parties.size == agreement.parties.size
-    and any i, party in agreement.parties { borrowed_given(month.parties[i], party) > 0 }
-}
-
-// A party receives only overflow that it releases or has room for in its own portion.
-pub spec fn passes_overflow_only_into_room(month: Statement, agreement: Agreement) -> Bool {
-  month.parties.size == agreement.parties.size and every i, party in agreement.parties {
-    account = month.parties[i]
-    account.overflow_received == 0
-      or (account.closing <= party.capacity
-        and account.overflow_given == 0
-        and account.spilled == 0)
-  }
-}
-
-// A party that still has room has received no less for its inflow share than any other party.
-// What's handed back is divided again, which may cost one more unit of rounding. Borrowed water
-// goes only to those that release it and end with nothing, so they may have received more.
-pub spec fn shares_overflow_by_inflow_share(
+// Nobody goes short while water that the outlets could have passed spills, whoever's it was.
+pub spec fn leaves_nobody_short_in_a_spill(
   month: Statement,
   agreement: Agreement,
   outlet_limit: Int,
 ) -> Bool {
-  month.parties.size == agreement.parties.size and every i, party in agreement.parties {
-    every j, other in agreement.parties {
-      received = month.parties[i].overflow_received
-      other_received = month.parties[j].overflow_received
-      month.parties[i].closing >= party.capacity
-        or keeps_up(received, party.inflow_share, other_received, other.inflow_share)
-        or (may_hand_back(month, agreement, outlet_limit)
-          and nearly_keeps_up(received, party.inflow_share, other_received, other.inflow_share))
-        or (passes_on_borrowed_water(month, agreement) and month.parties[j].closing == 0)
-    }
-  }
-}
-
-// A party that's still short, with no outlet at its limit, has received no less for its inflow
-// share than any other party. That's overflow and borrowed water together, each rounded by itself.
-pub spec fn shares_borrowed_water_by_inflow_share(
-  month: Statement,
-  agreement: Agreement,
-  outlet_limit: Int,
-) -> Bool {
-  month.parties.size == agreement.parties.size and every i, party in agreement.parties {
-    every j, other in agreement.parties {
-      account = month.parties[i]
-      account.released == after_cut(account)
-        or account.released == (party.outlet_limit else after_cut(account))
-        or month.to_environment + month.released == outlet_limit
-        or nearly_keeps_up(
-          account.overflow_received,
-          party.inflow_share,
-          month.parties[j].overflow_received,
-          other.inflow_share,
-        )
-    }
-  }
+  month.spilled == 0 or can_release_no_more(month, agreement, outlet_limit)
 }
 
 // A party gives away borrowed water only if there's no space left for it, and its own portion stays
@@ -494,5 +396,26 @@ pub spec fn leaves_savings_with_their_owner(month: Statement, agreement: Agreeme
       and overflow <= account.inflow + max(-account.evaporated, 0)
       and (overflow == 0
         or account.closing + account.spilled + borrowed >= party.capacity + party.borrow_limit)
+  }
+}
+
+// A party that's still short, with no outlet at its limit, has received no less for its inflow
+// share than any other party. That's overflow and borrowed water together, each rounded by itself.
+pub spec fn shares_borrowed_water_by_inflow_share(
+  month: Statement,
+  agreement: Agreement,
+  outlet_limit: Int,
+) -> Bool {
+  month.parties.size == agreement.parties.size and every i, party in agreement.parties {
+    every j, other in agreement.parties {
+      account = month.parties[i]
+      has_no_need(account, party, month, outlet_limit)
+        or nearly_keeps_up(
+          account.overflow_received,
+          party.inflow_share,
+          month.parties[j].overflow_received,
+          other.inflow_share,
+        )
+    }
   }
 }

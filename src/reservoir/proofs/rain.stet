@@ -92,5 +92,5 @@ proof fn moving_it_stops_the_waste(
 spec fn are_within_limits(month: Statement, agreement: Agreement, outlet_limit: Int) -> Bool {
   month.released == month.parties.sum(account => account.released)
     and rules.releases_only_what_each_has(month)
-    and rules.releases_all_that_outlets_allow(month, agreement, outlet_limit)
+    and rules.stays_within_outlet_limits(month, agreement, outlet_limit)
 }

@@ -20,18 +20,18 @@ pub proof fn all_rounds_are_fair(
   spec outlet_unused = outlet_left - second.sum()
 
   require month.parties.size == parties.size, first.size == parties.size
-  require third.size == parties.size
+  require third.size == parties.size, every account in month.parties { balances(account) }
   require is_passed_fairly(received, second, parties, room, needs)
   require month.released == first.sum() + second.sum() + third.sum()
   require none_negative(second), none_negative(third), third.sum() <= outlet_unused
   require third.sum() == 0 or passes_on_borrowed_water(month, agreement)
   require every i, account in month.parties {
-    allowed = min(after_cut(account), parties[i].outlet_limit else after_cut(account))
+    most = allowed(account, parties[i])
     account.released == first[i] + second[i] + third[i]
       and account.overflow_received == received[i] + third[i]
-      and 0 <= first[i] <= min(allowed, own_water(account))
-      and (first[i] == min(allowed, own_water(account)) or outlet_left == 0)
-      and needs[i] == min(allowed - first[i], outlet_left)
+      and 0 <= first[i] <= min(most, own_water(account))
+      and (first[i] == min(most, own_water(account)) or outlet_left == 0)
+      and needs[i] == min(most - first[i], outlet_left)
       and second[i] <= min(received[i], needs[i])
       and (second[i] == min(received[i], needs[i]) or second.sum() == outlet_left)
       and second[i] + third[i] <= needs[i]
@@ -46,10 +46,8 @@ pub proof fn all_rounds_are_fair(
   require every i, party in parties {
     every j, other in parties {
       account = month.parties[i]
-      first[i] == min(
-        min(after_cut(account), own_water(account)),
-        party.outlet_limit else after_cut(account),
-      ) or keeps_up(first[i], party.capacity, first[j], other.capacity)
+      first[i] == min(allowed(account, party), own_water(account))
+        or keeps_up(first[i], party.capacity, first[j], other.capacity)
     }
   }
 
@@ -68,7 +66,8 @@ pub proof fn all_rounds_are_fair(
   claim leaves_nobody_short_in_a_spill(month, agreement, outlet_limit)
   claim releases_only_what_each_has(month)
   claim releases_own_water_first(month, agreement)
-  claim releases_all_that_outlets_allow(month, agreement, outlet_limit)
+  claim stays_within_outlet_limits(month, agreement, outlet_limit)
+  claim leaves_nobody_short_beside_water(month, agreement, outlet_limit)
   claim shares_the_outlet_by_capacity(month, agreement)
   claim shares_the_outlet_for_overflow(month, agreement, outlet_limit)
   claim shares_overflow_by_inflow_share(month, agreement, outlet_limit)
