@@ -519,7 +519,7 @@ test "a flood through a narrow outlet matches the model" (takers: [Taker; 5], in
   }
 
   for outlet_limit in 0..=inflow {
-    var lake = tank(Reserve {}, parties), held: List<Int> = [1, 0, 0, 0, 0, 0, 0]
+    var lake = tank(parties), held: List<Int> = [1, 0, 0, 0, 0, 0, 0]
     var stages = List.filled(parties.size, Size(0))
     month = Month { inflow, outlet_limit, requests }
     expect lake.advance(month)
@@ -553,7 +553,7 @@ test "a flood of borrowed water matches the model" (
     requests.push(taker.extra_request else 0)
   }
 
-  agreement = tank(Reserve {}, parties).agreement
+  agreement = tank(parties).agreement
   for outlet_limit in 0..=requests.sum() {
     expect_same_run(agreement, [Month { inflow, outlet_limit, requests }])
   }
@@ -577,7 +577,7 @@ test "a gain on full portions matches the model" (
     borrow_limit: savers[i].borrow_limit,
   })
 
-  agreement = tank(Reserve { capacity: room }, parties).agreement
+  agreement = tank(parties, Reserve { capacity: room }).agreement
   for gain in 1..=300 by 13 {
     month = Month {
       inflow: 0,

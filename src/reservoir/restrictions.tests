@@ -2,42 +2,12 @@
 import ./agreement { Party, Reserve }
 import ./drought { DroughtPlan, Stage }
 import ./reservoir { Month, MonthProblem, Reservoir }
-import ./samples { plan, tank }
+import ./samples { Outcome, asking, outcome, planner, run, tank }
 import ./statement { Account }
 import ./units { Volume, max_volume }
 
-const planner = Party { name: "A", capacity: 100, inflow_share: 1, drought_plan: plan }
-
-fn alone(initial_storage: Volume, take drought_plan: DroughtPlan = plan) -> Reservoir {
-  tank(Reserve {}, [Party { ..planner, initial_storage, drought_plan }])
-}
-
-fn asking(take requests: List<Volume>) -> Month {
-  Month { inflow: 0, outlet_limit: 1000, requests }
-}
-
-data Outcome {
-  stage: Int = 0,
-  cut: Int = 0,
-  released: Int,
-  short: Int = 0,
-  by_outlets: Int = 0,
-  closing: Int,
-}
-
-fn outcome(account: Account) -> Outcome {
-  Outcome {
-    stage: account.stage,
-    cut: account.cut,
-    released: account.released,
-    short: account.shortage(),
-    by_outlets: account.outlet_shortage(),
-    closing: account.closing,
-  }
-}
-
 test "a party can skip a stage, and is short only of what wasn't cut" {
-  var lake = alone(60)
+  var lake = tank([planner(60)])
   expect outcome(lake.advance(asking([40])).parties[0]) == Outcome { released: 40, closing: 20 }
   second = lake.advance(asking([40])).parties[0]
   expect outcome(second) == Outcome { stage: 2, cut: 10, released: 20, short: 10, closing: 0 }
@@ -45,9 +15,9 @@ test "a party can skip a stage, and is short only of what wasn't cut" {
 }
 
 test "a stage lasts until the storage clears the lift margin" {
-  var lake = alone(29), accounts = List<Account>()
+  var lake = tank([planner(29)]), accounts = List<Account>()
   for (inflow, request) in [(10, 0), (1, 0), (29, 0), (1, 0), (0, 10), (0, 1), (0, 25), (0, 0)] {
-    accounts.push(lake.advance(Month { ..asking([request]), inflow }).parties[0])
+    accounts.push(lake.advance(asking([request], inflow: inflow)).parties[0])
   }
 
   expect accounts.map(account => account.opening) == [29, 39, 40, 69, 70, 60, 59, 35]
@@ -57,10 +27,8 @@ test "a stage lasts until the storage clears the lift margin" {
 
 test "the largest request is cut exactly" {
   drought_plan = DroughtPlan { stages: [Stage { below: :all_year(max_volume), cut_percent: 99 }] }
-  var lake = tank(Reserve {}, [
-    Party { ..planner, capacity: max_volume, initial_storage: max_volume / 2, drought_plan },
-  ])
-  month = lake.advance(Month { ..asking([max_volume - 1]), outlet_limit: max_volume })
+  var lake = tank([Party { ..planner(max_volume / 2, drought_plan), capacity: max_volume }])
+  month = lake.advance(asking([max_volume - 1], outlet_limit: max_volume))
   expect outcome(month.parties[0]) == Outcome {
     stage: 1,
     cut: 989_999_999_999_999_999,
@@ -70,37 +38,36 @@ test "the largest request is cut exactly" {
 }
 
 test "a stage holds through a flood, and limits the need for overflow" {
-  var lake = tank(Reserve {}, [
+  var lake = tank([
     Party { name: "A", capacity: 100, inflow_share: 99, initial_storage: 100 },
-    Party { ..planner, name: "B" },
+    Party { ..planner(0), name: "B" },
   ])
 
-  flood = lake.advance(Month { ..asking([0, 100]), inflow: 1000 })
-  expect outcome(flood.parties[1]) == Outcome { stage: 2, cut: 40, released: 60, closing: 100 }
-  expect (flood.parties[1].overflow_received, flood.parties[0].spilled) == (150, 840)
+  flood = lake.advance(asking([0, 100], inflow: 1000))
+  expect outcome(flood.parties[1])
+    == Outcome { stage: 2, cut: 40, received: 150, released: 60, closing: 100 }
+  expect flood.parties[0].spilled == 840
   expect lake.advance(asking([0, 100])).parties[1].stage == 0
 }
 
 test "a cut leaves more of the dam's outlet to the others" {
-  lake = tank(Reserve {}, [
-    Party { ..planner, initial_storage: 50 },
-    Party { name: "B", capacity: 100, inflow_share: 1, initial_storage: 100 },
-  ])
+  lake =
+    tank([planner(50), Party { name: "B", capacity: 100, inflow_share: 1, initial_storage: 100 }])
 
-  var wide = copy lake, narrow = copy lake
-  expect wide.advance(Month { ..asking([40, 60]), outlet_limit: 80 }).parties.map(outcome) == [
+  expect run(lake, asking([40, 60], outlet_limit: 80)).parties.map(outcome) == [
     Outcome { stage: 1, cut: 5, released: 35, closing: 15 },
     Outcome { released: 45, short: 15, by_outlets: 15, closing: 55 },
   ]
-  expect narrow.advance(Month { ..asking([40, 60]), outlet_limit: 60 }).parties.map(outcome) == [
+  expect run(lake, asking([40, 60], outlet_limit: 60)).parties.map(outcome) == [
     Outcome { stage: 1, cut: 5, released: 30, short: 5, by_outlets: 5, closing: 20 },
     Outcome { released: 30, short: 30, by_outlets: 30, closing: 70 },
   ]
 }
 
 test "the environment is served in full while a plan cuts a whole request" {
-  var lake = alone(50, DroughtPlan { stages: [Stage { below: :all_year(100), cut_percent: 100 }] })
-  month = lake.advance(Month { ..asking([40]), environmental_request: 30 })
+  var lake =
+    tank([planner(50, DroughtPlan { stages: [Stage { below: :all_year(100), cut_percent: 100 }] })])
+  month = lake.advance(asking([40], environmental_request: 30))
   expect outcome(month.parties[0]) == Outcome { stage: 1, cut: 40, released: 0, closing: 20 }
   expect month.to_environment == 30
 }
@@ -111,9 +78,9 @@ const winter_plan = DroughtPlan {
 }
 
 test "the lift margin goes on top of this month's trigger" {
-  var lake = alone(50, winter_plan), accounts = List<Account>()
+  var lake = tank([planner(50, winter_plan)]), accounts = List<Account>()
   for month_of_year in [11, 12, 1, 2] {
-    accounts.push(lake.advance(Month { ..asking([4]), month_of_year }).parties[0])
+    accounts.push(lake.advance(asking([4], month_of_year: month_of_year)).parties[0])
   }
 
   expect accounts.map(account => (account.opening, account.stage))
@@ -127,8 +94,8 @@ fn refusal(edit lake: Reservoir, month: Month) -> (MonthProblem, Text) {
 }
 
 test "a list of triggers needs the month of the year, and a refusal changes nothing" {
-  var lake = alone(50, winter_plan)
-  _ = lake.advance(Month { ..asking([4]), month_of_year: 12 })
+  var lake = tank([planner(50, winter_plan)])
+  _ = lake.advance(asking([4], month_of_year: 12))
   expect refusal(edit lake, asking([4]))
     == (
       :no_month_of_year,
@@ -137,16 +104,16 @@ test "a list of triggers needs the month of the year, and a refusal changes noth
   expect refusal(edit lake, asking([]))
     == (:wrong_request_count, "the month needs one request for each party, which is 1 and not 0")
   expect lake.holdings.parties == [48] and lake.stages == [1]
-  expect lake.advance(Month { ..asking([4]), month_of_year: 1 }).parties[0].stage == 1
+  expect lake.advance(asking([4], month_of_year: 1)).parties[0].stage == 1
 }
 
 test "a list of equal triggers still needs the month of the year, but in any order" {
   stage = Stage { below: :by_month(List.filled(12, Volume(60))), cut_percent: 50 }
-  var lake = alone(50, DroughtPlan { stages: [stage] })
+  var lake = tank([planner(50, DroughtPlan { stages: [stage] })])
   expect refusal(edit lake, asking([10])).0 == :no_month_of_year and lake.holdings.parties == [50]
 
   for (month_of_year, closing) in [(7, 45), (3, 40)] {
-    month = lake.advance(Month { ..asking([10]), month_of_year })
+    month = lake.advance(asking([10], month_of_year: month_of_year))
     expect outcome(month.parties[0]) == Outcome { stage: 1, cut: 5, released: 5, closing }
   }
 }
