@@ -1,5 +1,6 @@
 // These tests run the real main on a simulated machine.
 import csv
+import reservoir { Reserve }
 import server/scenarios { CommandResult, run_command, write_file }
 
 const terms = """
@@ -24,6 +25,37 @@ const record = """
 
 fn with_tool(scene: fn()) {
   scenarios.run(main, autostart: false, files: [("terms", terms), ("record", record)], scene)
+}
+
+// A party with a portion of 100 and an inflow share of 1. Its plan is JSON.
+data Member { name: Text = "A", storage: Int, drought_plan: Text? = none }
+
+fn Member.json(self) -> Text {
+  var fields = """
+    "name": "{@name}", "capacity": 100, "inflow_share": 1, "initial_storage": {@storage}
+    """
+  if @drought_plan is some(text) { fields.add(",\n \"drought_plan\": {text}") }
+  "\{{fields}}"
+}
+
+// Replaces the two files. The lake's area is always 100, so each month's depth is the volume that
+// evaporates.
+fn write_study(members: [Member], rows: [Text], reserve: Reserve = Reserve {}) {
+  capacity = 100 * members.size + reserve.capacity
+  write_file(
+    "terms",
+    """
+      \{"capacity": {capacity},
+       "parties": [{members.map(member => member.json()).join(", ")}],
+       "reserve": \{"capacity": {reserve.capacity}, "initial_storage": {reserve.initial_storage}},
+       "curve": [\{"volume": 0, "area": 100}, \{"volume": {capacity}, "area": 100}],
+       "area_depth_per_volume": 100}
+      """,
+  )
+
+  columns = "month,inflow,evaporation_depth,outlet_limit,environmental_request"
+  requests = members.map(member => "request:{member.name}").join(",")
+  write_file("record", "{columns},{requests}\n{rows.join("\n")}")
 }
 
 fn refusal(exit_code: u8, message: Str) -> CommandResult {
@@ -120,32 +152,15 @@ test "a drought's reports show who paid for the river, and what's still borrowed
   })
 }
 
-// A has 3 in a lake whose area is always 100, so each month's depth is the volume that evaporates.
-fn write_wet_study(name: Str) {
-  write_file(
-    "terms",
-    """
-      \{"capacity": 100,
-       "parties": [\{"name": "{name}", "capacity": 100, "inflow_share": 1, "initial_storage": 3}],
-       "curve": [\{"volume": 0, "area": 100}, \{"volume": 100, "area": 100}],
-       "area_depth_per_volume": 100}
-      """,
-  )
-
-  write_file(
-    "record",
-    """
-      month,inflow,evaporation_depth,outlet_limit,environmental_request,request:{name}
-      2027-01,0,-10,1000,0,0
-      2027-02,0,4,1000,0,0
-      2027-03,0,-0.4,1000,0,0
-      """,
-  )
-}
+const wet_months: List<Text> = [
+  "2027-01,0,-10,1000,0,0",
+  "2027-02,0,4,1000,0,0",
+  "2027-03,0,-0.4,1000,0,0",
+]
 
 test "a gain is negative evaporation in each report, and the summary has the net" with scenarios {
   with_tool(() => {
-    write_wet_study("A")
+    write_study([Member { storage: 3 }], wet_months)
     expect run_command("terms record --report parties").stdout.lines()[1..] == [
       "2027-01,A,3,-10,0,0,0,0,0,0,13,0,0,0,0,0,0",
       "2027-02,A,13,4,0,0,0,0,0,0,9,0,0,0,0,0,0",
@@ -169,9 +184,39 @@ test "a gain is negative evaporation in each report, and the summary has the net
 
 test "a gain is still a number beside a name that's marked as text" with scenarios {
   with_tool(() => {
-    write_wet_study("-A")
+    write_study([Member { name: "-A", storage: 3 }], wet_months)
     sheet = csv.rows(run_command("terms record --report parties").stdout, ',')
     expect sheet[1][..4] == ["2027-01", "'-A", "3", "-10"]
+  })
+}
+
+test "a gain is in quotes only if some name is marked as text" with scenarios {
+  (name, first_row, second_row) = each(
+    ("=A", `2027-01,"'=A","30","-6",`, `2027-01,B,10,"-2",`),
+    ("A", "2027-01,A,30,-6,", "2027-01,B,10,-2,"),
+  )
+
+  with_tool(() => {
+    members = [Member { name, storage: 30 }, Member { name: "B", storage: 10 }]
+    write_study(members, ["2027-01,0,-8,1000,0,0,0"])
+    rows = run_command("terms record --report parties").stdout.lines()
+    expect rows[1].starts_with(first_row) and rows[2].starts_with(second_row)
+  })
+}
+
+test "a party may be named like the summary's last columns, in any case" with scenarios {
+  members = [
+    Member { name: "Total", storage: 1 },
+    Member { name: "total", storage: 2 },
+    Member { name: "Reserve", storage: 3 },
+  ]
+
+  with_tool(() => {
+    write_study(members, ["2027-01,0,0,1000,0,0,0,0"], Reserve { capacity: 10, initial_storage: 4 })
+    expect run_command("terms record").stdout.lines()[2..4] == [
+      "                         Total  total  Reserve  Reserve  Total",
+      "Opening storage              1      2        3        4     10",
+    ]
   })
 }
 
@@ -276,26 +321,12 @@ test "a missing file or operand exits with 2" with scenarios {
 const stages = `[{"below": 60, "cut_percent": 25}, {"below": 30, "cut_percent": 50}]`
 const plan = `{"essential_use": 20, "lift_margin": 10, "stages": ` + stages + `}`
 
-// Writes an agreement in which A, with a portion of 100, is the only party, and then its months.
-fn write_study(storage: Int, drought_plan: Str, rows: [Text]) {
-  write_file(
-    "terms",
-    """
-      \{"capacity": 100,
-       "parties": [\{"name": "A", "capacity": 100, "inflow_share": 1, "initial_storage": {storage},
-                    "drought_plan": {drought_plan}}],
-       "curve": [\{"volume": 0, "area": 0}, \{"volume": 100, "area": 0}],
-       "area_depth_per_volume": 1}
-      """,
-  )
-
-  columns = "month,inflow,evaporation_depth,outlet_limit,environmental_request,request:A"
-  write_file("record", "{columns}\n{rows.join("\n")}")
-}
-
 test "the parties' sheet has the whole request, and then the stage and the cut" with scenarios {
   with_tool(() => {
-    write_study(60, plan, ["2027-01,0,0,1000,0,40", "2027-02,0,0,1000,0,40"])
+    write_study(
+      [Member { storage: 60, drought_plan: plan }],
+      ["2027-01,0,0,1000,0,40", "2027-02,0,0,1000,0,40"],
+    )
     expect run_command("terms record --report parties").stdout.lines()[1..] == [
       "2027-01,A,60,0,0,0,40,0,0,0,20,0,40,0,0,0,0",
       "2027-02,A,20,0,0,0,20,0,0,0,0,0,40,10,0,2,10",
@@ -308,7 +339,10 @@ test "each month's date picks its trigger from a list" with scenarios {
     `{"lift_margin": 10, "stages": [{"below": [40,0,0,0,0,0,0,0,0,0,0,80], "cut_percent": 50}]}`
   dates = ["2026-11", "2026-12", "2027-01", "2027-02"]
   with_tool(() => {
-    write_study(50, winter, dates.map(date => "{date},0,0,1000,0,4"))
+    write_study(
+      [Member { storage: 50, drought_plan: winter }],
+      dates.map(date => "{date},0,0,1000,0,4"),
+    )
     expect run_command("terms record --report parties").stdout.lines()[1..] == [
       "2026-11,A,50,0,0,0,4,0,0,0,46,0,4,0,0,0,0",
       "2026-12,A,46,0,0,0,2,0,0,0,44,0,4,0,0,1,2",
@@ -349,7 +383,10 @@ fn last_rows() -> List<Text> {
 
 test "the summary keeps a cut apart from a shortage" with scenarios {
   with_tool(() => {
-    write_study(60, plan, ["2027-01,0,0,1000,0,40", "2027-02,0,0,1000,0,40"])
+    write_study(
+      [Member { storage: 60, drought_plan: plan }],
+      ["2027-01,0,0,1000,0,40", "2027-02,0,0,1000,0,40"],
+    )
     expect last_rows() == [
       "Shortage 10 0 10",
       "due to outlet limits 0 0 0",
@@ -366,7 +403,7 @@ test "the summary keeps a cut apart from a shortage" with scenarios {
 
 test "a plan has its rows in the summary even if there are no months" with scenarios {
   with_tool(() => {
-    write_study(29, plan, [])
+    write_study([Member { storage: 29, drought_plan: plan }], [])
     expect last_rows()[3..] == [
       "Cut by drought plan 0 0 0",
       "Months in stage 1 0",
@@ -404,7 +441,10 @@ table PlanMistake | right: Str | wrong: Str                                 | re
 test "a mistake in a drought plan is explained, with its party's name" with scenarios {
   mistake = each(PlanMistake.all)
   with_tool(() => {
-    write_study(60, plan.replace(mistake.right, mistake.wrong), [])
+    write_study(
+      [Member { storage: 60, drought_plan: plan.replace(mistake.right, mistake.wrong) }],
+      [],
+    )
     expect run_command("terms record") == refusal(1, "terms: in A's drought plan, {mistake.reason}")
   })
 }
@@ -421,7 +461,7 @@ table BadValue     | right: Str    | wrong: Str   | message: Str {
 test "a malformed value in a drought plan is refused as in other fields" with scenarios {
   bad = each(BadValue.all)
   with_tool(() => {
-    write_study(60, plan.replace(bad.right, bad.wrong), [])
+    write_study([Member { storage: 60, drought_plan: plan.replace(bad.right, bad.wrong) }], [])
     expect run_command("terms record")
       == refusal(1, `terms: "parties[0].drought_plan` + bad.message)
   })
@@ -436,7 +476,7 @@ test "a drought plan at the edge of each rule runs" with scenarios {
   )
 
   with_tool(() => {
-    write_study(60, edge, ["2027-01,0,0,1000,0,40"])
+    write_study([Member { storage: 60, drought_plan: edge }], ["2027-01,0,0,1000,0,40"])
     ran = run_command("terms record")
     expect ran.exit_code == 0 and ran.stdout.starts_with("1 month")
   })
