@@ -9,7 +9,7 @@ import ./restrictions { Restriction }
 import ./rules
 import ./shares { none_negative }
 import ./space { Settlement }
-import ./spills
+import ./offers
 import ./statement { Account, ReserveAccount, Statement }
 import ./units { Volume, max_volume }
 
@@ -98,7 +98,7 @@ pub fn of_month(
 
   // 8. Borrowed water that would spill is offered to the parties that are still short.
   spec before_offer = settled
-  settled = spills.offer(settled, parties, needs, outlet_left)
+  settled = offers.offer(settled, parties, needs, outlet_left)
 
   statement =
     statement_of(lake, month, restricted, evaporated, inflow, to_environment, granted, settled)

@@ -1,5 +1,5 @@
 import ./agreement { Party, Reserve }
-import ./samples { asking, run, tank, town_and_farms }
+import ./samples { Outcome, asking, empty, full, outcome, run, tank, town_and_farms }
 
 test "inflow refills the reserve, and the rest is divided by shares" {
   var lake = town_and_farms(80, 0, 0)
@@ -101,37 +101,33 @@ test "a month has to have a request for each party" {
 }
 
 // The rest are outcomes that follow from the rules, but may surprise a party.
-const full_town = Party { name: "Town", capacity: 100, inflow_share: 99, initial_storage: 100 }
-const empty_farms = Party { name: "Farms", capacity: 100, inflow_share: 1 }
-
 test "a party that saves pays more for the environment once another has drawn its water" {
   (drawn, paid) = each((0, 30), (100, 60))
-  var lake = tank([full_town, Party { ..empty_farms, initial_storage: 100 }])
+  var lake = tank([full, Party { ..empty, initial_storage: 100 }])
   _ = lake.advance(asking([0, drawn]))
   expect lake.advance(asking([0, 0], environmental_request: 60)).parties[0].to_environment == paid
 }
 
 test "a borrower's own overflow can push out what it had saved" {
-  borrower = Party { ..full_town, initial_storage: 150, borrow_limit: 50 }
-  var lake = tank([borrower, Party { ..empty_farms, initial_storage: 50 }])
+  borrower = Party { ..full, initial_storage: 150, borrow_limit: 50 }
+  var lake = tank([borrower, Party { ..empty, initial_storage: 50 }])
   month = lake.advance(asking([0, 0], inflow: 40))
   expect month.parties.map(account => (account.inflow, account.closing)) == [(40, 110), (0, 90)]
 }
 
 test "a spill doesn't count for the environment" {
-  lake = tank([Party { ..full_town, inflow_share: 1 }])
+  lake = tank([Party { ..full, inflow_share: 1 }])
   month = run(lake, asking([20], inflow: 1000, outlet_limit: 50, environmental_request: 80))
 
   expect (month.to_environment, month.environmental_shortage()) == (50, 30)
-  town = month.parties[0]
-  expect (town.released, town.shortage(), town.outlet_shortage()) == (0, 20, 20)
-  expect (town.spilled, town.closing) == (950, 100)
+  expect outcome(month.parties[0])
+    == Outcome { spilled: 950, closing: 100, short: 20, by_outlets: 20 }
 }
 
 test "rounding can favour the same party every month" {
   var lake = tank([
     Party { name: "Town", capacity: 20_000, inflow_share: 96 },
-    Party { ..empty_farms, inflow_share: 4 },
+    Party { ..empty, inflow_share: 4 },
   ])
 
   for _ in 0..1200 { _ = lake.advance(asking([0, 0], inflow: 10)) }

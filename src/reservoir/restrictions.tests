@@ -2,7 +2,7 @@
 import ./agreement { Party, Reserve }
 import ./drought { DroughtPlan, Stage }
 import ./reservoir { Month, MonthProblem, Reservoir }
-import ./samples { Outcome, asking, outcome, planner, run, tank }
+import ./samples { Outcome, asking, full, outcome, planner, run, tank }
 import ./statement { Account }
 import ./units { Volume, max_volume }
 
@@ -38,11 +38,7 @@ test "the largest request is cut exactly" {
 }
 
 test "a stage holds through a flood, and limits the need for overflow" {
-  var lake = tank([
-    Party { name: "A", capacity: 100, inflow_share: 99, initial_storage: 100 },
-    Party { ..planner(0), name: "B" },
-  ])
-
+  var lake = tank([full, Party { ..planner(0), name: "B" }])
   flood = lake.advance(asking([0, 100], inflow: 1000))
   expect outcome(flood.parties[1])
     == Outcome { stage: 2, cut: 40, received: 150, released: 60, closing: 100 }

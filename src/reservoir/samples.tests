@@ -30,6 +30,10 @@ pub fn town_and_farms(reserve: Volume, town: Volume, farms: Volume) -> Reservoir
   )
 }
 
+// In a flood, the first of these has nearly all the inflow and no room for it.
+pub const full = Party { name: "A", capacity: 100, inflow_share: 99, initial_storage: 100 }
+pub const empty = Party { name: "B", capacity: 100, inflow_share: 1 }
+
 pub const plan = DroughtPlan {
   essential_use: 20,
   lift_margin: 10,

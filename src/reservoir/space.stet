@@ -1,4 +1,4 @@
-// Fits the parties' water into their space at the end of a month.
+// Fits the parties' water into their space at the end of a month, and decides what would spill.
 //
 // Water beyond a party's portion is *borrowing* up to the party's borrow limit, and *overflow* past
 // that. Overflow is given to the parties that can release it or hold it, and becomes theirs.

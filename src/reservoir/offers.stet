@@ -1,4 +1,5 @@
-// Offers the water that's about to spill to the parties that are still short.
+// Offers the water that's about to spill to the parties that are still short, which is step 8.
+// `space.settle` has already decided what would spill.
 //
 // It's always borrowed water that they get, since other overflow spills only once nobody has any
 // need left.
