@@ -20,13 +20,19 @@ pub fn divide(gain: Int, lake: Reservoir, month: Month, restricted: [Restriction
 
   claim never panics
   claim terminates
-  claim result.total() == gain and fits(result, lake, month)
-  claim wastes_nothing(result, lake, month, restricted)
+  claim result.total() == gain and can_run_with(result, lake, month, restricted)
+  claim moves_all_and_only_spare_gain(result, lake, month, restricted)
   claim is_fair(result, lake, month)
 
   // The reserve gains more than its proportion only to keep what would have spilled.
   claim if held.parties.sum() > 0 and result.reserve > division.by_storage(gain, held).reserve {
-    would_spill(result.reserve, division.by_storage(gain, held), lake, month, restricted)
+    is_bounded_by_the_spill(
+      result.reserve,
+      division.by_storage(gain, held),
+      lake,
+      month,
+      restricted,
+    )
   }
 
   stored = lake.holdings
@@ -66,14 +72,15 @@ pub fn divide(gain: Int, lake: Reservoir, month: Month, restricted: [Restriction
   gains
 }
 
-spec fn wastes_nothing(
+// With `gains`, nothing spills while the reserve has room, and the reserve gains beyond its
+// proportion only what the parties can neither hold nor release.
+spec fn moves_all_and_only_spare_gain(
   gains: Division,
   lake: Reservoir,
   month: Month,
   restricted: [Restriction],
 ) -> Bool {
-  fits(gains, lake, month)
-    and flows.can_run(lake, month, restricted)
+  can_run_with(gains, lake, month, restricted)
     and if gains.negated() returns evaporated {
       if flows.of_month(lake, month, restricted, evaporated) returns statement {
         rules.spills_only_when_full(statement, lake.agreement)
@@ -84,30 +91,37 @@ spec fn wastes_nothing(
     }
 }
 
-// With `gains`, water spills from a reservoir that isn't full. What `reserve` adds to the reserve's
-// part is no more than that spill and what the parties pay for the environment.
-spec fn would_spill(
-  reserve: Int,
+// With `gains`, water spills from a reservoir that isn't full. `reserves_gain` exceeds the
+// reserve's part of `gains` by no more than that spill and what the parties pay for the
+// environment.
+spec fn is_bounded_by_the_spill(
+  reserves_gain: Int,
   gains: Division,
   lake: Reservoir,
   month: Month,
   restricted: [Restriction],
 ) -> Bool {
-  fits(gains, lake, month)
-    and flows.can_run(lake, month, restricted)
+  can_run_with(gains, lake, month, restricted)
     and if gains.negated() returns evaporated {
       if flows.of_month(lake, month, restricted, evaporated) returns statement {
         paid_by_parties = statement.to_environment - statement.reserve.to_environment
         statement.spilled > 0
           and statement.closing < lake.agreement.capacity
-          and reserve - gains.reserve <= statement.spilled + paid_by_parties
+          and reserves_gain - gains.reserve <= statement.spilled + paid_by_parties
       }
     }
 }
 
-// There's a gain for each holder, and the reserve can hold its own.
-spec fn fits(gains: Division, lake: Reservoir, month: Month) -> Bool {
-  gains.has_none_negative()
+// The month can be run with `gains`: each holder has one, they're within the largest volume with
+// the inflow, and the reserve has room for its own or passes it to the environment.
+spec fn can_run_with(
+  gains: Division,
+  lake: Reservoir,
+  month: Month,
+  restricted: [Restriction],
+) -> Bool {
+  flows.can_run(lake, month, restricted)
+    and gains.has_none_negative()
     and gains.parties.size == lake.holdings.parties.size
     and 0 < gains.total() <= max_volume - month.inflow
     and gains.reserve <= flows.reserve_need(lake, month, -gains.total())

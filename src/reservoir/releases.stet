@@ -1,35 +1,39 @@
-// Decides how much of each party's request is released.
+// Decides what the outlets pass, in each of a month's three rounds of releases.
 import ./agreement { Party }
 import ./shares { are_within, can_add_up, keeps_up, none_negative }
 import ./units { Volume }
 
-// The most that a party could take if it had the dam's outlet to itself.
-pub fn deliverable(party: Party, held: Int, request: Int) -> Int {
-  min(min(request, held), party.outlet_limit else request)
+// The most that a party could release if it had the dam's outlet to itself.
+fn deliverable(party: Party, water: Int, want: Int) -> Int {
+  min(min(want, water), party.outlet_limit else want)
 }
 
-// If the outlet can't pass it all, it's shared by the parties' capacities. Sharing it by their
-// requests would reward whoever asked for more than they need.
-pub fn grant(parties: [Party], holdings: [Int], requests: [Volume], outlet_room: Int) -> List<Int> {
-  proved require holdings.size == parties.size and requests.size == parties.size
-  proved require none_negative(holdings) and outlet_room >= 0
-  proved require can_add_up(holdings) and can_add_up(parties.map(party => party.capacity))
+// One round of releases. Each party has some `water` to draw on, and `wants` some of it. At step 4
+// those are its own water and its request, and at steps 6 and 8 the overflow that it took and its
+// need.
+//
+// If the dam's outlet can't pass it all, it's shared by the parties' capacities. Sharing it by
+// their wants would reward whoever asked for more than they need.
+pub fn grant(parties: [Party], water: [Int], wants: [Volume], outlet_room: Int) -> List<Int> {
+  proved require water.size == parties.size and wants.size == parties.size
+  proved require none_negative(water) and outlet_room >= 0
+  proved require can_add_up(water) and can_add_up(parties.map(party => party.capacity))
 
   claim never panics
-  claim are_within(result, holdings) and result.sum() <= outlet_room
+  claim are_within(result, water) and result.sum() <= outlet_room
   claim every i, party in parties {
-    wanted = deliverable(party, holdings[i], requests[i])
-    result[i] <= wanted and (result[i] == wanted or result.sum() == outlet_room)
+    most = deliverable(party, water[i], wants[i])
+    result[i] <= most and (result[i] == most or result.sum() == outlet_room)
   }
 
   claim every i, party in parties {
     every j, other in parties {
-      result[i] == deliverable(party, holdings[i], requests[i])
+      result[i] == deliverable(party, water[i], wants[i])
         or keeps_up(result[i], party.capacity, result[j], other.capacity)
     }
   }
 
-  limits = List.filled_by(parties.size, i => deliverable(parties[i], holdings[i], requests[i]))
+  limits = List.filled_by(parties.size, i => deliverable(parties[i], water[i], wants[i]))
   shares.by_weight_up_to(outlet_room, parties.map(party => party.capacity), limits)
 }
 
