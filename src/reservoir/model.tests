@@ -1,12 +1,11 @@
-// Compares the library with a slow, plain model of the rules, which calls none of its code.
-import ./agreement { Agreement, Party, Reserve }
-import ./curve { Point }
-import ./drought { DroughtPlan, MonthOfYear, Stage, Trigger }
-import ./reservoir { Month, Reservoir }
-import ./samples { tank }
+// A slow, plain model of the rules, which calls none of the library's code. against_model.tests
+// compares the two.
+import ./agreement { Agreement, Party }
+import ./drought { DroughtPlan }
+import ./reservoir { Month }
 import ./statement { Account, ReserveAccount, Statement }
 import ./totals { Tally, Totals }
-import ./units { Measure, Volume, max_volume }
+import ./units { max_volume }
 
 // Rounds each share down, and then hands out what's left a unit at a time.
 fn split(total: Int, weights: [Int]) -> List<Int> {
@@ -109,18 +108,18 @@ fn model_needs(parties: [Party], asked: [Int], released: [Int], dam_left: Int) -
 }
 
 // How much of a request wasn't met, by its cause.
-data Unmet { no_water: Int, no_outlet: Int }
-data Outcome { statement: Statement, unmet: List<Unmet>, river_unmet: Int }
+pub data Unmet { no_water: Int, no_outlet: Int }
+pub data Expected { statement: Statement, unmet: List<Unmet>, river_unmet: Int }
 
 // `held` has each party's water, and then the reserve's. `stages` has each party's latest. The
 // reserve is offered `extra` units of a gain beyond its proportion.
-fn model_month(
+pub fn model_month(
   agreement: Agreement,
   edit held: List<Int>,
   edit stages: List<Size>,
   month: Month,
   extra: Int = 0,
-) -> Outcome {
+) -> Expected {
   parties = agreement.parties
   last = parties.size
   opening = copy held
@@ -247,12 +246,12 @@ fn model_month(
     }),
   }
 
-  Outcome { statement, unmet, river_unmet: month.environmental_request - river }
+  Expected { statement, unmet, river_unmet: month.environmental_request - river }
 }
 
 // Offers the reserve one more unit of the gain at a time, until nothing spills from a reservoir
 // that isn't full.
-fn model_extra(agreement: Agreement, held: [Int], stages: [Size], month: Month) -> Int {
+pub fn model_extra(agreement: Agreement, held: [Int], stages: [Size], month: Month) -> Int {
   for extra in 0..=agreement.reserve.capacity + month.environmental_request {
     var trial_held = copy held, trial_stages = copy stages
     trial = model_month(agreement, edit trial_held, edit trial_stages, month, extra).statement
@@ -263,7 +262,7 @@ fn model_extra(agreement: Agreement, held: [Int], stages: [Size], month: Month) 
 }
 
 // Adds up a party's figures over the whole run at once.
-fn model_tally(party: Party, position: Int, run: [Outcome]) -> Tally {
+fn model_tally(party: Party, position: Int, run: [Expected]) -> Tally {
   accounts: List<Account> = run.map(month => month.statement.parties[position])
   unmet: List<Unmet> = run.map(month => month.unmet[position])
   closing = accounts.last()?.closing else party.initial_storage
@@ -300,7 +299,7 @@ fn model_drawdown(initial: Int, closings: [Int]) -> Int {
   initial - (closings + [initial]).sorted()[0]
 }
 
-fn model_totals(agreement: Agreement, run: [Outcome]) -> Totals {
+pub fn model_totals(agreement: Agreement, run: [Expected]) -> Totals {
   parties = agreement.parties
   reserve: List<ReserveAccount> = run.map(month => month.statement.reserve)
   Totals {
@@ -319,274 +318,5 @@ fn model_totals(agreement: Agreement, run: [Outcome]) -> Totals {
     environmental_release: run.sum(month => month.statement.to_environment),
     environmental_shortage: run.sum(month => month.river_unmet),
     environmental_months_short: run.count(month => month.river_unmet > 0),
-  }
-}
-
-// The volumes are small, so that portions often fill, empty and tie.
-type Small = Int where 0 <= it <= 30
-type Positive = Int where 1 <= it <= 30
-
-data Terms {
-  capacity: Positive,
-  share: Positive,
-  storage: u8,
-  borrow_limit: Small,
-  outlet_limit: Small?,
-  plan: Sketch?,
-}
-
-// The makings of a drought plan. Each step lowers the trigger and raises the cut.
-data Sketch {
-  essential_use: Int where 0 <= it <= 12,
-  lift_margin: Int where 0 <= it <= 8,
-  steps: List<Step> where 1 <= it.size <= 3,
-}
-
-data Step { fall: Fall, seasonal_falls: [Fall; 12]?, extra_percent: Int where 1 <= it <= 50 }
-type Fall = Int where 0 <= it <= 12
-
-fn Sketch.plan(self, capacity: Positive) -> DroughtPlan {
-  lift_margin = min(@lift_margin, capacity)
-  var stages = List<Stage>(), levels = List.filled(12, capacity - lift_margin), cut_percent = 0
-  for step in @steps {
-    if cut_percent == 100 { break }
-    cut_percent = min(cut_percent + step.extra_percent, 100)
-    lowest = levels.min() else 0
-    for i in 0..12 {
-      lower = if step.seasonal_falls is some(falls) {
-        levels[i] - falls[i]
-      } else {
-        lowest - step.fall
-      }
-
-      levels[i] = max(lower, 0)
-    }
-
-    below: Trigger = if step.seasonal_falls is none {
-      :all_year(levels[0])
-    } else {
-      :by_month(levels.map(level => Volume(level)))
-    }
-
-    stages.push(Stage { below, cut_percent })
-  }
-
-  DroughtPlan { essential_use: @essential_use, lift_margin, stages }
-}
-
-data Bend { distance: Positive, area_in_quarters: u8 }
-
-data Basin {
-  terms: List<Terms> where 1 <= it.size <= 4,
-  reserve: Small,
-  reserve_storage: Small,
-  bends: List<Bend> where it.size <= 4,
-  area_depth_per_volume: Int where 1 <= it <= 120,
-}
-
-data Weather {
-  inflow: u8,
-  depth_in_quarters: Int where 0 <= it <= 120,
-  outlet_limit: u8,
-  river: Small,
-  requests: [Small; 4],
-}
-
-// Each starts with as much of its storage as fits, which may be in borrowed space.
-fn Basin.agreement(self) -> Agreement {
-  space = @terms.sum(terms => terms.capacity)
-  var parties = List<Party>(), empty = space
-  for i, terms in @terms {
-    initial_storage = min(min(Int(terms.storage), terms.capacity + terms.borrow_limit), empty)
-    empty -= initial_storage
-    parties.push(Party {
-      name: "party {i}",
-      capacity: terms.capacity,
-      inflow_share: terms.share,
-      initial_storage,
-      borrow_limit: terms.borrow_limit,
-      outlet_limit: terms.outlet_limit,
-      drought_plan: terms.plan?.plan(terms.capacity),
-    })
-  }
-
-  // The areas are sorted, since a curve whose area falls is refused.
-  areas = ([quarters(4)] + @bends.map(bend => quarters(bend.area_in_quarters))).sorted()
-  var curve: List<Point> = [Point { volume: 0, area: areas[0] }], volume = 0
-  for i, bend in @bends {
-    volume += bend.distance
-    curve.push(Point { volume, area: areas[i + 1] })
-  }
-
-  curve.push(Point { volume: 200, area: 201 })
-  Agreement {
-    capacity: @reserve + space,
-    reserve: Reserve { capacity: @reserve, initial_storage: min(@reserve_storage, @reserve) },
-    parties,
-    curve,
-    area_depth_per_volume: @area_depth_per_volume,
-  }
-}
-
-// With quarters, a loss is sometimes halfway between two units.
-fn quarters(count: Int) -> Measure { Measure.units(250 * count) }
-
-fn Weather.month(self, party_count: Size, month_of_year: MonthOfYear) -> Month {
-  Month {
-    inflow: @inflow,
-    evaporation_depth: quarters(@depth_in_quarters),
-    outlet_limit: @outlet_limit,
-    environmental_request: @river,
-    requests: List.filled_by(party_count, i => @requests[i]),
-    month_of_year,
-  }
-}
-
-fn expect_same_run(agreement: Agreement, months: [Month]) {
-  var lake = Reservoir(agreement), totals = Totals(lake), run = List<Outcome>()
-  var held = agreement.parties.map(party => Int(party.initial_storage))
-  held.push(agreement.reserve.initial_storage)
-  var stages = List.filled(agreement.parties.size, Size(0))
-
-  for month in months {
-    statement = lake.advance(month)
-    extra = model_extra(agreement, held, stages, month)
-    expected = model_month(agreement, edit held, edit stages, month, extra)
-    expect statement == expected.statement
-    expect statement.environmental_shortage() == expected.river_unmet
-    expect statement.parties.map(account => (account.shortage(), account.outlet_shortage()))
-      == expected.unmet.map(unmet => (unmet.no_water + unmet.no_outlet, unmet.no_outlet))
-
-    totals.add(statement)
-    run.push(expected)
-  }
-
-  expect totals == model_totals(agreement, run)
-  for stage in [Int.min_value(), -1, 0, 1, 2, 3, 4, Int.max_value()] {
-    expect totals.reserve.months_in_stage(stage) == 0
-    for i, tally in totals.parties {
-      expect tally.months_in_stage(stage)
-        == run.count(month => month.statement.parties[i].stage == stage)
-    }
-  }
-}
-
-test "every statement, shortage and total matches the model's" (
-  basin: Basin,
-  record: List<Weather>,
-  first_month: MonthOfYear,
-) {
-  expect_same_run(
-    basin.agreement(),
-    List.filled_by(record.size, elapsed => {
-      record[elapsed].month(basin.terms.size, (first_month - 1 + elapsed) % 12 + 1)
-    }),
-  )
-}
-
-// Most inflows would fill the reserve, so a wet month may have only a trickle.
-data Season { weather: Weather, is_wet: Bool, trickle: Small? }
-
-test "a record with wet months matches the model" (basin: Basin, record: List<Season>) {
-  expect_same_run(
-    basin.agreement(),
-    List.filled_by(record.size, elapsed => {
-      season = record[elapsed]
-      month = season.weather.month(basin.terms.size, elapsed % 12 + 1)
-      if not season.is_wet { return month }
-      Month {
-        ..month,
-        evaporation_depth: -month.evaporation_depth,
-        inflow: season.trickle else month.inflow,
-      }
-    }),
-  )
-}
-
-// A party that starts empty. One that asks at all asks for more than its portion.
-data Taker { capacity: Positive, share: Int where 1 <= it <= 3, extra_request: Small? }
-
-// Overflow is seldom handed back in the runs above. So here a full party with most of the inflow
-// floods five empty ones, through every outlet limit from shut to ample.
-test "a flood through a narrow outlet matches the model" (takers: [Taker; 5], inflow: u8) {
-  var parties: List<Party> = [
-    Party { name: "giver", capacity: 1, inflow_share: 100, initial_storage: 1 },
-  ]
-  var requests: List<Volume> = [0]
-  for i, taker in takers {
-    parties.push(Party { name: "taker {i}", capacity: taker.capacity, inflow_share: taker.share })
-    requests.push(if taker.extra_request is some(extra) { taker.capacity + extra } else { 0 })
-  }
-
-  for outlet_limit in 0..=inflow {
-    var lake = tank(parties), held: List<Int> = [1, 0, 0, 0, 0, 0, 0]
-    var stages = List.filled(parties.size, Size(0))
-    month = Month { inflow, outlet_limit, requests }
-    expect lake.advance(month)
-      == model_month(lake.agreement, edit held, edit stages, month).statement
-  }
-}
-
-// Nor is borrowed water often offered to several parties at once. So here two borrowers that fill
-// the space of five empty parties are flooded, again through every outlet limit.
-test "a flood of borrowed water matches the model" (
-  takers: [Taker; 5],
-  borrow_limits: [u8; 2],
-  inflow: u8,
-) {
-  var empty = takers.sum(taker => taker.capacity)
-  var parties = List<Party>(), requests: List<Volume> = [0, 0]
-  for i, borrow_limit in borrow_limits {
-    borrowed = min(Int(borrow_limit), empty)
-    empty -= borrowed
-    parties.push(Party {
-      name: "borrower {i}",
-      capacity: 1,
-      inflow_share: 20 + 30 * i,
-      initial_storage: 1 + borrowed,
-      borrow_limit,
-    })
-  }
-
-  for i, taker in takers {
-    parties.push(Party { name: "taker {i}", capacity: taker.capacity, inflow_share: taker.share })
-    requests.push(taker.extra_request else 0)
-  }
-
-  agreement = tank(parties).agreement
-  for outlet_limit in 0..=requests.sum() {
-    expect_same_run(agreement, [Month { inflow, outlet_limit, requests }])
-  }
-}
-
-// A party that starts full, and may borrow and ask for much more than its portion.
-data Saver { capacity: Positive, borrow_limit: u8, request: u8 }
-
-// Nor is a gain often moved to the reserve. So here gains of many sizes fall on full parties beside
-// an empty reserve.
-test "a gain on full portions matches the model" (
-  savers: [Saver; 3],
-  room: Positive,
-  river: Small,
-) {
-  parties = List.filled_by(savers.size, i => Party {
-    name: "saver {i}",
-    capacity: savers[i].capacity,
-    inflow_share: i + 1,
-    initial_storage: savers[i].capacity,
-    borrow_limit: savers[i].borrow_limit,
-  })
-
-  agreement = tank(parties, Reserve { capacity: room }).agreement
-  for gain in 1..=300 by 13 {
-    month = Month {
-      inflow: 0,
-      evaporation_depth: Measure(-gain),
-      outlet_limit: 1000,
-      environmental_request: river,
-      requests: savers.map(saver => Volume(saver.request)),
-    }
-
-    expect_same_run(agreement, [month])
   }
 }
