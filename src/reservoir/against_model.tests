@@ -2,22 +2,19 @@
 import ./agreement { Agreement, Party, Reserve }
 import ./basins { Basin, Positive, Small, Weather }
 import ./drought { MonthOfYear }
-import ./model { Expected, model_extra, model_month, model_totals }
+import ./model { Expected, Model, model_totals }
 import ./reservoir { Month, Reservoir }
 import ./samples { tank }
 import ./totals { Totals }
 import ./units { Measure, Volume }
 
 fn expect_same_run(agreement: Agreement, months: [Month]) {
-  var lake = Reservoir(agreement), totals = Totals(lake), run = List<Expected>()
-  var held = agreement.parties.map(party => Int(party.initial_storage))
-  held.push(agreement.reserve.initial_storage)
-  var stages = List.filled(agreement.parties.size, Size(0))
+  var lake = Reservoir(agreement), totals = Totals(lake)
+  var model = Model(agreement), run = List<Expected>()
 
   for month in months {
     statement = lake.advance(month)
-    extra = model_extra(agreement, held, stages, month)
-    expected = model_month(agreement, edit held, edit stages, month, extra)
+    expected = model.advance(month)
     expect statement == expected.statement
     expect statement.environmental_shortage() == expected.river_unmet
     expect statement.parties.map(account => (account.shortage(), account.outlet_shortage()))
@@ -84,12 +81,9 @@ test "a flood through a narrow outlet matches the model" (takers: [Taker; 5], in
     requests.push(if taker.extra_request is some(extra) { taker.capacity + extra } else { 0 })
   }
 
+  agreement = tank(parties).agreement
   for outlet_limit in 0..=inflow {
-    var lake = tank(parties), held: List<Int> = [1, 0, 0, 0, 0, 0, 0]
-    var stages = List.filled(parties.size, Size(0))
-    month = Month { inflow, outlet_limit, requests }
-    expect lake.advance(month)
-      == model_month(lake.agreement, edit held, edit stages, month).statement
+    expect_same_run(agreement, [Month { inflow, outlet_limit, requests }])
   }
 }
 

@@ -98,167 +98,253 @@ fn model_cut(plan: DroughtPlan, stage: Size, request: Int) -> Int {
   cut
 }
 
-fn model_needs(parties: [Party], asked: [Int], released: [Int], dam_left: Int) -> List<Int> {
-  var needs = List.filled_by(parties.size, i => min(asked[i] - released[i], dam_left))
-  for i, party in parties {
-    if party.outlet_limit is some(limit) { needs[i] = min(needs[i], limit - released[i]) }
+// How much of a request wasn't met, by its cause.
+pub data Unmet { no_water: Int, no_outlet: Int }
+pub data Expected { statement: Statement, unmet: List<Unmet>, river_unmet: Int }
+
+// A month as far as it has got. Each list has an amount for each party, and `held` then has the
+// reserve's.
+type Ledger {
+  agreement: read Agreement,
+  month: read Month,
+  asked: List<Int>,  // These are the requests less the cuts.
+  river: Int,        // This is the environmental release.
+  held: List<Int>,
+  released: List<Int>,
+  given: List<Int>,
+  received: List<Int>,
+  spilled: List<Int>,
+}
+
+fn Ledger.count(self) -> Size { @agreement.parties.size }
+fn Ledger.capacities(self) -> List<Int> { @agreement.parties.map(party => Int(party.capacity)) }
+fn Ledger.shares(self) -> List<Int> { @agreement.parties.map(party => Int(party.inflow_share)) }
+fn Ledger.dam_left(self) -> Int { @month.outlet_limit - @river - @released.sum() }
+fn Ledger.reserve_need(self) -> Int { @agreement.reserve.capacity + @river - @held[@count()] }
+
+// What each party holds beyond its portion, which is negative if it has room.
+fn Ledger.excess(self) -> List<Int> {
+  List.filled_by(@count(), i => @held[i] - @agreement.parties[i].capacity)
+}
+
+fn Ledger.needs(self) -> List<Int> {
+  var needs = List.filled_by(@count(), i => min(@asked[i] - @released[i], @dam_left()))
+  for i, party in @agreement.parties {
+    if party.outlet_limit is some(limit) { needs[i] = min(needs[i], limit - @released[i]) }
   }
 
   needs
 }
 
-// How much of a request wasn't met, by its cause.
-pub data Unmet { no_water: Int, no_outlet: Int }
-pub data Expected { statement: Statement, unmet: List<Unmet>, river_unmet: Int }
-
-// `held` has each party's water, and then the reserve's. `stages` has each party's latest. The
-// reserve is offered `extra` units of a gain beyond its proportion.
-pub fn model_month(
-  agreement: Agreement,
-  edit held: List<Int>,
-  edit stages: List<Size>,
-  month: Month,
-  extra: Int = 0,
-) -> Expected {
-  parties = agreement.parties
-  last = parties.size
-  opening = copy held
-
-  var asked = month.requests.map(request => Int(request))
-  for i, party in parties {
-    plan = party.drought_plan else continue
-    stages[i] = model_stage(plan, opening[i], stages[i], month)
-    asked[i] -= model_cut(plan, stages[i], asked[i])
-  }
-
-  loss = model_loss(agreement, held.sum(), month)
-  river =
-    min(min(month.environmental_request, month.outlet_limit), held.sum() - loss + month.inflow)
+// Step 1. The reserve is offered `extra` units of a gain beyond its proportion.
+fn Ledger.evaporate(edit self, loss: Int, extra: Int) -> List<Int> {
   evaporated = if loss >= 0 {
-    split(loss, held)
+    split(loss, @held)
   } else {
-    need = agreement.reserve.capacity + river - held[last]
-    model_gains(parties, -loss, held, need, extra).map(gain => -gain)
+    model_gains(@agreement.parties, -loss, @held, @reserve_need(), extra).map(gain => -gain)
   }
 
-  for i in 0..=last { held[i] -= evaporated[i] }
+  for i, amount in evaporated { @held[i] -= amount }
+  evaporated
+}
 
-  refill = min(month.inflow, agreement.reserve.capacity + river - held[last])
-  inflow = split(month.inflow - refill, parties.map(party => Int(party.inflow_share))) + [refill]
-  for i in 0..=last { held[i] += inflow[i] }
+// Step 2.
+fn Ledger.divide_inflow(edit self) -> List<Int> {
+  refill = min(@month.inflow, @reserve_need())
+  inflow = split(@month.inflow - refill, @shares()) + [refill]
+  for i, amount in inflow { @held[i] += amount }
+  inflow
+}
 
-  from_reserve = min(river, held[last])
-  to_river = split(river - from_reserve, held[..last]) + [from_reserve]
-  for i in 0..=last { held[i] -= to_river[i] }
+// Step 3.
+fn Ledger.serve_river(edit self) -> List<Int> {
+  from_reserve = min(@river, @held[@count()])
+  to_river = split(@river - from_reserve, @held[..@count()]) + [from_reserve]
+  for i, amount in to_river { @held[i] -= amount }
+  to_river
+}
 
-  var wanted = List.filled_by(last, i => min(asked[i], held[i]))
-  for i, party in parties {
+// Step 4.
+fn Ledger.release_own_water(edit self) {
+  var wanted = List.filled_by(@count(), i => min(@asked[i], @held[i]))
+  for i, party in @agreement.parties {
     if party.outlet_limit is some(limit) and limit < wanted[i] { wanted[i] = limit }
   }
 
-  capacities = parties.map(party => Int(party.capacity))
-  own_water = copy held
-  var released = split_up_to(month.outlet_limit - river, capacities, wanted)
-  for i in 0..last { held[i] -= released[i] }
+  @released = split_up_to(@dam_left(), @capacities(), wanted)
+  for i in 0..@count() { @held[i] -= @released[i] }
+}
 
-  dam_left = month.outlet_limit - river - released.sum()
-  needs = model_needs(parties, asked, released, dam_left)
+// Step 5. It returns each party's overflow, which stays in its holding until step 6 has ended.
+fn Ledger.divide_overflow(edit self) -> List<Int> {
+  excess = @excess()
+  needs = @needs()
+  overflow = List.filled_by(@count(), i => max(excess[i] - @agreement.parties[i].borrow_limit, 0))
+  can_take = List.filled_by(@count(), i => max(-excess[i], 0) + needs[i])
+  @received = split_up_to(overflow.sum(), @shares(), can_take)
+  overflow
+}
 
-  inflow_shares = parties.map(party => Int(party.inflow_share))
-  overflow = List.filled_by(last, i => max(held[i] - capacities[i] - parties[i].borrow_limit, 0))
-  can_take = List.filled_by(last, i => max(capacities[i] - held[i], 0) + needs[i])
-  var received = split_up_to(overflow.sum(), inflow_shares, can_take)
-  more = split_up_to(dam_left, capacities, List.filled_by(last, i => min(received[i], needs[i])))
+// Step 6.
+fn Ledger.release_overflow(edit self, overflow: [Int]) {
+  needs = @needs()
+  wanted = List.filled_by(@count(), i => min(@received[i], needs[i]))
 
   var handed_back = 0
-  for i in 0..last {
-    released[i] += more[i]
-    held[i] += received[i] - more[i]
-    while received[i] > 0 and held[i] > capacities[i] {
-      received[i] -= 1
-      held[i] -= 1
+  for i, amount in split_up_to(@dam_left(), @capacities(), wanted) {
+    @released[i] += amount
+    @held[i] += @received[i] - amount
+    while @received[i] > 0 and @held[i] > @agreement.parties[i].capacity {
+      @received[i] -= 1
+      @held[i] -= 1
       handed_back += 1
     }
   }
 
-  room = List.filled_by(last, i => max(capacities[i] - held[i], 0))
-  for i, amount in split_up_to(handed_back, inflow_shares, room) {
-    received[i] += amount
-    held[i] += amount
+  room = @excess().map(excess => max(-excess, 0))
+  for i, amount in split_up_to(handed_back, @shares(), room) {
+    @received[i] += amount
+    @held[i] += amount
   }
 
-  given = split(received.sum(), overflow)
-  for i in 0..last { held[i] -= given[i] }
+  @given = split(@received.sum(), overflow)
+  for i in 0..@count() { @held[i] -= @given[i] }
+}
 
-  // What the portions can't hold spills: the borrowed water, and then the overflow that's left.
-  spill = max(held[..last].sum() - capacities.sum(), 0)
-  borrowed = List.filled_by(last, i => (held[i] - capacities[i]).clamp(0, parties[i].borrow_limit))
-  first = split(min(spill, borrowed.sum()), borrowed)
-  second = split(spill - first.sum(), List.filled_by(last, i => overflow[i] - given[i]))
-  for i in 0..last { held[i] -= first[i] + second[i] }
+// Step 7. What the portions can't hold spills: the borrowed water, which this returns, and then the
+// overflow that's left.
+fn Ledger.spill(edit self, overflow: [Int]) -> List<Int> {
+  excess = @excess()
+  spill = max(excess.sum(), 0)
+  borrowed = List.filled_by(@count(), i => excess[i].clamp(0, @agreement.parties[i].borrow_limit))
+  overflow_left = List.filled_by(@count(), i => overflow[i] - @given[i])
 
-  // But the borrowed water is first offered to those that are still short.
-  dam_unused = month.outlet_limit - river - released.sum()
-  still_needed = model_needs(parties, asked, released, dam_unused)
-  taken = split_up_to(first.sum(), inflow_shares, still_needed)
-  rescued = split_up_to(dam_unused, capacities, taken)
-  passed_on = split(rescued.sum(), first)
-  for i in 0..last {
-    received[i] += rescued[i]
-    released[i] += rescued[i]
+  borrowed_spill = split(min(spill, borrowed.sum()), borrowed)
+  overflow_spill = split(spill - borrowed_spill.sum(), overflow_left)
+  for i in 0..@count() {
+    @spilled[i] = borrowed_spill[i] + overflow_spill[i]
+    @held[i] -= @spilled[i]
   }
+
+  borrowed_spill
+}
+
+// Step 8. What's released here doesn't spill after all.
+fn Ledger.offer(edit self, borrowed_spill: [Int]) {
+  taken = split_up_to(borrowed_spill.sum(), @shares(), @needs())
+  released = split_up_to(@dam_left(), @capacities(), taken)
+  given = split(released.sum(), borrowed_spill)
+  for i in 0..@count() {
+    @received[i] += released[i]
+    @released[i] += released[i]
+    @given[i] += given[i]
+    @spilled[i] -= given[i]
+  }
+}
+
+// What one month leaves for the next. `held` has each party's water, and then the reserve's.
+pub type Model { agreement: Agreement, held: List<Int>, stages: List<Size> }
+
+pub fn Model.new(take agreement: Agreement) -> Model {
+  held = agreement.parties.map(party => Int(party.initial_storage))
+    + [Int(agreement.reserve.initial_storage)]
+  stages = List.filled(agreement.parties.size, Size(0))
+  Model { agreement, held, stages }
+}
+
+// Offers the reserve one more unit of any gain at a time, until nothing spills from a reservoir
+// that isn't full.
+pub fn Model.advance(edit self, month: Month) -> Expected {
+  for extra in 0..=@agreement.reserve.capacity + month.environmental_request {
+    expected = @trial(month, extra)
+    statement = expected.statement
+    if statement.spilled > 0 and statement.closing != @agreement.capacity { continue }
+
+    @held = statement.parties.map(account => account.closing) + [statement.reserve.closing]
+    @stages = statement.parties.map(account => account.stage)
+    return expected
+  }
+
+  panic("the last offer fills the reserve")
+}
+
+// The month in which the reserve is offered `extra` units of a gain beyond its proportion.
+fn Model.trial(self, month: Month, extra: Int) -> Expected {
+  parties = @agreement.parties
+  last = parties.size
+
+  var stages = copy @stages, asked = month.requests.map(request => Int(request))
+  for i, party in parties {
+    plan = party.drought_plan else continue
+    stages[i] = model_stage(plan, @held[i], stages[i], month)
+    asked[i] -= model_cut(plan, stages[i], asked[i])
+  }
+
+  loss = model_loss(@agreement, @held.sum(), month)
+  river =
+    min(min(month.environmental_request, month.outlet_limit), @held.sum() - loss + month.inflow)
+  zeros = List.filled(last, 0)
+  var ledger = Ledger {
+    agreement: @agreement,
+    month,
+    asked,
+    river,
+    held: copy @held,
+    released: zeros,
+    given: zeros,
+    received: zeros,
+    spilled: zeros,
+  }
+
+  evaporated = ledger.evaporate(loss, extra)
+  inflow = ledger.divide_inflow()
+  to_river = ledger.serve_river()
+  own_water = copy ledger.held
+  ledger.release_own_water()
+  overflow = ledger.divide_overflow()
+  ledger.release_overflow(overflow)
+  borrowed_spill = ledger.spill(overflow)
+  ledger.offer(borrowed_spill)
 
   unmet = List.filled_by(last, i => {
-    no_water = max(asked[i] - own_water[i] - received[i], 0)
-    Unmet { no_water, no_outlet: asked[i] - no_water - released[i] }
+    no_water = max(asked[i] - own_water[i] - ledger.received[i], 0)
+    Unmet { no_water, no_outlet: asked[i] - no_water - ledger.released[i] }
   })
 
   statement = Statement {
-    opening: opening.sum(),
+    opening: @held.sum(),
     evaporated: loss,
     inflow: month.inflow,
     environmental_request: month.environmental_request,
     to_environment: river,
-    released: released.sum(),
-    spilled: spill - rescued.sum(),
-    closing: held.sum(),
+    released: ledger.released.sum(),
+    spilled: ledger.spilled.sum(),
+    closing: ledger.held.sum(),
     reserve: ReserveAccount {
-      opening: opening[last],
+      opening: @held[last],
       evaporated: evaporated[last],
-      inflow: refill,
-      to_environment: from_reserve,
-      closing: held[last],
+      inflow: inflow[last],
+      to_environment: to_river[last],
+      closing: ledger.held[last],
     },
     parties: List.filled_by(last, i => Account {
-      opening: opening[i],
+      opening: @held[i],
       evaporated: evaporated[i],
       inflow: inflow[i],
       to_environment: to_river[i],
       requested: month.requests[i],
       stage: stages[i],
       cut: month.requests[i] - asked[i],
-      released: released[i],
-      overflow_given: given[i] + passed_on[i],
-      overflow_received: received[i],
-      spilled: first[i] - passed_on[i] + second[i],
-      closing: held[i],
-      borrowed: max(held[i] - capacities[i], 0),
+      released: ledger.released[i],
+      overflow_given: ledger.given[i],
+      overflow_received: ledger.received[i],
+      spilled: ledger.spilled[i],
+      closing: ledger.held[i],
+      borrowed: max(ledger.held[i] - parties[i].capacity, 0),
     }),
   }
 
   Expected { statement, unmet, river_unmet: month.environmental_request - river }
-}
-
-// Offers the reserve one more unit of the gain at a time, until nothing spills from a reservoir
-// that isn't full.
-pub fn model_extra(agreement: Agreement, held: [Int], stages: [Size], month: Month) -> Int {
-  for extra in 0..=agreement.reserve.capacity + month.environmental_request {
-    var trial_held = copy held, trial_stages = copy stages
-    trial = model_month(agreement, edit trial_held, edit trial_stages, month, extra).statement
-    if trial.spilled == 0 or trial.closing == agreement.capacity { return extra }
-  }
-
-  panic("the last offer fills the reserve")
 }
 
 // Adds up a party's figures over the whole run at once.
