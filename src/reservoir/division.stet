@@ -16,10 +16,10 @@ internal spec fn Division.is_within(self, limits: Division) -> Bool {
 }
 
 // Nobody is left with less than nothing, or with more than an Int can count.
-internal spec fn Division.can_bear(self, evaporated: Division) -> Bool {
-  0 <= @reserve - evaporated.reserve <= Int.max_value()
-    and evaporated.parties.size == @parties.size
-    and every i, held in @parties { 0 <= held - evaporated.parties[i] <= Int.max_value() }
+internal spec fn Division.can_bear(self, losses: Division) -> Bool {
+  0 <= @reserve - losses.reserve <= Int.max_value()
+    and losses.parties.size == @parties.size
+    and every i, held in @parties { 0 <= held - losses.parties[i] <= Int.max_value() }
 }
 
 internal fn Division.plus(self, gains: Division) -> Division {
@@ -32,12 +32,21 @@ internal fn Division.plus(self, gains: Division) -> Division {
   Division { reserve: @reserve + gains.reserve, parties: shares.plus(@parties, gains.parties) }
 }
 
+// What's left after each holder's loss. A negative loss, as in a wet month's evaporation, adds to
+// it.
 internal fn Division.minus(self, losses: Division) -> Division {
-  proved require losses.is_within(self)
+  proved require @can_bear(losses)
 
   claim never panics
+  claim result.reserve == @reserve - losses.reserve and result.has_none_negative()
+  claim result.parties.size == @parties.size
+  claim result.parties.sum() == @parties.sum() - losses.parties.sum()
+  claim every i, held in @parties { result.parties[i] == held - losses.parties[i] }
 
-  Division { reserve: @reserve - losses.reserve, parties: shares.minus(@parties, losses.parties) }
+  Division {
+    reserve: @reserve - losses.reserve,
+    parties: List.filled_by(@parties.size, i => @parties[i] - losses.parties[i]),
+  }
 }
 
 // Gains, as the negative evaporation that they're reported as.
@@ -50,22 +59,6 @@ internal fn Division.negated(self) -> Division {
   claim every i, amount in @parties { result.parties[i] == -amount }
 
   Division { reserve: -@reserve, parties: @parties.map(amount => -amount) }
-}
-
-// What's left after each holder's evaporation, which may be negative.
-internal fn Division.after(self, evaporated: Division) -> Division {
-  proved require @can_bear(evaporated)
-
-  claim never panics
-  claim result.reserve == @reserve - evaporated.reserve and result.has_none_negative()
-  claim result.parties.size == @parties.size
-  claim result.parties.sum() == @parties.sum() - evaporated.parties.sum()
-  claim every i, held in @parties { result.parties[i] == held - evaporated.parties[i] }
-
-  Division {
-    reserve: @reserve - evaporated.reserve,
-    parties: List.filled_by(@parties.size, i => @parties[i] - evaporated.parties[i]),
-  }
 }
 
 // Evaporation, or a gain, goes to those who store water, in proportion to what they store.

@@ -72,7 +72,7 @@ pub fn of_month(
 
   // 1. Evaporation, or a gain. The caller has divided it.
   loss = evaporated.reserve + add_up(evaporated.parties)
-  carried = lake.holdings.after(evaporated)
+  carried = lake.holdings.minus(evaporated)
 
   // 2. Inflow goes to the reserve, and then by shares.
   inflow =

@@ -19,6 +19,9 @@ pub data Tally {
   outlet_shortage: i128 = 0,
   months_short: Int = 0,
   cut: i128 = 0,
+
+  // Read these two by `months_in_stage`. Stage 0 has a field of its own because callers already
+  // rely on `stage_months` starting at stage 1.
   unrestricted_months: Int = 0,  // These are the months at stage 0.
   stage_months: List<Int> = [],  // This runs from stage 1 to the deepest that has been reached.
 
@@ -26,7 +29,11 @@ pub data Tally {
   times_restricted: Int = 0,
   current_restriction: Int = 0,
   longest_restriction: Int = 0,
-  drawdown: Int = 0,  // The furthest below `opening` that any month has closed.
+
+  // The furthest below `opening` that any month has closed. Read it by `lowest_storage`. It's kept
+  // this way because 0 is then the right default whatever `opening` is, so a caller that makes a
+  // Tally needn't give it.
+  drawdown: Int = 0,
 }
 
 // A month counts only under its own stage. The reserve has no stages, so its count is always 0.
