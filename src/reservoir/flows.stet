@@ -100,8 +100,9 @@ pub fn of_month(
   spec before_offer = settled
   settled = offers.offer(settled, parties, needs, outlet_left)
 
-  statement =
-    statement_of(lake, month, restricted, evaporated, inflow, to_environment, granted, settled)
+  statement = statement_of(
+    lake, month, restricted, loss, evaporated, inflow, to_environment, granted, settled,
+  )
 
   // The statement adds steps 4 to 8 together, so this shows that each of them kept the rules.
   proof {
@@ -135,6 +136,7 @@ inline fn statement_of(
   lake: Reservoir,
   month: Month,
   restricted: [Restriction],
+  loss: Int,
   evaporated: Division,
   inflow: Division,
   to_environment: Division,
@@ -142,8 +144,8 @@ inline fn statement_of(
   settled: Settlement,
 ) -> Statement {
   proved require can_run(lake, month, restricted) and can_evaporate(lake, month, evaporated)
-  proved require inflow.total() == month.inflow
-  proved require to_environment.total() == for_environment(lake, month, evaporated.total())
+  proved require evaporated.total() == loss and inflow.total() == month.inflow
+  proved require to_environment.total() == for_environment(lake, month, loss)
   proved require are_balanced(lake.holdings, evaporated, inflow, to_environment, granted, settled)
 
   claim never panics
@@ -154,7 +156,6 @@ inline fn statement_of(
 
   parties = lake.agreement.parties
   held = lake.holdings
-  loss = evaporated.reserve + add_up(evaporated.parties)
   environmental_release = for_environment(lake, month, loss)
   released = add_up(granted) + add_up(settled.released)
   spilled = add_up(settled.spilled)
