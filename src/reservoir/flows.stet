@@ -157,7 +157,9 @@ inline fn statement_of(
   parties = lake.agreement.parties
   held = lake.holdings
   environmental_release = for_environment(lake, month, loss)
-  released = add_up(granted) + add_up(settled.released)
+  prove granted.sum() >= 0 and settled.released.sum() >= 0
+  all_rounds = shares.plus(granted, settled.released)
+  released = add_up(all_rounds)
   spilled = add_up(settled.spilled)
   prove settled.kept.sum() >= 0 and inflow.parties.sum() >= 0 and to_environment.parties.sum() >= 0
 
@@ -169,7 +171,7 @@ inline fn statement_of(
     requested: month.requests[i],
     stage: restricted[i].stage,
     cut: restricted[i].cut,
-    released: granted[i] + settled.released[i],
+    released: all_rounds[i],
     overflow_given: settled.given[i],
     overflow_received: settled.received[i],
     spilled: settled.spilled[i],
@@ -178,14 +180,8 @@ inline fn statement_of(
   })
 
   proof flows_add_up(
-    accounts,
-    evaporated.parties,
-    inflow.parties,
-    to_environment.parties,
-    shares.plus(granted, settled.released),
-    settled.given,
-    settled.received,
-    settled.spilled,
+    accounts, evaporated.parties, inflow.parties, to_environment.parties, all_rounds, settled.given,
+    settled.received, settled.spilled,
   )
 
   Statement {
