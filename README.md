@@ -1,21 +1,72 @@
 # Shares in a Reservoir
 
-A library, with a small command, for testing an agreement in which each party owns part of a
-reservoir's capacity and part of its inflow. It runs a record of months, and reports each party's
-stored water, releases, losses and shortages.
+This is a library, with a small command, for planners who want to test an agreement to share a
+reservoir. Each *party* to the agreement, such as a town or a group of farms, has its own account of
+water, and can save for a dry year at its own risk. You supply the agreement and a record of months,
+and the program reports each party's stored water, releases, losses and shortages.
+
+The agreement divides the reservoir like this:
+- A **portion** is the part of the reservoir's capacity that one party owns. The party also owns a
+  share of the inflow.
+- The **reserve** is the part of the capacity that belongs to no party. Its water is kept for the
+  *environmental release*, which goes to the river before any party is served.
+- **Borrowed space** is empty space in other parties' portions. A party whose own portion is full
+  may keep more water there, up to its *borrow limit*. That *borrowed water* is still its own, but
+  is the first to *spill*, or be lost over the dam, when the reservoir fills.
+- **Overflow** is what a party holds beyond both its portion and its borrow limit. It passes to the
+  parties that can use it and becomes theirs, and it spills if there are none.
+
+## Running a study
+In the demo, a town, farms and orchards go through a flood and then a drought. From this folder,
+build the command, and give it the agreement and the months:
 
     stet build
-    tmp/main demo/agreement.json demo/months.csv                      # totals for the whole run
-    tmp/main demo/agreement.json demo/months.csv --report parties     # CSV, by month and party
-    tmp/main demo/agreement.json demo/months.csv --report reservoir   # CSV, by month
-    tmp/main demo/drought_plans.json demo/months.csv                  # the same, with drought plans
+    tmp/main demo/agreement.json demo/months.csv
 
-The demo has a town, farms and orchards go through a flood and then a drought. The command exits
-with 1 for a mistake in a file, 2 for a wrong option or a file that it can't read, and 3 if it can't
-write its output. A closed pipe, as after `| head`, ends it quietly with 141.
+It prints this summary of the whole run:
+
+```text
+24 months, 2025-01 to 2026-12
+
+                          Town  Farms  Orchards  Reserve   Total
+Opening storage          20000  20000     12000    10000   62000
++ inflow                 39283  65469     26188    24760  155700
++ overflow received          0   4470         0        0    4470
+- overflow given          1577      0      2893        0    4470
+- evaporation             6701   6320      3059     3482   19562
+- environmental release      0      0         0    23400   23400
+- releases               24000  80746     23217        0  127963
+- spills                 17496   2873      9019        0   29388
+Closing storage           9509      0         0     7878   17387
+  in borrowed space          0      0         0        0       0
+Shortage                     0  15254       183        0   15437
+  due to outlet limits       0   1200         0        0    1200
+Months short                 0      6         1
+
+The environment received 23400, and was never short.
+```
+
+Each column is one account, in the agreement's unit of volume, which here is megalitres. Start with
+the opening storage, add the rows with a plus and take away those with a minus, and you get the
+closing storage. The row below that says how much of it is in borrowed space.
+
+A *shortage* is water that a party asked for and didn't get. The town always got what it asked for,
+though it lost 17,496 in spills. The farms were short in 6 months, by 15,254 in all. They had the
+water for 1,200 of that, but an outlet couldn't pass it, and for the rest they had run dry. The last
+line shows that the river got all that it asked for.
+
+To see each month, ask for a report in CSV. The first of these has a row for each party in each
+month, and the second has a row for each month, on the whole reservoir:
+
+    tmp/main demo/agreement.json demo/months.csv --report parties
+    tmp/main demo/agreement.json demo/months.csv --report reservoir
+
+The command exits with 1 for a mistake in a file, 2 for a wrong option or a file that it can't read,
+and 3 if it can't write its output. A closed pipe, as after `| head`, ends it quietly with 141.
 
 ## A month
-A party's [drought plan](#drought-plans) may first cut its request. The steps run on what's left.
+Every month takes the same eight steps. If a party has a [drought plan](#drought-plans), that may
+first cut its request, and the steps run on what's left.
 
 1. **Evaporation** is the month's depth times the surface area at the start of the month. The
    parties and the common reserve bear it in proportion to what they have stored. A negative depth
@@ -23,17 +74,18 @@ A party's [drought plan](#drought-plans) may first cut its request. The steps ru
 2. **Inflow** first covers the environmental release and refills the reserve. The parties divide the
    rest by their shares.
 3. **The environmental release** comes from the reserve. If that runs out, the parties make up the
-   rest in proportion to what they hold.
+   rest in proportion to what they hold, so in a long drought it falls on those who saved.
 4. **Each party's release** comes first from its own water. If the dam's outlet can't pass them all,
    the parties share it by their capacities, and what one doesn't need goes to the others.
-5. **Overflow** is what a party holds beyond its portion and its borrow limit. It's divided by
-   inflow shares, and a party can take its empty room plus its *need*. That's the least of what it's
-   still short, what its own outlet has left, and what the dam's has left.
+5. **Overflow** is divided by inflow shares, and a party can take its empty room plus its *need*.
+   That's the least of what it's still short, what its own outlet has left, and what the dam's has
+   left.
 6. **A second round of releases** lets each party release what it took, up to its need. They share
    what's left of the dam's outlet as in step 4. What a party can then neither release nor hold is
    handed back, and is divided once more, by inflow shares, among the parties with room.
 7. **Borrowed water** stays its owner's while there's still empty space for it. When there isn't,
-   it has to spill, and after it any overflow that nobody could take.
+   it has to spill, and after it any overflow that nobody could take. Overflow has had the space
+   first, so it can push out borrowed water, even its own giver's.
 8. **Borrowed water that would spill** is first offered to the parties that are still short. Each
    one's need is worked out again, and the water is divided by inflow shares, up to those needs.
    They share what's left of the dam's outlet as in step 4. What isn't released spills, and none of
@@ -64,6 +116,9 @@ The command refuses a negative depth whose whole part is 999, 9999 or 99999, suc
 `-999.9`, since it looks like a code for a missing reading. **No other code is recognized,** so a
 depth of -99 runs as rain, and one of 9999 as evaporation. The library takes any depth.
 
+**A record that's cut off inside its last number still runs.** If its last cell was 12 and only the
+1 was copied, that's read as 1, with no warning. A cut earlier in a row is refused.
+
 ### Dead storage
 All the water can be released. To allow for dead storage, measure volumes from the lowest outlet,
 and start the curve with the area at that level.
@@ -92,6 +147,10 @@ which [NOTES.md](NOTES.md) has examples of:
   spill.
 - If no party has anything stored, the gain is divided as inflow is.
 
+So **one stored unit can take all the gain that a full reserve can't hold.** Say that the reserve is
+full, two empty parties have inflow shares of 1 and 9, and the gain is 100. They get 10 and 90. But
+if the first has a single unit stored, it gets all 100.
+
 ## Drought plans
 A plan cuts a party's requests in stages as its storage falls:
 
@@ -114,6 +173,11 @@ A plan needs at least one stage, and whole percentages that rise from stage to s
 100. In no month may a trigger be above the previous stage's, or a trigger plus the lift margin be
 more than the party's capacity.
 
+**A run can't be started at a drought stage,** since every party begins at stage 0. So a record
+that's split in two may give other answers than the whole. With the plan above, a party that was at
+stage 2 and opens with 35 stays there, and a request of 30 is cut by 5. In a new run that starts
+with 35 it's at stage 1, and is cut by 2.
+
 The parties' CSV always ends with `stage` and `cut`, and its `requested` is the whole request. If
 any party has a plan, the summary gains these rows:
 
@@ -130,15 +194,18 @@ town's triggers are the same all year, and it spares 600 a month. The farms' tri
 season: highest in October and November, with the summer's watering ahead, and 0 from May to July,
 when it's normal for them to be low. The orchards have no plan.
 
+    tmp/main demo/drought_plans.json demo/months.csv
+
 Without a plan the farms run dry twice, and are short by 15,254. With it they never do, and are
 short by only the 1,200 that the dam's outlet held back. The price is 20,800 in cuts, and some of
 what they saved is lost in the flood, where they spill 4,629 and not 2,873. The town is cut by 980,
 though in these two years it wouldn't have gone short.
 
 ## The library
-It does no input or output. `Reservoir.advance` runs a month and returns its `Statement`, and
-`Totals` adds statements up. [reservoir.stet](reservoir.stet) lists what it offers, and the code is
-in src/reservoir/. Add it to your project with `stet add THIS_FOLDER basin/reservoir`, and then:
+The library does no input or output. `Reservoir.advance` runs a month and returns its `Statement`,
+and `Totals` adds statements up. [reservoir.stet](reservoir.stet) lists what it offers, and the code
+is in src/reservoir/. Add it to your project with `stet add THIS_FOLDER basin/reservoir`, and then
+use it like this:
 
 ```stet
 import basin/reservoir { Agreement, Month, Party, Point, Reservoir }
@@ -169,123 +236,130 @@ never its stage gives 0, and so does every number for the reserve.
 
 A `Depth` may be negative, and after such a month so may any `evaporated`.
 
-## What's proved
-The claims are on `Reservoir`, `Reservoir.new`, `Reservoir.advance` and the methods of `Totals`, and
-src/reservoir/rules.stet spells out the monthly ones. Those that compare a month with what would
-have happened are on the step itself, in spills.stet and rain.stet.
-
-**At the start**
-- An agreement is accepted exactly when all of these hold:
-  - It has at least one party, and each has a name of its own.
-  - The portions and the reserve add up to the capacity, and the initial water fits.
-  - The inflow shares add up to at most 10^18.
-  - The curve's volumes rise from empty to at least full, and its areas never fall.
-  - Every drought plan keeps the rules above for its stages, percentages and triggers.
-- Each party and the reserve start with the agreement's initial storage, and each party at stage 0.
-
-**In every month**
-- A party's stage is the deepest that applies, by its own plan, opening storage and previous stage
-  and the month of the year. Its cut is exactly that stage's, rounded down. A party with no plan is
-  at stage 0 and isn't cut, and the same goes for one that opens with a full portion.
-- A cut never reaches essential use, and each request is exactly its release, cut and shortage
-  together. In the rest of this list, what a party "asked for" is its request less its cut.
-- The parties' holdings and the common reserve equal the reservoir's contents. Each account in a
-  month's statement balances, and the accounts' flows add up to the reservoir's.
-- Evaporation is the depth times the exact area on the agreement's curve, rounded once to the
-  nearest unit, with a half going to the even one. A loss stops at what the reservoir holds, and a
-  gain at 10^18 less the inflow. The parties' and the reserve's parts add up to it whatever its
-  sign, and none of them has the opposite sign.
-- A party's release comes out of its own water and the overflow that it received that month, and is
-  no more than it asked for. No overflow is released until each party has had as much of its own
-  water as it asked for and its own outlet can pass.
-- A party gives away water within its borrow limit only in a month that ends with all the parties'
-  space taken, and its own portion stays full. Whatever else it gives is never more than its inflow
-  and gain that month. That can still push out what anyone had saved in borrowed space, the giver
-  included.
-- Offering borrowed water (step 8) changes no closing storage and lowers no release. What a party
-  gives in that step comes out of what it would have spilled.
-- A party receives only overflow that it releases or has room for in its own portion.
-- The environment gets all that it asks for, unless that's more than the outlet can pass or the
-  reservoir holds, and then no party gets a release. The parties pay for none of it while the
-  reserve has water.
-- Only a full reservoir spills, and water in a party's own portion never does. Overflow spills only
-  once no water is left in borrowed space.
-- Nobody holds more than their portion and their borrow limit, the reservoir holds no more than its
-  capacity, and no outlet passes more than its limit.
-- A party that goes short ends the month with no water, and has given away and spilled none, unless
-  its own outlet or the dam's is at its limit.
-- In a month that spills, no party is short, unless its own outlet or the dam's is at its limit.
-- A shortage, a party's or the environment's, is what was asked for and not released. A party's
-  outlet shortage is just the part that it had the water for, counting the overflow that it
-  received, and is 0 unless an outlet is at its limit.
-
-**How a month's water is divided**
-
-Each party's part of these is within a unit of its exact proportion:
-- The inflow that the reserve doesn't need goes by the inflow shares.
-- A loss to evaporation goes by what the parties and the reserve had stored.
-- What the reserve lacks for the environment comes from the parties by what they hold.
-- A gain goes by what the parties and the reserve had stored, with three exceptions:
-  - If no party had any water, it's divided as inflow is.
-  - The reserve may get less than its proportion, but only if it can hold no more.
-  - It may get more, but only the least that stops a spill or leaves it full. The parties still end
-    with all their space full, and none is short unless an outlet is at its limit. The extra is no
-    more than would have spilled, plus what the parties would have paid for the environment.
-
-  In the last two, the parties divide the rest by what they had stored.
-
-Any two parties' parts of these are in proportion, but for a unit of rounding each:
-- At steps 4 and 6, a busy outlet is shared by capacities. A party gets less only if it can release
-  no more.
-- Overflow is received by inflow shares. A party gets less only if it can take no more, or if
-  borrowed water was passed on and the other party ends the month empty.
-- At step 8, borrowed water goes by inflow shares, or else the dam's outlet is full and it goes by
-  capacities. A party gets less only if its need is met. Which of the two applies at a full outlet
-  is only tested.
-- Each party has the same fraction of its overflow passed on.
-- Each borrower loses the same fraction of what it would have borrowed, and has the same fraction of
-  that loss passed on.
-
-A party that's still short with no outlet at its limit has had its inflow share of overflow and
-borrowed water together, but for two units each.
-
-Less is proved if releases of overflow fill the dam's outlet and some party ends both short and
-full, since overflow may then have been handed back (step 6). In such a month, overflow received is
-in proportion but for two units each, and how the second round shares the outlet is only tested.
-
-**Over a run**
-- The totals start from what's held. Adding a statement adds that month's flows, cuts and shortages,
-  counts the month for those that went short, and updates the closing and lowest storages.
-- A party's month is counted under its own stage alone, even if that's 0, and asking for any stage
-  never panics. A month at stage 1 or deeper starts or lengthens a restriction, and one at stage 0
-  ends it. The totals keep the number of restrictions and the length of the longest.
-- A statement is added exactly when it opens with the storages that the totals close with, and if
-  it's refused then nothing changes. So whichever of the library's statements are offered, in
-  whatever order, each holder's totals balance.
-- Making a reservoir and running a month never overflow or panic, and a month always ends. A month
-  is refused exactly when it has the wrong number of requests, or lacks its month of the year while
-  some trigger is a list, and then nothing changes.
-
-## What's only tested
-The proofs stop at the library's edge, and don't say who gets the odd units of a division.
-- Who gets those units is checked by examples, and against a plain model of whole runs. The model
-  checks every statement, shortage and total, for small reservoirs with up to four parties, with and
-  without drought plans. It also checks single floods among six or seven parties, through outlets so
-  narrow that overflow is handed back, or that not all the borrowed water can be released.
-- Reading the two files, taking the month of the year from a row's date, the reason that's given for
-  a refusal, and the exit codes are tested by examples, and by reading generated months back.
-- Examples also check that the command runs and adds up each month once, and prints each figure
-  under the right heading. A script checks that the three reports agree, up to 120,000 months, 5,000
-  parties and the largest volumes. It works out each month's evaporation or gain afresh, and each
-  stage and cut, for plans of up to 100 stages.
-- Another script adds the library to a new project, and runs the example above there, and a
-  caller that was written before drought plans.
-
-## What's checked at run time
-That the totals fit in 128 bits, and the command's own sums and indexes. A bug there would stop the
-program instead of giving a wrong figure.
-
 `Totals` knows the next month only by its opening storages. So it can't tell if a caller skips or
 repeats months that end with the storages that they began with, as when the reservoir stays full, or
 empties and fills again. Nor does `advance` check that a caller's months of the year follow one
 another.
+
+## What's proved
+The compiler proves these of the library, for every agreement that it accepts and every month that
+it runs. Here, what a party "asked for" is its request less any cut by its drought plan.
+
+1. **No water appears or vanishes.** The parties' holdings and the reserve always equal the
+   reservoir's contents. Each account balances, and the accounts' flows add up to the reservoir's.
+2. **The environment comes first.** It gets all that it asks for, unless that's more than the outlet
+   can pass or the reservoir holds, and then no party gets a release. The parties pay for none of it
+   while the reserve has water.
+3. **No party's release draws on another's savings.** It comes out of the party's own water and the
+   overflow that it received that month, and is no more than it asked for. That overflow may include
+   borrowed water, but only water that would have spilled.
+4. **Borrowed water spills first.** Only a full reservoir spills, and water in a party's own portion
+   never does. Overflow spills only once no water is left in borrowed space.
+5. **No party goes short while it has water, or while any water spills,** unless its own outlet or
+   the dam's is at its limit. With that exception, a party that goes short ends the month empty, and
+   has given away and spilled nothing.
+6. **Every limit is kept.** Nobody holds more than their portion and their borrow limit, the
+   reservoir holds no more than its capacity, and no outlet passes more than its limit.
+7. **A drought plan is followed exactly,** in its stage and in its cut. It never cuts essential use,
+   or a party that opens with a full portion. A party with no plan stays at stage 0 and isn't cut.
+8. **Shortages are reported truly.** Each request is exactly its release, cut and shortage together,
+   and the environment's shortage is what it asked for and didn't get. The part that's put down to
+   the outlets is just what the party had the water for, counting the overflow that it received, and
+   is 0 unless an outlet is at its limit.
+
+The proofs stop at the library's edge, so reading the files and printing the reports are
+[only tested](#whats-only-tested). The rest of this section has the finer guarantees and their
+limits.
+
+### How the water is divided
+Evaporation is the depth times the exact area on the curve, rounded once to the nearest unit, with a
+half going to the even one. A loss stops at what the reservoir holds, and a gain at 10^18 less the
+inflow. No holder's part has the opposite sign to the whole.
+
+In steps 1 to 3, each part is within a unit of the proportion that the step gives it. So it is in
+the [three cases](#wet-months) where a gain is divided differently. The reserve gets less than its
+proportion of a gain only if it can hold no more. It gets more only if the parties still end with
+all their space full, and none is short unless an outlet is at its limit. That extra is at most what
+would have spilled, plus what the parties would have paid for the environment.
+
+In steps 4 to 8, any two parties' parts are in proportion, but for a unit of rounding each:
+
+| What's divided | It goes by | When a party may get less |
+|-|-|-|
+| A busy outlet, at steps 4 and 6 | Capacities | It can release no more. |
+| The overflow that's received | Inflow shares | It can take no more, or borrowed water was passed on and the other party ends the month empty. |
+| The overflow that's given | Each giver's overflow | Never. |
+| The loss of borrowed water | What each would have borrowed | Never. |
+| The borrowed water that's given at step 8 | Each borrower's loss | Never. |
+| The borrowed water that's received at step 8 | Inflow shares, or capacities if the dam's outlet is full | Its need is met. |
+
+A party that's still short with no outlet at its limit has had its inflow share of overflow and
+borrowed water together, but for two units each.
+
+Less is proved in two kinds of month:
+- If releases of overflow fill the dam's outlet and some party ends both short and full, overflow
+  may have been handed back at step 6. Then what's received is in proportion but for two units each,
+  and how that step shares the outlet is only tested.
+- If the dam's outlet is full at step 8, it's only tested whether inflow shares or capacities apply.
+
+### Giving and receiving
+A party receives only overflow that it releases or has room for in its own portion. None is released
+until each party has had as much of its own water as it asked for and its own outlet can pass.
+
+A party gives away water within its borrow limit only in a month that ends with all the parties'
+space taken, and its own portion stays full. That offer, at step 8, changes no closing storage and
+lowers no release. Whatever else a party gives is no more than its inflow and gain that month,
+though that can still push out what anyone had saved in borrowed space.
+
+### What's accepted
+An agreement is accepted exactly when all of these hold:
+- It has at least one party, and each has a name of its own.
+- The portions and the reserve add up to the capacity, and the initial water fits.
+- The inflow shares add up to at most 10^18.
+- The curve's volumes rise from empty to at least full, and its areas never fall.
+- Every drought plan keeps the rules above for its stages, percentages and triggers.
+
+Each holder then starts with its initial storage, and each party at stage 0. A month is refused
+exactly when it has the wrong number of requests, or lacks its month of the year while some trigger
+is a list, and then nothing changes. Making a reservoir and running a month never overflow or panic,
+and a month always ends.
+
+### The totals
+The totals start from what's held. A statement is added exactly when it opens with the storages that
+they close with, and otherwise nothing changes. So whichever of the library's statements are
+offered, in whatever order, each holder's totals balance.
+
+Adding one adds its flows, cuts and shortages, counts the month for those that went short, and
+updates the closing and lowest storages. A party's month counts under its own stage alone, even if
+that's 0, and asking for any stage never panics. The number of restrictions and the length of the
+longest are kept as [the summary's rows](#drought-plans) describe them.
+
+## What's only tested
+- The proofs don't say who gets the odd units of a division. That's checked by examples, and against
+  a plain model of whole runs. The model checks every statement, shortage and total, for small
+  reservoirs with up to four parties, with and without drought plans. It also checks single floods
+  among six or seven parties, through outlets so narrow that overflow is handed back, or that not
+  all the borrowed water can be released.
+- Reading the two files, taking the month of the year from a row's date, the reason that's given for
+  a refusal, and the exit codes are tested by examples, and by reading generated months back.
+- Examples also check that the command runs and adds up each month once, and prints each figure
+  under the right heading. One script compares the demo's reports, and the summary above, with the
+  files in test/expected/.
+- Another script checks that the three reports agree, up to 120,000 months, 5,000 parties and the
+  largest volumes. It works out each month's evaporation or gain afresh, and each stage and cut, for
+  plans of up to 100 stages.
+- A third adds the library to a new project, and runs the example above there, and a caller that was
+  written before drought plans.
+
+That the totals fit in 128 bits is checked as the program runs, and so are the command's own sums
+and indexes. A bug there would stop the program instead of giving a wrong figure.
+
+## Finding your way in the code
+The command is in src/, and the library is in src/reservoir/. There, `of_month` in flows.stet takes
+a month through the eight steps, and rules.stet states what's proved of them, in the same order. The
+claims are on `Reservoir`, `Reservoir.new`, `Reservoir.advance` and the methods of `Totals`. Those
+that compare a month with what would have happened are on the step itself, in offers.stet and
+rain.stet. The tests share the helpers in samples.tests, and the plain model is in model.tests.
+
+[NOTES.md](NOTES.md) has the rules that a change has to keep. To check one, run
+`stet prove --thorough` and then `stet test --thorough --scripts`.

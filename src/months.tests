@@ -114,3 +114,10 @@ test "a bad date or a short row is refused" {
   expect parse_rows("2027-13,0,0,0,0,0,0") fails Problem.bad_cell(2, "month", _)
   expect parse_rows("2027-01,0,0") fails csv.ParseError { line: 2, kind: :wrong_cell_count }
 }
+
+// This is README.md's warning about a record that's cut off.
+test "a row that's cut inside its last number is read, and one that's cut earlier is refused" {
+  row = "2027-01,0,0,0,0,5,12"
+  expect parse_rows(row[..row.size - 1])[0].month.requests == [5, 1]
+  expect refusal(row[..each(1..row.size - 1)]) is not none
+}

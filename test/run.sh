@@ -33,6 +33,10 @@ for agreement in agreement drought_plans; do
   done
 done
 
+# README.md shows the first of those summaries.
+sed -n '/^```text$/,/^```$/{/^```/!p;}' "$project/README.md" > shown
+diff -u "$expected/agreement.summary.txt" shown
+
 # The two files are in the wrong order.
 expect_refusal "$demo/months.csv" "$demo/agreement.json" 'months.csv'
 

@@ -25,6 +25,16 @@ test "a stage lasts until the storage clears the lift margin" {
   expect accounts.map(account => account.cut) == [0, 0, 0, 0, 0, 0, 1, 0]
 }
 
+// This is README.md's warning about a record that's split in two.
+test "a new run forgets the stage that the last one ended at" {
+  var lake = tank([planner(25)])
+  _ = lake.advance(asking([0], inflow: 10))
+  expect outcome(run(lake, asking([30])).parties[0])
+    == Outcome { stage: 2, cut: 5, released: 25, closing: 10 }
+  expect outcome(run(tank([planner(35)]), asking([30])).parties[0])
+    == Outcome { stage: 1, cut: 2, released: 28, closing: 7 }
+}
+
 test "the largest request is cut exactly" {
   drought_plan = DroughtPlan { stages: [Stage { below: :all_year(max_volume), cut_percent: 99 }] }
   var lake = tank([Party { ..planner(max_volume / 2, drought_plan), capacity: max_volume }])
