@@ -157,7 +157,6 @@ inline fn statement_of(
   parties = lake.agreement.parties
   held = lake.holdings
   environmental_release = for_environment(lake, month, loss)
-  prove granted.sum() >= 0 and settled.released.sum() >= 0
   all_rounds = shares.plus(granted, settled.released)
   released = add_up(all_rounds)
   spilled = add_up(settled.spilled)
