@@ -361,5 +361,5 @@ claims are on `Reservoir`, `Reservoir.new`, `Reservoir.advance` and the methods 
 that compare a month with what would have happened are on the step itself, in offers.stet and
 rain.stet. The tests share the helpers in samples.tests, and the plain model is in model.tests.
 
-[NOTES.md](NOTES.md) has the rules that a change has to keep. To check one, run
+[NOTES.md](NOTES.md) has the rules that a change has to keep. To check a change, run
 `stet prove --thorough` and then `stet test --thorough --scripts`.

@@ -8,7 +8,9 @@ import os
 import random
 import re
 import subprocess
+import tempfile
 from collections import Counter
+from concurrent.futures import ProcessPoolExecutor
 from fractions import Fraction
 from itertools import groupby
 
@@ -202,9 +204,23 @@ def check(party_count, month_count, stage_count=0, has_rain=False):
     check_summary(tallies, whole, accounts, month, last_rows, has_rain)
 
 
-check(party_count=3, month_count=120_000)  # This is every month from 0000-01 to 9999-12.
-check(party_count=5000, month_count=60)
-check(party_count=3, month_count=120_000, stage_count=100)  # No plan can have more stages.
-check(party_count=5000, month_count=60, stage_count=5)
-check(party_count=3, month_count=120_000, stage_count=2, has_rain=True)
-check(party_count=5000, month_count=60, has_rain=True)
+STUDIES = [
+    dict(party_count=3, month_count=120_000),  # This is every month from 0000-01 to 9999-12.
+    dict(party_count=5000, month_count=60),
+    dict(party_count=3, month_count=120_000, stage_count=100),  # No plan can have more stages.
+    dict(party_count=5000, month_count=60, stage_count=5),
+    dict(party_count=3, month_count=120_000, stage_count=2, has_rain=True),
+    dict(party_count=5000, month_count=60, has_rain=True),
+]
+
+
+def check_in_own_folder(study):
+    with tempfile.TemporaryDirectory() as folder:
+        os.chdir(folder)
+        check(**study)
+
+
+# One after another, the studies would take over a minute.
+if __name__ == "__main__":
+    with ProcessPoolExecutor(max_workers=3) as pool:
+        list(pool.map(check_in_own_folder, STUDIES))
